@@ -1,0 +1,38 @@
+// What a customer can hold, and what it pays at expiry. A position is a list of holdings.
+import big { Integer }
+import ./money { FinalPrice, Price }
+
+pub type Kind = call | put
+
+// How many shares one contract covers.
+pub type ContractSize = Int where it >= 1
+
+pub data Contract { kind: Kind, strike: Price, size: ContractSize }
+pub type Asset = cash | share | option(Contract)
+
+// The quantity counts cents, shares or contracts. It's negative for what was borrowed or sold.
+pub data Holding { asset: Asset, quantity: Integer }
+
+// This is the definition that every claim about a payoff rests on.
+pub spec fn Asset.pays(self, price: FinalPrice) -> Int {
+  match self {
+    :cash => price.parts
+    :share => price.cents
+    :option(contract) => {
+      excess = price.cents - contract.strike * price.parts
+      contract.size * match contract.kind {
+        :call => max(excess, 0)
+        :put => max(-excess, 0)
+      }
+    }
+  }
+}
+
+pub spec fn Holding.pays(self, price: FinalPrice) -> Int {
+  opaque
+  @quantity.value() * @asset.pays(price)
+}
+
+pub spec fn pays(position: [Holding], price: FinalPrice) -> Int {
+  position.sum(holding => holding.pays(price))
+}

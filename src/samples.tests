@@ -1,0 +1,51 @@
+// Small positions for tests, and a plain way to work out what they pay.
+import big { Integer }
+import ./position { Contract, Holding, Kind }
+
+pub fn cash(cents: Int) -> Holding { Holding { asset: :cash, quantity: Integer.from_int(cents) } }
+
+pub fn shares(count: Int) -> Holding {
+  Holding { asset: :share, quantity: Integer.from_int(count) }
+}
+
+pub fn calls(count: Int, strike: Int) -> Holding { options(:call, count, strike, 100) }
+pub fn puts(count: Int, strike: Int) -> Holding { options(:put, count, strike, 100) }
+
+pub fn options(kind: Kind, count: Int, strike: Int, size: Int) -> Holding {
+  Holding { asset: :option(Contract { kind, strike, size }), quantity: Integer.from_int(count) }
+}
+
+// There are few of each, so that generated holdings often share a strike or cancel out.
+pub type Count = Int where -3 <= it <= 3
+pub type Strike = Int where 0 <= it <= 6
+pub type Sample = cash(i8) | shares(Count) | options(Kind, Count, Strike)
+
+pub fn holdings(samples: [Sample]) -> List<Holding> {
+  samples.map(sample => match sample {
+    :cash(cents) => cash(cents)
+    :shares(count) => shares(count)
+    :options(kind, count, strike) => options(kind, count, strike, 2)
+  })
+}
+
+pub fn small(number: Integer) -> Int { number.to_int() else panic("tests use small numbers") }
+
+// Returns `parts` times what the position pays at a price of `cents / parts`.
+pub fn plain_payoff(position: [Holding], cents: Int, parts: Int = 1) -> Int {
+  position.sum(
+    holding => small(holding.quantity) * match holding.asset {
+      :cash => parts
+      :share => cents
+      :option(contract) => {
+        strike = contract.strike * parts
+        if contract.kind == :call and cents > strike {
+          (cents - strike) * contract.size
+        } else if contract.kind == :put and cents < strike {
+          (strike - cents) * contract.size
+        } else {
+          0
+        }
+      }
+    }
+  )
+}
