@@ -131,3 +131,13 @@ fn extend(edit pieces: List<Piece>, take piece: Piece) {
     pieces.push(piece)
   }
 }
+
+pub proof fn is_covered(pieces: [Piece], price: FinalPrice) {
+  require is_chain(pieces, none)
+
+  claim any piece in pieces { piece.covers(price) }
+
+  prove every i in 0..pieces.size {
+    pieces[i].from * price.parts <= price.cents or any piece in pieces { piece.covers(price) }
+  }
+}

@@ -1,0 +1,81 @@
+// The most that a position can lose.
+import big { Integer }
+import ./curve { Piece, is_covered }
+import ./money { FinalPrice, Price, exactly }
+import ./position { Holding, pays }
+
+// A limited loss is reached at `price`. Its amount is negative if the position always gains.
+pub type WorstLoss = limited(amount: Integer, price: Price) | unlimited
+
+// Any amount in cents, however large.
+pub spec data Limit { cents: Int }
+
+pub spec fn loss(position: [Holding], cost: Integer, price: FinalPrice) -> Int {
+  cost.value() * price.parts - pays(position, price)
+}
+
+pub fn worst_loss(position: [Holding], cost: Integer) -> WorstLoss {
+  // No final price loses more than a stated worst loss, and the stated price loses just that.
+  claim if result is :limited(amount, worst_price) {
+    (every price: FinalPrice { loss(position, cost, price) <= amount.value() * price.parts })
+      and loss(position, cost, exactly(worst_price)) == amount.value()
+  }
+
+  // A loss is only called unlimited if it passes every limit.
+  claim if result is :unlimited { is_bottomless(position, cost) }
+
+  pieces = curve.trace_payoff(position)
+  var lowest = pieces[0].line.at(0), worst_price: Price = 0
+  for at, piece in pieces {
+    invariant lowest.value() == pays(position, exactly(worst_price))
+    invariant every done in pieces[..at] { stays_above(done, lowest.value()) }
+
+    price = low_point(piece) else {
+      proof falls_for_ever(position, cost, piece)
+      return :unlimited
+    }
+
+    payoff = piece.line.at(price)
+    if payoff.compare(lowest) < 0 { (lowest, worst_price) = (payoff, price) }
+  }
+
+  prove every price: FinalPrice { lowest.value() * price.parts <= pays(position, price) } by {
+    is_covered(pieces, price)
+  }
+
+  :limited(cost.sub(lowest), worst_price)
+}
+
+pub spec fn is_bottomless(position: [Holding], cost: Integer) -> Bool {
+  every limit: Limit {
+    any price: FinalPrice { loss(position, cost, price) > limit.cents * price.parts }
+  }
+}
+
+spec fn stays_above(piece: Piece, floor: Int) -> Bool {
+  every price: FinalPrice {
+    if piece.covers(price) { floor * price.parts <= piece.line.pays(price) }
+  }
+}
+
+// Returns the price at which the piece pays least, or none if it falls for ever.
+fn low_point(piece: Piece) -> Price? {
+  claim (result is none) == (piece.to is none and piece.line.shares.value() < 0)
+  claim if result is some(price) { stays_above(piece, piece.line.pays(exactly(price))) }
+
+  if piece.line.shares.sign() < 0 { piece.to } else { piece.from }
+}
+
+proof fn falls_for_ever(position: [Holding], cost: Integer, piece: Piece) {
+  require piece.follows(position), piece.to is none, piece.line.shares.value() < 0
+
+  claim is_bottomless(position, cost)
+
+  prove every limit: Limit {
+    any price: FinalPrice { loss(position, cost, price) > limit.cents * price.parts }
+  } by {
+    spec far = exactly(max(piece.from, piece.line.cash.value() - cost.value() + limit.cents + 1))
+    prove piece.covers(far)
+    prove loss(position, cost, far) > limit.cents * far.parts
+  }
+}
