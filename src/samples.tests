@@ -1,5 +1,6 @@
 // Small positions for tests, and a plain way to work out what they pay.
 import big { Integer }
+import ./drawing { Drawing, Point }
 import ./position { Contract, Holding, Kind }
 
 pub fn cash(cents: Int) -> Holding { Holding { asset: :cash, quantity: Integer.from_int(cents) } }
@@ -48,4 +49,25 @@ pub fn plain_payoff(position: [Holding], cents: Int, parts: Int = 1) -> Int {
       }
     }
   )
+}
+
+// Each point is a price and its payoff.
+pub fn drawn(points: [(Int, Int)]) -> Drawing {
+  Drawing { points: points.map(((price, payoff)) => Point { price, payoff }) }
+}
+
+pub type Width = Int where 1 <= it <= 4
+pub data Sketch { start: Strike, payoff: Count, first: (Width, Count), rest: List<(Width, Count)> }
+
+// Each segment is given by its width and how far it rises.
+pub fn Sketch.drawing(self) -> Drawing {
+  var price: Int = @start, payoff: Int = @payoff
+  var points: List<(Int, Int)> = [(price, payoff)]
+  for (width, rise) in [@first] + @rest {
+    price += width
+    payoff += rise
+    points.push((price, payoff))
+  }
+
+  drawn(points)
 }

@@ -1,0 +1,46 @@
+// The payoff that the user drew, and what it means to match it.
+import ./money { FinalPrice, Price }
+
+// At this final price, the payoff is `payoff` cents.
+pub data Point { price: Price, payoff: Int }
+
+// Straight segments join the points. The first carries on down to 0, and the last up for ever.
+pub data Drawing { points: List<Point> }
+  where points.size >= 2 and every i in 1..points.size { points[i - 1].price < points[i].price }
+
+// Whether the segment that ends at the point `end` sets the payoff at this price.
+pub spec fn Drawing.covers(self, end: Int, price: FinalPrice) -> Bool {
+  require 1 <= end < @points.size
+
+  (end == 1 or @points[end - 1].price * price.parts <= price.cents)
+    and (end == @points.size - 1 or price.cents <= @points[end].price * price.parts)
+}
+
+// Whether `amount` is `lot` times the height of the line through `a` and `b`. Both sides are
+// multiplied by the segment's width, so that nothing is divided.
+pub spec fn is_on_line(a: Point, b: Point, lot: Int, price: FinalPrice, amount: Int) -> Bool {
+  opaque
+  width = b.price - a.price
+  past_a = price.cents - a.price * price.parts
+  amount * width == lot * (a.payoff * price.parts * width + (b.payoff - a.payoff) * past_a)
+}
+
+pub spec fn Drawing.is_met(self, end: Int, lot: Int, price: FinalPrice, amount: Int) -> Bool {
+  require 1 <= end < @points.size
+
+  if @covers(end, price) {
+    is_on_line(@points[end - 1], @points[end], lot, price, amount)
+  }
+}
+
+// Whether the slope from `a` to `b` differs from the slope from `b` to `c`.
+pub spec fn is_corner(a: Point, b: Point, c: Point) -> Bool {
+  opaque
+  (b.payoff - a.payoff) * (c.price - b.price) != (c.payoff - b.payoff) * (b.price - a.price)
+}
+
+pub spec fn Drawing.bends_at(self, price: Int) -> Bool {
+  any i in 1..@points.size - 1 {
+    @points[i].price == price and is_corner(@points[i - 1], @points[i], @points[i + 1])
+  }
+}
