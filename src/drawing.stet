@@ -1,5 +1,6 @@
 // The payoff that the user drew, and what it means to match it.
 import ./money { FinalPrice, Price }
+import ./position { Holding, pays }
 
 // At this final price, the payoff is `payoff` cents.
 pub data Point { price: Price, payoff: Int }
@@ -30,6 +31,12 @@ pub spec fn Drawing.is_met(self, end: Int, lot: Int, price: FinalPrice, amount: 
 
   if @covers(end, price) {
     is_on_line(@points[end - 1], @points[end], lot, price, amount)
+  }
+}
+
+pub spec fn Drawing.is_matched_by(self, position: [Holding], lot: Int) -> Bool {
+  every price: FinalPrice {
+    every end in 1..@points.size { @is_met(end, lot, price, pays(position, price)) }
   }
 }
 

@@ -1,0 +1,150 @@
+// Builds a drawn payoff from cash, shares and listed contracts.
+import big { Integer }
+import ./drawing { Drawing }
+import ./line { Bend, Line, bends_pay }
+import ./lot { divide_exactly, scale, smallest_lot }
+import ./money { FinalPrice, Price }
+import ./position { Holding, Kind, pays }
+import ./quotes { Quotes }
+
+pub data Match { lot: Integer, position: List<Holding> }
+
+// `unlisted` has the prices at which the payoff bends with no contract listed.
+pub type Outcome = matched(Match) | unlisted(List<Price>)
+
+pub fn find_match(drawing: Drawing, quotes: Quotes) -> Outcome {
+  // A match pays the lot times the drawing at every final price, and all of it can be traded.
+  claim if result is :matched(found) {
+    found.lot.value() >= 1
+      and drawing.is_matched_by(found.position, found.lot.value())
+      and every holding in found.position { quotes.lists(holding.asset) }
+  }
+
+  // Every bend that has no contract is named, and there's no other reason to refuse.
+  claim every price: Price {
+    (drawing.bends_at(price) and not has_strike(quotes, price))
+      == (result is :unlisted(prices) and prices.has(price))
+  }
+
+  claim if result is :unlisted(prices) { not prices.is_empty() }
+
+  lot = smallest_lot(drawing, quotes.contract_size)
+  (line, bends) = scale(drawing, lot)
+  unlisted = bends.map(bend => bend.price).filter(price => not has_strike(quotes, price))
+  if not unlisted.is_empty() { return :unlisted(unlisted) }
+
+  :matched(Match { lot, position: choose_holdings(line, bends, quotes) })
+}
+
+fn has_strike(quotes: Quotes, price: Price) -> Bool {
+  claim result == (quotes.options.has((:call, price)) or quotes.options.has((:put, price)))
+
+  is_listed(quotes, :call, price) or is_listed(quotes, :put, price)
+}
+
+fn is_listed(quotes: Quotes, kind: Kind, strike: Price) -> Bool {
+  quotes.lists(quotes.contract(kind, strike))
+}
+
+fn choose_holdings(first_line: Line, bends: [Bend], quotes: Quotes) -> List<Holding> {
+  proved require every bend in bends { has_strike(quotes, bend.price) }
+
+  claim every price: FinalPrice {
+    pays(result, price) == first_line.pays(price) + bends_pay(bends, price)
+  }
+
+  claim every holding in result { quotes.lists(holding.asset) }
+
+  // Strikes with no call come first, so that the free choices can make up for the shares they add.
+  ordered = bends.sorted_by(bend => is_listed(quotes, :call, bend.price))
+  var position = List<Holding>(), line = first_line
+  for at, bend in ordered {
+    invariant every price: FinalPrice {
+      pays(position, price) + line.pays(price)
+        == first_line.pays(price) + bends_pay(ordered[..at], price)
+    }
+
+    invariant every holding in position { quotes.lists(holding.asset) }
+
+    (calls, puts, offset) = make_bend(bend, line.shares, quotes)
+    hold(edit position, calls)
+    hold(edit position, puts)
+    line = line.plus(offset)
+  }
+
+  (shares, cash) = as_holdings(line)
+  hold(edit position, shares)
+  hold(edit position, cash)
+  position.sort_by(holding => listing_order(holding))
+  position
+}
+
+// Returns calls and puts that make the bend, and the cash and shares that have to go with them. A
+// call pays the same as a put, plus the shares that it covers, less their price at the strike.
+fn make_bend(bend: Bend, shares_held: Integer, quotes: Quotes) -> (Holding, Holding, Line) {
+  proved require has_strike(quotes, bend.price)
+
+  claim every price: FinalPrice {
+    result.0.pays(price) + result.1.pays(price) + result.2.pays(price) == bend.pays(price)
+  }
+
+  claim result.0.quantity.value() == 0 or quotes.lists(result.0.asset)
+  claim result.1.quantity.value() == 0 or quotes.lists(result.1.asset)
+
+  size = Integer.from_int(quotes.contract_size)
+  contracts = divide_exactly(bend.shares, size)
+  puts = if not is_listed(quotes, :call, bend.price) {
+    contracts
+  } else if not is_listed(quotes, :put, bend.price) {
+    Integer.from_int(0)
+  } else {
+    puts_to_prefer(contracts, shares_held, size)
+  }
+
+  shares = puts.mul(size)
+  in_calls = Holding { asset: quotes.contract(:call, bend.price), quantity: contracts.sub(puts) }
+  in_puts = Holding { asset: quotes.contract(:put, bend.price), quantity: puts }
+  offset = Line { cash: shares.mul_int(bend.price).neg(), shares }
+  prove every price: FinalPrice {
+    in_calls.pays(price) + in_puts.pays(price) + offset.pays(price) == bend.pays(price)
+  } by {
+    spec excess = price.cents - bend.price * price.parts
+    prove in_calls.pays(price) == (bend.shares.value() - offset.shares.value()) * max(excess, 0)
+    prove in_puts.pays(price) == offset.shares.value() * max(-excess, 0)
+    prove offset.pays(price) == offset.shares.value() * excess
+  }
+
+  (in_calls, in_puts, offset)
+}
+
+// Any mix of calls and puts makes the same bend. Puts are used as far as they do away with shares,
+// which gives the usual forms: a straddle is a call and a put, and not two calls and sold shares.
+fn puts_to_prefer(contracts: Integer, shares_held: Integer, size: Integer) -> Integer {
+  wanted = shares_held.neg().div_rounded(size, :down) else panic("a contract's size isn't 0")
+  if wanted.sign() != contracts.sign() { return Integer.from_int(0) }
+  if wanted.abs().compare(contracts.abs()) < 0 { wanted } else { contracts }
+}
+
+fn as_holdings(line: Line) -> (Holding, Holding) {
+  claim every price: FinalPrice {
+    result.0.pays(price) + result.1.pays(price) == line.pays(price)
+  }
+
+  (Holding { asset: :share, quantity: line.shares }, Holding { asset: :cash, quantity: line.cash })
+}
+
+fn hold(edit position: List<Holding>, holding: Holding) {
+  claim every price: FinalPrice {
+    pays(position, price) == pays(old position, price) + holding.pays(price)
+  }
+
+  if not holding.quantity.is_zero() { position.push(holding) }
+}
+
+fn listing_order(holding: Holding) -> (Int, Price) {
+  match holding.asset {
+    :option(contract) => (0, contract.strike)
+    :share => (1, 0)
+    :cash => (2, 0)
+  }
+}
