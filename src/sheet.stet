@@ -1,0 +1,62 @@
+// Reads the rows and cells of the CSV files that the command takes.
+import csv
+import decimal
+import unicode
+import ./money { Price }
+
+// There's no line number if the fault is in the file as a whole.
+pub data BadInput { line: Int?, message: Text }
+
+pub type Row { line: Int, cells: Map<Text, Text> }
+
+// The columns may be in any order. An extra one is refused, since it could hold something that
+// would change the answer, such as a second expiry date.
+pub fn read_rows(text: Str, columns: [Str]) -> List<Row> {
+  var reader = csv.reader(text, ',')
+  names = (next_cells(edit reader) else []).map(name => name.lower_ascii())
+  if names.size != columns.size or not columns.all(column => names.has(column)) {
+    fail BadInput { line: none, message: "it has to begin with the header {columns.join(",")}" }
+  }
+
+  var rows = List<Row>()
+  while next_cells(edit reader) is some(cells) {
+    if cells.size != names.size {
+      fail BadInput { line: reader.line, message: "each row needs {names.size} cells" }
+    }
+
+    var row = Row { line: reader.line, cells: Map() }
+    for at, name in names { row.cells[name] = cells[at] }
+    rows.push(row)
+  }
+
+  rows
+}
+
+fn next_cells(edit reader: csv.Reader) -> List<Text>? {
+  has_row = reader.next() catch e {
+    fail BadInput { line: e.line, message: "{e.kind.message()}" }
+  }
+
+  if has_row { reader.row.map(cell => copy unicode.trim(cell)) } else { none }
+}
+
+pub fn Row.fault(self, message: Str) -> BadInput { BadInput { line: @line, message } }
+
+pub fn Row.cell(self, column: Str) -> Str {
+  @cells.get(column) else panic("the header was checked")
+}
+
+// Reads dollars, and returns cents. A fraction of a cent is refused, and never rounded.
+pub fn Row.amount(self, column: Str) -> Int {
+  text = @cell(column)
+  if decimal.read(text, 2) is some(cents) { return cents }
+  if decimal.split(text) is some(number) and number.significant().1 >= -2 {
+    fail @fault("the {column} is too large")
+  }
+
+  fail @fault("the {column} has to be dollars and cents, such as 12.50")
+}
+
+pub fn Row.price(self, column: Str) -> Price {
+  Price.of(@amount(column)) else fail @fault("the {column} can't be negative")
+}
