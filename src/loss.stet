@@ -21,8 +21,8 @@ pub fn worst_loss(position: [Holding], cost: Integer) -> WorstLoss {
       and loss(position, cost, exactly(worst_price)) == amount.value()
   }
 
-  // A loss is only called unlimited if it passes every limit.
-  claim if result is :unlimited { is_bottomless(position, cost) }
+  // A loss is called unlimited exactly when it passes every limit.
+  claim (result is :unlimited) == is_bottomless(position, cost)
 
   pieces = curve.trace_payoff(position)
   var lowest = pieces[0].line.at(0), worst_price: Price = 0
@@ -43,7 +43,9 @@ pub fn worst_loss(position: [Holding], cost: Integer) -> WorstLoss {
     is_covered(pieces, price)
   }
 
-  :limited(cost.sub(lowest), worst_price)
+  amount = cost.sub(lowest)
+  proof has_limit(position, cost, Limit { cents: amount.value() })
+  :limited(amount, worst_price)
 }
 
 pub spec fn is_bottomless(position: [Holding], cost: Integer) -> Bool {
@@ -78,4 +80,10 @@ proof fn falls_for_ever(position: [Holding], cost: Integer, piece: Piece) {
     prove piece.covers(far)
     prove loss(position, cost, far) > limit.cents * far.parts
   }
+}
+
+proof fn has_limit(position: [Holding], cost: Integer, limit: Limit) {
+  require every price: FinalPrice { loss(position, cost, price) <= limit.cents * price.parts }
+
+  claim not is_bottomless(position, cost)
 }

@@ -1,0 +1,107 @@
+// Puts the answers into words.
+import big { Integer }
+import unicode
+import ./break_even { BreakEven, break_evens }
+import ./curve { Piece, trace_payoff }
+import ./loss { is_bottomless, worst_loss }
+import ./matching { Match }
+import ./money { Price, dollars }
+import ./position { Holding }
+import ./quotes { Quotes }
+
+pub fn describe_match(found: Match, quotes: Quotes) -> Text {
+  var text = "Smallest whole lot: {found.lot.decimal().with_commas()}\n"
+  text += "Shares per contract: {quotes.contract_size.with_commas()}\n\n"
+  text += trade_table(found.position, quotes) + "\n"
+  text += payoff_table(trace_payoff(found.position)) + "\n"
+  text + cost_and_risk(found.position, quotes)
+}
+
+pub fn describe_unlisted(prices: [Price]) -> Text {
+  var text = "No match.\n"
+  for price in prices {
+    text += "The payoff bends at {price_text(price)}, where no contract is listed.\n"
+  }
+
+  text
+}
+
+fn price_text(price: Price) -> Text { dollars(Integer.from_int(price)) }
+
+fn trade_table(position: [Holding], quotes: Quotes) -> Text {
+  if position.is_empty() { return "There's nothing to trade.\n" }
+  var rows: List<List<Text>> = [["Trade", "Cost"]]
+  for holding in position {
+    rows.push([trade_text(holding), dollars(quotes.cost_of(holding))])
+  }
+
+  unicode.format_table(rows, [:left, :right])
+}
+
+fn trade_text(holding: Holding) -> Text {
+  is_sale = holding.quantity.sign() < 0
+  count = holding.quantity.abs().decimal().with_commas()
+  plural = if count == "1" { "" } else { "s" }
+  match holding.asset {
+    :cash => "{if is_sale { "borrow" } else { "hold" }} {dollars(holding.quantity.abs())} in cash"
+    :share => "{if is_sale { "sell short" } else { "buy" }} {count} share{plural}"
+    :option(contract) => {
+      verb = if is_sale { "sell" } else { "buy" }
+      "{verb} {count} {contract.kind.name}{plural} at {price_text(contract.strike)}"
+    }
+  }
+}
+
+fn payoff_table(pieces: [Piece]) -> Text {
+  var rows: List<List<Text>> = [["Final price", "Pays", "From there up"]]
+  for piece in pieces {
+    rows.push([price_text(piece.from), dollars(piece.line.at(piece.from)), slope_text(piece)])
+  }
+
+  unicode.format_table(rows, [:right, :right, :left])
+}
+
+fn slope_text(piece: Piece) -> Text {
+  slope = piece.line.shares
+  if slope.is_zero() { return "stays level" }
+  rate = "{dollars(slope.abs().mul_int(100))} per $1"
+  if slope.sign() > 0 { return "rises {rate}" }
+  if piece.to is none { "falls {rate}, an unlimited loss" } else { "falls {rate}" }
+}
+
+fn cost_and_risk(position: [Holding], quotes: Quotes) -> Text {
+  cost = quotes.total_cost(position)
+  evens = break_evens(position, cost).map(found => break_even_text(found))
+  var text = "Cost: {dollars(cost)}{if cost.sign() < 0 { " (you're paid this)" } else { "" }}\n"
+  text += "Breaks even: {if evens.is_empty() { "never" } else { evens.join(" and ") }}\n"
+  text + "Worst loss: {worst_loss_text(position, cost)}\n"
+}
+
+fn break_even_text(found: BreakEven) -> Text {
+  match found {
+    :crossing(top, bottom) => {
+      nearest = top.div_rounded(bottom, :half_up) else panic("a level line doesn't cross")
+      if nearest.mul(bottom) == top {
+        "at {dollars(nearest)}"
+      } else {
+        "at about {dollars(nearest)}"
+      }
+    }
+    :span(0, none) => "at every price"
+    :span(from, none) => "from {price_text(from)} up"
+    :span(from, some(to)) if from == to => "at {price_text(from)}"
+    :span(from, some(to)) => "from {price_text(from)} to {price_text(to)}"
+  }
+}
+
+fn worst_loss_text(position: [Holding], cost: Integer) -> Text {
+  // An unlimited loss is always called unlimited.
+  claim if is_bottomless(position, cost) { result == "unlimited" }
+
+  match worst_loss(position, cost) {
+    :unlimited => "unlimited"
+    :limited(amount, _) if amount.is_zero() => "none"
+    :limited(amount, _) if amount.sign() < 0 => "none (it gains at least {dollars(amount.neg())})"
+    :limited(amount, price) => "{dollars(amount)}, reached at {price_text(price)}"
+  }
+}
