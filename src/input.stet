@@ -2,9 +2,10 @@
 import big { Integer }
 import ./drawing { Drawing, Point }
 import ./money { Price, dollars }
-import ./position { Asset, Contract, ContractSize, Kind }
+import ./position { Asset, Contract, ContractSize, Holding, Kind }
 import ./quotes { Quote, Quotes }
 import ./sheet { BadInput, Row, read_rows }
+import ./twins { Named }
 
 pub fn read_drawing(text: Str) -> Drawing {
   var points = List<Point>()
@@ -54,6 +55,32 @@ pub fn read_quotes(text: Str, contract_size: ContractSize) -> Quotes {
     options,
     contract_size,
   }
+}
+
+// Rows with the same name make up one position. If there are quotes, they have to list every row.
+pub fn read_positions(text: Str, contract_size: ContractSize, quotes: Quotes?) -> List<Named> {
+  var by_name = Map<Text, List<Holding>>()
+  for row in read_rows(text, ["name", "quantity", "kind", "strike"]) {
+    name = row.cell("name")
+    if name.is_empty() { fail row.fault("the name is missing") }
+    if name.char_list().any(char => char.is_unsafe_to_print()) {
+      fail row.fault("the name has a control character")
+    }
+
+    asset = read_asset(row, contract_size)
+    if quotes is some(listed) and not listed.lists(asset) {
+      fail row.fault("this contract isn't in the quotes")
+    }
+
+    quantity = if asset is :cash { row.amount("quantity") } else { row.count("quantity") }
+    by_name.get_or_insert(name, []).push(Holding { asset, quantity: Integer.from_int(quantity) })
+  }
+
+  if by_name.is_empty() {
+    fail BadInput { line: none, message: "there are no positions" }
+  }
+
+  by_name.map((name, position) => Named(name, position))
 }
 
 fn read_asset(row: Row, size: ContractSize) -> Asset {

@@ -1,4 +1,4 @@
-import ./samples { drawn }
+import ./samples { cash, drawn, puts, shares }
 
 fn drawing_fault(text: Str) -> Text {
   _ = read_drawing(text) catch e { return "{e.line else 0}: {e.message}" }
@@ -66,4 +66,28 @@ test "quotes that are unclear are refused" {
   expect quotes_fault("share,5,1,2") == "2: only a call or a put has a strike"
   expect quotes_fault("bond,,1,2") == "2: the kind has to be call, put, share or cash"
   expect quotes_fault("cash,,1,1") == "2: cash has no quote"
+}
+
+const positions_header = "name,quantity,kind,strike\n"
+
+fn positions_fault(rows: Str) -> Text {
+  _ = read_positions("{positions_header}{rows}", 100, none) catch e {
+    return "{e.line else 0}: {e.message}"
+  }
+
+  "accepted"
+}
+
+test "rows with the same name are one position, and cash is in dollars" {
+  read = read_positions("{positions_header}a,-2,put,5\nb,3,share,\na,1.5,cash,", 100, none)
+  expect read.map(named => copy named.name) == ["a", "b"]
+  expect read[0].position == [puts(-2, 500), cash(150)]
+  expect read[1].position == [shares(3)]
+}
+
+test "positions that are unclear are refused" {
+  expect positions_fault("") == "0: there are no positions"
+  expect positions_fault(" ,1,share,") == "2: the name is missing"
+  expect positions_fault("a\u{1b}[2J,1,share,") == "2: the name has a control character"
+  expect positions_fault("a,0.5,call,5") == "2: the quantity has to be a whole number"
 }

@@ -9,7 +9,7 @@ import ./quotes { Quotes }
 import ./report
 import ./sheet { BadInput }
 
-// Builds a payoff from options. All files are CSV, with amounts in dollars.
+// Builds and compares option payoffs. All files are CSV, with amounts in dollars.
 data Options {
   contract_size: ContractSize = 100,  // how many shares one contract covers
   command: Command,
@@ -18,6 +18,8 @@ data Options {
 type Command =
   // match a drawing (price,payoff) from quotes (kind,strike,bid,ask)
   | build(drawing: cli.File, quotes: cli.File)
+  // show which positions (name,quantity,kind,strike) pay the same
+  | compare(positions: cli.File, quotes: cli.File?)
 
 Options is cli.Cli {
   contract_size as "--contract-size SHARES", command as "COMMAND"
@@ -55,9 +57,20 @@ fn build(drawing_file: cli.File, quotes_file: cli.File, contract_size: ContractS
   }
 }
 
+fn compare(
+  positions_file: cli.File,
+  quotes_file: cli.File?,
+  contract_size: ContractSize,
+) -> Answer {
+  quotes: Quotes? = if quotes_file is some(file) { load_quotes(file, contract_size) } else { none }
+  positions = load(positions_file, text => input.read_positions(text, contract_size, quotes))
+  Answer { text: report.describe_positions(positions, quotes) }
+}
+
 fn run(options: Options) -> Answer {
   match options.command {
     :build(drawing, quotes) => build(drawing, quotes, options.contract_size)
+    :compare(positions, quotes) => compare(positions, quotes, options.contract_size)
   }
 }
 

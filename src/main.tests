@@ -4,12 +4,14 @@ import server/scenarios { CommandResult, run_command, start_command, write_file 
 const quotes_csv: [u8] = embed "../examples/quotes.csv"
 const tent_csv: [u8] = embed "../examples/tent.csv"
 const lopsided_csv: [u8] = embed "../examples/lopsided.csv"
+const positions_csv: [u8] = embed "../examples/positions.csv"
 
 fn with_tool(scene: fn()) {
   scenarios.run(main, autostart: false, () => {
     write_file("quotes", quotes_csv)
     write_file("tent", tent_csv)
     write_file("lopsided", lopsided_csv)
+    write_file("positions", positions_csv)
     scene()
   })
 }
@@ -77,6 +79,49 @@ test "an unlisted bend is named, and no match is claimed" with scenarios {
   })
 }
 
+test "positions that pay the same are shown together" with scenarios {
+  expected = """
+    "covered call" and "cash-secured put" pay exactly the same at every final price.
+
+    Final price        Pays  From there up
+          $0.00       $0.00  rises $100.00 per $1
+        $100.00  $10,000.00  stays level
+
+    No other position pays the same as "naked call".
+
+    Final price   Pays  From there up
+          $0.00  $0.00  stays level
+        $100.00  $0.00  falls $100.00 per $1, an unlimited loss
+
+    """
+  with_tool(() => {
+    expect run_command("compare positions") == CommandResult { stdout: expected }
+  })
+}
+
+test "with quotes, each position has its own cost and risk" with scenarios {
+  twins = """
+    "covered call"
+    Cost: $9,565.00
+    Breaks even: at $95.65
+    Worst loss: $9,565.00, reached at $0.00
+
+    "cash-secured put"
+    Cost: $9,560.00
+    Breaks even: at $95.60
+    Worst loss: $9,560.00, reached at $0.00
+    """
+  with_tool(() => {
+    run = run_command("compare positions quotes")
+    expect run.exit_code == 0 and run.stdout.contains(twins)
+    expect run.stdout.ends_with("Breaks even: at $104.40\nWorst loss: unlimited\n")
+
+    write_file("few", "kind,strike,bid,ask\nshare,,1,1\n")
+    expect run_command("compare positions few")
+      == refused("positions, line 3: this contract isn't in the quotes")
+  })
+}
+
 test "bad input is refused with its file and line" with scenarios {
   with_tool(() => {
     write_file("unsorted", "price,payoff\n2,0\n1,0\n")
@@ -114,6 +159,8 @@ test "a damaged file is answered or refused" (position: u16, new_byte: u8?) with
     expect is_answered_or_refused(run_command("build bad quotes"))
     write_file("bad", damaged(quotes_csv, position, new_byte))
     expect is_answered_or_refused(run_command("build tent bad"))
+    write_file("bad", damaged(positions_csv, position, new_byte))
+    expect is_answered_or_refused(run_command("compare bad quotes"))
   })
 }
 

@@ -8,6 +8,7 @@ import ./matching { Match }
 import ./money { Price, dollars }
 import ./position { Holding }
 import ./quotes { Quotes }
+import ./twins { Named, group_twins }
 
 pub fn describe_match(found: Match, quotes: Quotes) -> Text {
   var text = "Smallest whole lot: {found.lot.decimal().with_commas()}\n"
@@ -24,6 +25,30 @@ pub fn describe_unlisted(prices: [Price]) -> Text {
   }
 
   text
+}
+
+pub fn describe_positions(positions: [Named], quotes: Quotes?) -> Text {
+  var sections = List<Text>()
+  for payoff, group in group_twins(positions) {
+    var text = "{verdict(group)}\n\n{payoff_table(payoff)}"
+    if quotes is some(listed) {
+      for named in group {
+        text += "\n{quoted(named)}\n{cost_and_risk(named.position, listed)}"
+      }
+    }
+
+    sections.push(text)
+  }
+
+  sections.join("\n")
+}
+
+fn quoted(named: Named) -> Text { "\"{named.name}\"" }
+
+fn verdict(group: [Named]) -> Text {
+  names = group.map(named => quoted(named)).join(" and ")
+  if group.size == 1 { return "No other position pays the same as {names}." }
+  "{names} pay exactly the same at every final price."
 }
 
 fn price_text(price: Price) -> Text { dollars(Integer.from_int(price)) }

@@ -46,15 +46,22 @@ pub fn Row.cell(self, column: Str) -> Str {
   @cells.get(column) else panic("the header was checked")
 }
 
-// Reads dollars, and returns cents. A fraction of a cent is refused, and never rounded.
+// Reads dollars, and returns cents.
 pub fn Row.amount(self, column: Str) -> Int {
+  @number(column, 2, "dollars and cents, such as 12.50")
+}
+
+pub fn Row.count(self, column: Str) -> Int { @number(column, 0, "a whole number") }
+
+// A number that has more than `places` decimal places is refused, and never rounded.
+fn Row.number(self, column: Str, places: decimal.Places, expected: Str) -> Int {
   text = @cell(column)
-  if decimal.read(text, 2) is some(cents) { return cents }
-  if decimal.split(text) is some(number) and number.significant().1 >= -2 {
+  if decimal.read(text, places) is some(units) { return units }
+  if decimal.split(text) is some(number) and number.significant().1 >= -places {
     fail @fault("the {column} is too large")
   }
 
-  fail @fault("the {column} has to be dollars and cents, such as 12.50")
+  fail @fault("the {column} has to be {expected}")
 }
 
 pub fn Row.price(self, column: Str) -> Price {
