@@ -28,9 +28,17 @@ pub fn describe_unlisted(prices: [Price]) -> Text {
 }
 
 pub fn describe_positions(positions: [Named], quotes: Quotes?) -> Text {
-  var sections = List<Text>()
+  var sections = List<Text>(), first_with_shape = Map<List<Piece>, Named>()
   for payoff, group in group_twins(positions) {
-    var text = "{verdict(group)}\n\n{payoff_table(payoff)}"
+    var text = "{verdict(group)}\n"
+    shape = group[0].shape()
+    if first_with_shape.get(shape) is some(earlier) {
+      text += "{cash_difference(group[0], earlier)}\n"
+    } else {
+      first_with_shape[shape] = group[0]
+    }
+
+    text += "\n{payoff_table(payoff)}"
     if quotes is some(listed) {
       for named in group {
         text += "\n{quoted(named)}\n{cost_and_risk(named.position, listed)}"
@@ -49,6 +57,12 @@ fn verdict(group: [Named]) -> Text {
   names = group.map(named => quoted(named)).join(" and ")
   if group.size == 1 { return "No other position pays the same as {names}." }
   "{names} pay exactly the same at every final price."
+}
+
+fn cash_difference(named: Named, earlier: Named) -> Text {
+  extra = named.base().sub(earlier.base())
+  amount = "{dollars(extra.abs())} {if extra.sign() < 0 { "less" } else { "more" }}"
+  "{quoted(named)} always pays exactly {amount} than {quoted(earlier)}."
 }
 
 fn price_text(price: Price) -> Text { dollars(Integer.from_int(price)) }

@@ -35,3 +35,19 @@ test "each trade says which way it goes" {
       "sell 2 calls at $0.40",
     ]
 }
+
+test "positions that differ only by cash are told apart by that amount" {
+  text = describe_positions(
+    [
+      Named("call", [calls(1, 5000)]),
+      Named("put", [puts(1, 5000)]),
+      Named("protective put", [shares(100), puts(1, 5000)]),
+      Named("call on credit", [calls(1, 5000), cash(-1)]),
+    ],
+    none,
+  )
+  expect text.lines().filter(line => line.contains("always")).join("\n") == """
+    "protective put" always pays exactly $5,000.00 more than "call".
+    "call on credit" always pays exactly $0.01 less than "call".
+    """
+}

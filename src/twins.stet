@@ -1,4 +1,5 @@
 // Finds the positions that pay exactly the same, whatever they're called or made of.
+import big { Integer }
 import ./curve { Piece, is_chain, is_covered, trace_payoff }
 import ./money { FinalPrice, Price, exactly }
 import ./position { Holding, pays }
@@ -45,6 +46,14 @@ pub fn group_twins(positions: [Named]) -> Map<List<Piece>, List<Named>> {
   }
 
   positions.group_by(named => named.payoff)
+}
+
+// What the position pays at a final price of 0.
+pub fn Named.base(self) -> Integer { @payoff[0].line.cash }
+
+// Returns the payoff less its base. Positions that differ only by cash have the same shape.
+pub fn Named.shape(self) -> List<Piece> {
+  trace_payoff(@position + [Holding { asset: :cash, quantity: @base().neg() }])
 }
 
 // A payoff can only be cut into pieces in one way, so comparing the pieces compares the payoffs.

@@ -37,3 +37,16 @@ test "swapping each call for a put, shares and cash makes a twin" (samples: List
 
   expect are_twins(holdings(samples), swapped)
 }
+
+test "positions have one shape if the gap between them never changes" (
+  a: List<Sample>,
+  b: List<Sample>,
+) {
+  (left, right) = (Named("a", holdings(a)), Named("b", holdings(b)))
+  gaps = List.filled_by(
+    9,
+    price => plain_payoff(left.position, price) - plain_payoff(right.position, price),
+  )
+  expect (left.shape() == right.shape()) == gaps.all(gap => gap == gaps[0])
+  expect left.base().sub(right.base()) == Integer.from_int(gaps[0])
+}
