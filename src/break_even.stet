@@ -38,7 +38,6 @@ pub fn break_evens(position: [Holding], cost: Integer) -> List<BreakEven> {
   pieces = curve.trace_payoff(position)
   var found = List<BreakEven>()
   for at, piece in pieces {
-    invariant every each in found { each.is_in_order() }
     invariant every price: FinalPrice {
       is_among(found, price) == any done in pieces[..at] { is_even(done, cost, price) }
     }

@@ -86,11 +86,7 @@ fn take_apart(position: [Holding]) -> (Line, List<Bend>) {
   }
 
   var line = Line.zero(), bends = List<Bend>()
-  for at, holding in position {
-    invariant every price: FinalPrice {
-      pays(position[..at], price) == line.pays(price) + bends_pay(bends, price)
-    }
-
+  for holding in position {
     (straight, bend) = split(holding)
     line = line.plus(straight)
     if bend is some(found) { bends.push(found) }

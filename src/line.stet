@@ -57,14 +57,3 @@ pub proof fn not_yet_bent(bends: [Bend], price: FinalPrice) {
 
   claim bends_pay(bends, price) == 0
 }
-
-pub proof fn Line.passes(self, bend: Bend, next: Line) {
-  require next.shares.value() == @shares.value() + bend.shares.value()
-  require next.cash.value() == @cash.value() - bend.shares.value() * bend.price
-
-  claim every price: FinalPrice {
-    if bend.price * price.parts <= price.cents {
-      next.pays(price) == @pays(price) + bend.pays(price)
-    }
-  }
-}

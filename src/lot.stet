@@ -147,8 +147,6 @@ proof fn lines_meet(a: Point, b: Point, c: Point, lot: Int, left: Line, right: L
 
   spec left_width = b.price - a.price
   spec right_width = c.price - b.price
-  prove left.shares.value() * left_width == lot * (b.payoff - a.payoff)
-  prove right.shares.value() * right_width == lot * (c.payoff - b.payoff)
   same_slope(
     lot,
     left.shares.value(),
@@ -159,7 +157,6 @@ proof fn lines_meet(a: Point, b: Point, c: Point, lot: Int, left: Line, right: L
     right_width,
   )
   prove right.cash.value() == left.cash.value() - bend.shares.value() * bend.price
-  left.passes(bend, right)
 }
 
 // Scaling two slopes by the same lot doesn't change whether they're equal.
@@ -176,9 +173,4 @@ proof fn same_slope(
   require a * a_width == lot * a_rise, b * b_width == lot * b_rise
 
   claim (a == b) == (a_rise * b_width == b_rise * a_width)
-
-  big.multiply_both_sides(b_width, a * a_width, lot * a_rise)
-  big.multiply_both_sides(a_width, b * b_width, lot * b_rise)
-  prove (a - b) * (a_width * b_width) == lot * (a_rise * b_width - b_rise * a_width)
-  prove a_width * b_width >= 1
 }

@@ -111,6 +111,8 @@ fn make_bend(bend: Bend, shares_held: Integer, quotes: Quotes) -> (Holding, Hold
     spec excess = price.cents - bend.price * price.parts
     prove in_calls.pays(price) == (bend.shares.value() - offset.shares.value()) * max(excess, 0)
     prove in_puts.pays(price) == offset.shares.value() * max(-excess, 0)
+
+    // The puts and the offset together pay what the calls that they replace would have.
     prove offset.pays(price) == offset.shares.value() * excess
   }
 

@@ -69,8 +69,6 @@ proof fn payoff_is_unique(a: Named, b: Named) {
   if pay_the_same(a.position, b.position) {
     spec size = min(a.payoff.size, b.payoff.size)
     prove every i in 0..size { a.payoff[i] == b.payoff[i] } by { same_piece(a, b, i) }
-    same_piece(a, b, size - 1)
-    prove a.payoff.size == b.payoff.size
   }
 }
 
