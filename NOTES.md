@@ -20,3 +20,19 @@ The spec is a short brief. These are the readings that were chosen where it's si
 5. I break even at the prices that I'm shown, and at no others.
 6. Two positions are called the same exactly when they pay the same at every final price.
 7. The cost is what I'd pay at the quotes: buying at the ask, and selling at the bid.
+
+## Other rules
+- The lot is a whole number, so a drawing that's twice some position has a lot of 1, and not a half.
+- Cash counts toward the cost at face value. There's no interest, dividend, fee, margin or early
+  exercise, and shares can be sold short.
+- A bid of 0 is a price like any other, so a match may sell a contract for nothing.
+- A break-even price between two cents is rounded to the nearest, and marked "about".
+- If several prices reach the worst loss, the lowest is given.
+- An amount in a file is whole cents that fit in 64 bits. Anything else is refused, and never rounded.
+- A drawing with two payoffs at one price is bad input, and the message names that price. A point
+  that's simply repeated counts once.
+- A file has just its own columns, in any order. Capitals in headers and kinds don't matter, but they
+  do in a position's name.
+- Quotes are refused if one is repeated, if a bid is above its ask, or if the share has none.
+- When `compare` is given quotes, they have to list every contract that's held. Each row is priced
+  as written, so buying and selling the same contract pays the spread.
