@@ -1,5 +1,8 @@
 // These tests run the real main on a simulated machine.
 import server/scenarios { CommandResult, run_command, start_command, write_file }
+import ./plain { Market, plain_comparison, plain_dollars }
+import ./position { Asset, Holding, Kind }
+import ./samples { Count, Sample, cash, holdings, options, shares, small }
 
 const quotes_csv: [u8] = embed "../examples/quotes.csv"
 const tent_csv: [u8] = embed "../examples/tent.csv"
@@ -119,6 +122,86 @@ test "with quotes, each position has its own cost and risk" with scenarios {
     write_file("few", "kind,strike,bid,ask\nshare,,1,1\n")
     expect run_command("compare positions few")
       == refused("positions, line 3: this contract isn't in the quotes")
+  })
+}
+
+// The cells for the columns kind and strike.
+fn asset_cells(asset: Asset) -> Text {
+  match asset {
+    :cash => "cash,"
+    :share => "share,"
+    :option(contract) => "{contract.kind.name},{in_dollars(contract.strike)}"
+  }
+}
+
+fn in_dollars(cents: Int) -> Text { plain_dollars(cents).replace("$", "").replace(",", "") }
+
+fn quotes_file(market: Market, contracts: [Asset]) -> Text {
+  var text = "kind,strike,bid,ask\n"
+  for asset in [Asset.share] + contracts {
+    (bid, ask) = market.bid_and_ask(asset)
+    text += "{asset_cells(asset)},{in_dollars(bid)},{in_dollars(ask)}\n"
+  }
+
+  text
+}
+
+fn positions_file(positions: [List<Holding>]) -> Text {
+  var text = "name,quantity,kind,strike\n"
+  for number, position in positions {
+    for holding in position {
+      count = small(holding.quantity)
+      quantity = if holding.asset is :cash { in_dollars(count) } else { "{count}" }
+      text += "p{number},{quantity},{asset_cells(holding.asset)}\n"
+    }
+  }
+
+  text
+}
+
+// Runs compare with and without quotes. Contracts cover 2 shares, and no strike is above `top`.
+fn check_comparison(positions: [List<Holding>], top: Int, market: Market) {
+  contracts = List
+    .filled_by(top + 1, strike => strike)
+    .flat_map(strike => Kind.all.map(kind => options(kind, 1, strike, 2).asset))
+  with_tool(() => {
+    write_file("held", positions_file(positions))
+    write_file("market", quotes_file(market, contracts))
+    expect run_command("compare held --contract-size 2")
+      == CommandResult { stdout: plain_comparison(positions, top, none) }
+    expect run_command("compare held market --contract-size 2")
+      == CommandResult { stdout: plain_comparison(positions, top, market) }
+  })
+}
+
+// Each position is one of three bases and a little cash, so many are twins or differ only by cash.
+type Base = Int where 0 <= it <= 2
+
+test "compare prints what the plain model does" (
+  bases: [List<Sample>; 3],
+  first: (Base, Count),
+  rest: List<(Base, Count)>,
+  market: Market,
+) with scenarios {
+  positions = ([first] + rest).map(((base, cents)) => holdings(bases[base]) + [cash(cents)])
+  check_comparison(positions, 6, market)
+}
+
+test "a saw breaks even on each side of every tooth" with scenarios {
+  // Its teeth are 21 cents high, and only its shares cost anything.
+  var saw: List<Holding> = [shares(3)], market = Market { pairs: [(0, 0); 7] }
+  for corner in 1..=20 {
+    saw.push(options(:call, if corner % 2 == 1 { -3 } else { 3 }, corner * 7, 2))
+  }
+
+  market.pairs[0] = (each(0, 1, 5), each(0, 2))
+  check_comparison([saw], 140, market)
+}
+
+test "a short sale is called an unlimited loss, even with no quotes" with scenarios {
+  with_tool(() => {
+    write_file("short", "name,quantity,kind,strike\nshort sale,-100,share,\n")
+    expect run_command("compare short").stdout.ends_with("$100.00 per $1, an unlimited loss\n")
   })
 }
 

@@ -1,0 +1,150 @@
+// A slow model of the reports, which tries each cent in turn. It shares no code with the program.
+import ./position { Asset, Holding }
+import ./samples { plain_payoff, small }
+
+pub fn plain_dollars(cents: Int) -> Text {
+  sign = if cents < 0 { "-" } else { "" }
+  "{sign}${(cents.abs() / 100).with_commas()}.{(cents.abs() % 100).zero_pad(2)}"
+}
+
+pub type Cents = Int where 0 <= it <= 5
+
+// Each pair is a bid and its spread. The first is the share's, and the contracts take turns.
+pub data Market { pairs: [(Cents, Cents); 7] }
+
+pub fn Market.bid_and_ask(self, asset: Asset) -> (Int, Int) {
+  (bid, spread) = match asset {
+    :cash => return (1, 1)
+    :share => @pairs[0]
+    :option(contract) => @pairs[(1 + contract.strike * 2 + Int(contract.kind)) % 7]
+  }
+
+  (bid, bid + spread)
+}
+
+pub fn Market.cost(self, holding: Holding) -> Int {
+  (bid, ask) = @bid_and_ask(holding.asset)
+  count = small(holding.quantity)
+  size: Int = if holding.asset is :option(contract) { contract.size } else { 1 }
+  count * size * if count > 0 { ask } else { bid }
+}
+
+// What a position pays at each cent from 0 to `top + 2`, where `top` is at least its highest
+// strike.
+pub fn payoffs_to(position: [Holding], top: Int) -> List<Int> {
+  List.filled_by(top + 3, price => plain_payoff(position, price))
+}
+
+fn final_slope(payoffs: [Int]) -> Int { payoffs[payoffs.size - 1] - payoffs[payoffs.size - 2] }
+
+pub fn plain_table(payoffs: [Int]) -> Text {
+  var rows: List<(Text, Text, Text)> = [("Final price", "Pays", "From there up")]
+  for price in 0..payoffs.size - 1 {
+    slope = payoffs[price + 1] - payoffs[price]
+    if price > 0 and slope == payoffs[price] - payoffs[price - 1] { continue }
+    rate = "{plain_dollars(slope.abs() * 100)} per $1"
+    words = if slope > 0 {
+      "rises {rate}"
+    } else if slope < 0 {
+      "falls {rate}"
+    } else {
+      "stays level"
+    }
+
+    rows.push((plain_dollars(price), plain_dollars(payoffs[price]), words))
+  }
+
+  if final_slope(payoffs) < 0 { rows[rows.size - 1].2 += ", an unlimited loss" }
+  width = rows.map(row => row.1.size).max() else panic("there's a header")
+  rows.map(row => "{row.0.pad_start(11)}  {row.1.pad_start(width)}  {row.2}\n").join("")
+}
+
+// The words for the price that's `distance / slope` cents above `price`.
+fn crossing(price: Int, distance: Int, slope: Int) -> Text {
+  nearest = plain_dollars(price + (2 * distance + slope) / (2 * slope))
+  if distance % slope == 0 { "at {nearest}" } else { "at about {nearest}" }
+}
+
+fn plain_break_evens(gains: [Int]) -> Text {
+  if gains.all(gain => gain == 0) { return "at every price" }
+  last = gains.size - 1
+  var found = List<Text>()
+  for price, gain in gains {
+    if gain == 0 {
+      if price > 0 and gains[price - 1] == 0 { continue }
+      var end = price
+      while end < last and gains[end + 1] == 0 { end += 1 }
+      found.push(
+        if end == price {
+          "at {plain_dollars(price)}"
+        } else if end == last {
+          "from {plain_dollars(price)} up"
+        } else {
+          "from {plain_dollars(price)} to {plain_dollars(end)}"
+        }
+      )
+    } else if price == last {
+      slope = final_slope(gains)
+      if gain * slope < 0 { found.push(crossing(price, gain.abs(), slope.abs())) }
+    } else if gain * gains[price + 1] < 0 {
+      found.push(crossing(price, gain.abs(), (gains[price + 1] - gain).abs()))
+    }
+  }
+
+  if found.is_empty() { "never" } else { found.join(" and ") }
+}
+
+fn plain_worst_loss(gains: [Int]) -> Text {
+  if final_slope(gains) < 0 { return "unlimited" }
+  price = gains.find_min_by(gain => gain) else panic("there's a price of 0")
+  if gains[price] == 0 { return "none" }
+  if gains[price] > 0 {
+    return "none (it gains at least {plain_dollars(gains[price])})"
+  }
+
+  "{plain_dollars(-gains[price])}, reached at {plain_dollars(price)}"
+}
+
+pub fn plain_risk(payoffs: [Int], cost: Int) -> Text {
+  gains = payoffs.map(payoff => payoff - cost)
+  "Cost: {plain_dollars(cost)}{if cost < 0 { " (you're paid this)" } else { "" }}\n"
+    + "Breaks even: {plain_break_evens(gains)}\n"
+    + "Worst loss: {plain_worst_loss(gains)}\n"
+}
+
+// The positions are called p0, p1 and so on. No strike may be above `top`.
+pub fn plain_comparison(positions: [List<Holding>], top: Int, market: Market?) -> Text {
+  payoffs = positions.map(position => payoffs_to(position, top))
+  numbers = List.filled_by(positions.size, number => number)
+  var sections = List<Text>()
+  for first, own in payoffs {
+    twins = numbers.filter(number => payoffs[number] == own)
+    if twins[0] != first { continue }
+    names = twins.map(number => "\"p{number}\"").join(" and ")
+    var text = if twins.size == 1 {
+      "No other position pays the same as {names}.\n"
+    } else {
+      "{names} pay exactly the same at every final price.\n"
+    }
+
+    for earlier in 0..first {
+      gaps = List.filled_by(own.size, price => own[price] - payoffs[earlier][price])
+      if gaps.any(gap => gap != gaps[0]) { continue }
+      amount = "{plain_dollars(gaps[0].abs())} {if gaps[0] > 0 { "more" } else { "less" }}"
+      text += "\"p{first}\" always pays exactly {amount} than \"p{earlier}\".\n"
+      break
+    }
+
+    text += "\n{plain_table(own)}"
+    if market is some(listed) {
+      for number in twins {
+        cost = positions[number].sum(holding => listed.cost(holding))
+        text += "\n\"p{number}\"\n{plain_risk(own, cost)}"
+      }
+    }
+
+    sections.push(text)
+  }
+
+  sections.join("\n")
+}
