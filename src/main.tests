@@ -1,8 +1,12 @@
 // These tests run the real main on a simulated machine.
 import server/scenarios { CommandResult, run_command, start_command, write_file }
-import ./plain { Market, plain_comparison, plain_dollars }
+import ./drawing { Drawing }
+import ./plain {
+  Market, payoffs_to, plain_comparison, plain_dollars, plain_lot, plain_risk, plain_table,
+  slope_changes,
+}
 import ./position { Asset, Holding, Kind }
-import ./samples { Count, Sample, cash, holdings, options, shares, small }
+import ./samples { Count, Sample, Sketch, cash, holdings, options, shares, small }
 
 const quotes_csv: [u8] = embed "../examples/quotes.csv"
 const tent_csv: [u8] = embed "../examples/tent.csv"
@@ -202,6 +206,85 @@ test "a short sale is called an unlimited loss, even with no quotes" with scenar
   with_tool(() => {
     write_file("short", "name,quantity,kind,strike\nshort sale,-100,share,\n")
     expect run_command("compare short").stdout.ends_with("$100.00 per $1, an unlimited loss\n")
+  })
+}
+
+// Reads a count such as "1,200", or the cents in an amount such as "-$1,234.50".
+fn figure(word: Str) -> Int {
+  word.replace("$", "").replace(",", "").replace(".", "").to_int() else panic("not a figure")
+}
+
+// Returns the holding that a row of the trade table tells the reader to take, and its stated cost.
+fn read_trade(row: Str, size: Int) -> (Holding, Int) {
+  words = row.words().list()
+  sign = if words[0] is "buy" | "hold" { 1 } else { -1 }
+  holding = match words[..] {
+    ["hold" | "borrow", amount, "in", "cash", _] => cash(sign * figure(amount))
+    ["buy", count, "share" | "shares", _] => shares(figure(count))
+    ["sell", "short", count, "share" | "shares", _] => shares(-figure(count))
+    ["buy" | "sell", count, noun, "at", strike, _] => {
+      kind = Kind.from_name(noun.trim_suffix("s")) else panic("not a kind of option")
+      options(kind, sign * figure(count), figure(strike), size)
+    }
+    else => panic("not a trade")
+  }
+
+  (holding, figure(words[words.size - 1]))
+}
+
+// The model leaves the choice of calls or puts open, so the trades are read back and tried.
+fn check_build(run: CommandResult, drawing: Drawing, listed: [Asset], size: Int, market: Market) {
+  top = drawing.points[drawing.points.size - 1].price
+  (lot, payoffs) = plain_lot(drawing, size, top)
+  unlisted = slope_changes(payoffs).filter(
+    ((price, _)) => not listed.any(asset => asset is :option(contract) and contract.strike == price)
+  )
+  if not unlisted.is_empty() {
+    lines = unlisted.map(
+      ((price, _)) => "The payoff bends at {plain_dollars(price)}, where no contract is listed.\n"
+    )
+    expect run == CommandResult { exit_code: 1, stdout: "No match.\n{lines.join("")}" }
+    return
+  }
+
+  trade_table = run.stdout.split_text("\n\n").get(1) else panic("there are no trades")
+  trades = trade_table.lines()[1..].map(row => read_trade(row, size))
+  expect payoffs_to(trades.map(trade => trade.0), top) == payoffs
+  for (holding, cost) in trades {
+    expect holding.asset is not :option(_) or listed.has(holding.asset)
+    expect cost == market.cost(holding)
+  }
+
+  expect run == CommandResult {
+    stdout: "Smallest whole lot: {lot.with_commas()}\nShares per contract: {size}\n\n"
+      + "{trade_table}\n\n{plain_table(payoffs)}\n"
+      + plain_risk(payoffs, trades.sum(trade => trade.1)),
+  }
+}
+
+// What the quotes list at each point of a drawing, in turn.
+type Listing = both | call | put | neither
+
+test "build prints what the plain model does" (
+  sketch: Sketch,
+  listings: List<Listing>,
+  market: Market,
+) with scenarios {
+  size = each(1, 6, 100)
+  drawing = sketch.drawing()
+  var drawn = "price,payoff\n", listed = List<Asset>()
+  for at, point in drawing.points {
+    drawn += "{in_dollars(point.price)},{in_dollars(point.payoff)}\n"
+    listing = listings.get(at) else Listing.both
+    if listing is :both | :call { listed.push(options(:call, 1, point.price, size).asset) }
+    if listing is :both | :put { listed.push(options(:put, 1, point.price, size).asset) }
+  }
+
+  with_tool(() => {
+    write_file("drawn", drawn)
+    write_file("market", quotes_file(market, listed))
+    run = run_command("build drawn market --contract-size {size}")
+    check_build(run, drawing, listed, size, market)
   })
 }
 

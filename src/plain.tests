@@ -1,4 +1,5 @@
 // A slow model of the reports, which tries each cent in turn. It shares no code with the program.
+import ./drawing { Drawing }
 import ./position { Asset, Holding }
 import ./samples { plain_payoff, small }
 
@@ -147,4 +148,41 @@ pub fn plain_comparison(positions: [List<Holding>], top: Int, market: Market?) -
   }
 
   sections.join("\n")
+}
+
+// Returns `lot` times the drawing at each cent from 0 to `top + 2`, or none if one isn't whole.
+pub fn scaled_payoffs(drawing: Drawing, lot: Int, top: Int) -> List<Int>? {
+  var payoffs = List<Int>(), end = 1
+  for price in 0..=top + 2 {
+    if end < drawing.points.size - 1 and drawing.points[end].price < price { end += 1 }
+    (a, b) = (drawing.points[end - 1], drawing.points[end])
+    weighted = lot * (a.payoff * (b.price - price) + b.payoff * (price - a.price))
+    if weighted % (b.price - a.price) != 0 { return none }
+    payoffs.push(weighted / (b.price - a.price))
+  }
+
+  payoffs
+}
+
+// Returns each price at which the slope changes, and by how much.
+pub fn slope_changes(payoffs: [Int]) -> List<(Int, Int)> {
+  List
+    .filled_by(
+      payoffs.size - 2,
+      at => (at + 1, payoffs[at + 2] - 2 * payoffs[at + 1] + payoffs[at]),
+    )
+    .filter(((_, change)) => change != 0)
+}
+
+// Counts up to the first lot whose bends are whole contracts, and returns it with its payoffs.
+pub fn plain_lot(drawing: Drawing, size: Int, top: Int) -> (Int, List<Int>) {
+  var lot = 1
+  loop {
+    if scaled_payoffs(drawing, lot, top) is some(payoffs)
+        and slope_changes(payoffs).all(((_, change)) => change % size == 0) {
+      return (lot, payoffs)
+    }
+
+    lot += 1
+  }
 }
