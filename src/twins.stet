@@ -37,6 +37,25 @@ pub fn group_twins(positions: [Named]) -> Map<List<Piece>, List<Named>> {
     }
   }
 
+  // A group's key is the payoff of each of its members, and it has at least one.
+  claim every payoff, group in result {
+    not group.is_empty() and every named in group { is_payoff_of(payoff, named.position) }
+  }
+
+  // No two groups pay the same, so no position is in two.
+  claim every payoff, group in result {
+    every other_payoff, other in result {
+      every a in group {
+        every b in other {
+          pay_the_same(a.position, b.position) == (payoff == other_payoff)
+        }
+      }
+    }
+  }
+
+  // Nothing is added to a group or repeated in it, and its members keep their order.
+  claim every payoff, group in result { group == positions.filter(named => named.payoff == payoff) }
+
   prove every a in positions {
     every b in positions {
       (a.payoff == b.payoff) == pay_the_same(a.position, b.position)
