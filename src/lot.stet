@@ -3,7 +3,10 @@
 // Only options bend a payoff, and each contract changes its slope by the contract's size. So a lot
 // works exactly when it makes the first slope whole, and each change of slope a multiple of that
 // size.
+part proofs/lot
+
 import big { Integer }
+import ./division { divide_exactly, divides, is_multiple, make_whole, quotient_of }
 import ./drawing { Drawing, Point, is_corner, is_on_line }
 import ./line { Bend, Line, bends_pay }
 import ./money { FinalPrice, Price }
@@ -19,45 +22,85 @@ fn slope(a: Point, b: Point) -> Slope {
   }
 }
 
-// Divides a number that the lot was chosen to make divisible.
-pub fn divide_exactly(top: Integer, bottom: Integer) -> Integer {
-  claim result.value() * bottom.value() == top.value() and bottom.value() != 0
+spec fn has_whole_slope(a: Point, b: Point, lot: Int) -> Bool {
+  divides(b.price - a.price, lot * (b.payoff - a.payoff))
+}
 
-  division = top.div_rem_floor(bottom) else panic("no width or size is 0")
-  if not division.remainder.is_zero() { panic("the lot makes this divide exactly") }
-  division.quotient
+// The change of slope at `b`, times the widths of the segments on both sides.
+spec fn slope_change(a: Point, b: Point, c: Point) -> Int {
+  opaque
+  (c.payoff - b.payoff) * (b.price - a.price) - (b.payoff - a.payoff) * (c.price - b.price)
+}
+
+// Whether `lot` times the change of slope at `b` is a whole number of contracts.
+spec fn has_whole_bend(a: Point, b: Point, c: Point, lot: Int, size: Int) -> Bool {
+  opaque
+  divides((b.price - a.price) * (c.price - b.price) * size, lot * slope_change(a, b, c))
+}
+
+pub spec fn is_whole_lot(drawing: Drawing, lot: Int, size: Int) -> Bool {
+  points = drawing.points
+  has_whole_slope(points[0], points[1], lot) and every i in 1..points.size - 1 {
+    has_whole_bend(points[i - 1], points[i], points[i + 1], lot, size)
+  }
 }
 
 // The lot can be far too large for an Int, since each segment may add a factor to it.
 pub fn smallest_lot(drawing: Drawing, contract_size: ContractSize) -> Integer {
-  claim result.value() >= 1
+  claim result.value() >= 1 and is_whole_lot(drawing, result.value(), contract_size)
+
+  // The lots that work are just the multiples of this one.
+  claim every other: Integer {
+    is_whole_lot(drawing, other.value(), contract_size) == divides(result.value(), other.value())
+  }
 
   points = drawing.points
   first = slope(points[0], points[1])
   var lot = make_whole(Integer.from_int(1), first.rise, first.width)
   for i in 1..points.size - 1 {
     invariant lot.value() >= 1
+    invariant every other: Integer {
+      divides(lot.value(), other.value())
+        == (has_whole_slope(points[0], points[1], other.value()) and every done in 1..i {
+          has_whole_bend(
+            points[done - 1],
+            points[done],
+            points[done + 1],
+            other.value(),
+            contract_size,
+          )
+        })
+    }
 
-    before = slope(points[i - 1], points[i])
-    after = slope(points[i], points[i + 1])
-    change = after.rise.mul(before.width).sub(before.rise.mul(after.width))
-    lot = make_whole(lot, change, before.width.mul(after.width).mul_int(contract_size))
+    (top, bottom) = contracts_at(points[i - 1], points[i], points[i + 1], contract_size)
+    lot = make_whole(lot, top, bottom)
   }
 
+  proof is_multiple(lot.value(), lot.value(), 1)
   lot
 }
 
-// Returns the smallest multiple of `lot` whose product with `top / bottom` is whole.
-fn make_whole(lot: Integer, top: Integer, bottom: Integer) -> Integer {
-  claim if lot.value() >= 1 and bottom.value() >= 1 { result.value() >= 1 }
+// Returns the change of slope at `b`, in contracts, as the top and the bottom of a fraction.
+fn contracts_at(a: Point, b: Point, c: Point, size: ContractSize) -> (Integer, Integer) {
+  proved require a.price < b.price < c.price
 
-  common = lot.mul(top).magnitude.gcd(bottom.magnitude).to_integer()
-  lot.mul(divide_exactly(bottom, common))
+  claim result.1.value() >= 1
+  claim every lot: Integer {
+    has_whole_bend(a, b, c, lot.value(), size)
+      == divides(result.1.value(), lot.value() * result.0.value())
+  }
+
+  (before, after) = (slope(a, b), slope(b, c))
+  top = after.rise.mul(before.width).sub(before.rise.mul(after.width))
+  bottom = before.width.mul(after.width).mul_int(size)
+  prove top.value() == slope_change(a, b, c)
+  prove bottom.value() == (b.price - a.price) * (c.price - b.price) * size
+  (top, bottom)
 }
 
 // Returns `lot` times the drawing, as the line that it starts on and its bends from the lowest up.
-pub fn scale(drawing: Drawing, lot: Integer) -> (Line, List<Bend>) {
-  proved require lot.value() >= 1
+pub fn scale(drawing: Drawing, lot: Integer, size: ProofOnly<ContractSize>) -> (Line, List<Bend>) {
+  proved require lot.value() >= 1, is_whole_lot(drawing, lot.value(), size)
 
   claim every price: FinalPrice {
     every end in 1..drawing.points.size {
@@ -65,6 +108,7 @@ pub fn scale(drawing: Drawing, lot: Integer) -> (Line, List<Bend>) {
     }
   }
 
+  claim every bend in result.1 { divides(size, bend.shares.value()) }
   claim every bend in result.1 { drawing.bends_at(bend.price) }
   claim every price: Price {
     if drawing.bends_at(price) {
@@ -76,6 +120,7 @@ pub fn scale(drawing: Drawing, lot: Integer) -> (Line, List<Bend>) {
   first = line_through(points[0], points[1], lot)
   var line = first, bends = List<Bend>()
   for i in 1..points.size - 1 {
+    invariant is_slope(line.shares.value(), points[i - 1], points[i], lot.value())
     invariant joins(line, points[i - 1], points[i], lot.value())
     invariant every price: FinalPrice {
       if i == 1 or points[i - 1].price * price.parts <= price.cents {
@@ -89,6 +134,7 @@ pub fn scale(drawing: Drawing, lot: Integer) -> (Line, List<Bend>) {
       }
     }
 
+    invariant every bend in bends { divides(size, bend.shares.value()) }
     invariant every bend in bends { drawing.bends_at(bend.price) }
     invariant every done in 1..i {
       if is_corner(points[done - 1], points[done], points[done + 1]) {
@@ -96,8 +142,25 @@ pub fn scale(drawing: Drawing, lot: Integer) -> (Line, List<Bend>) {
       }
     }
 
+    proof next_slope_is_whole(
+      points[i - 1],
+      points[i],
+      points[i + 1],
+      lot.value(),
+      size,
+      line.shares.value(),
+    )
     next = line_through(points[i], points[i + 1], lot)
     bend = Bend { price: points[i].price, shares: next.shares.sub(line.shares) }
+    proof bend_is_whole(
+      points[i - 1],
+      points[i],
+      points[i + 1],
+      lot.value(),
+      size,
+      line.shares.value(),
+      next.shares.value(),
+    )
     proof lines_meet(points[i - 1], points[i], points[i + 1], lot.value(), line, next, bend)
     prove every end in 1..=i { points[end].price <= bend.price }
     prove every price: FinalPrice {
@@ -121,6 +184,9 @@ spec fn joins(line: Line, a: Point, b: Point, lot: Int) -> Bool {
 }
 
 fn line_through(a: Point, b: Point, lot: Integer) -> Line {
+  proved require has_whole_slope(a, b, lot.value())
+
+  claim is_slope(result.shares.value(), a, b, lot.value())
   claim joins(result, a, b, lot.value())
   claim every price: FinalPrice { is_on_line(a, b, lot.value(), price, result.pays(price)) }
 

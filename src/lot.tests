@@ -46,7 +46,8 @@ test "the lot is the first that counting up from 1 finds" (sketch: Sketch) {
 }
 
 test "scaling leaves out a point that's in line with its neighbors" {
-  (line, bends) = scale(drawn([(10, 5), (20, 10), (30, 15), (40, 15)]), Integer.from_int(2))
+  (line, bends) =
+    scale(drawn([(10, 5), (20, 10), (30, 15), (40, 15)]), Integer.from_int(2), proof_only(1))
   expect (small(line.cash), small(line.shares)) == (0, 1)
   expect bends == [Bend { price: 30, shares: Integer.from_int(-1) }]
 }

@@ -1,8 +1,9 @@
 // Builds a drawn payoff from cash, shares and listed contracts.
 import big { Integer }
+import ./division { divide_exactly, divides }
 import ./drawing { Drawing }
 import ./line { Bend, Line, bends_pay }
-import ./lot { divide_exactly, scale, smallest_lot }
+import ./lot { scale, smallest_lot }
 import ./money { FinalPrice, Price }
 import ./position { Holding, Kind, pays }
 import ./quotes { Quotes }
@@ -29,7 +30,7 @@ pub fn find_match(drawing: Drawing, quotes: Quotes) -> Outcome {
   claim if result is :unlisted(prices) { not prices.is_empty() }
 
   lot = smallest_lot(drawing, quotes.contract_size)
-  (line, bends) = scale(drawing, lot)
+  (line, bends) = scale(drawing, lot, proof_only(quotes.contract_size))
   unlisted = bends.map(bend => bend.price).filter(price => not has_strike(quotes, price))
   if not unlisted.is_empty() { return :unlisted(unlisted) }
 
@@ -48,6 +49,7 @@ fn is_listed(quotes: Quotes, kind: Kind, strike: Price) -> Bool {
 
 fn choose_holdings(first_line: Line, bends: [Bend], quotes: Quotes) -> List<Holding> {
   proved require every bend in bends { has_strike(quotes, bend.price) }
+  proved require every bend in bends { divides(quotes.contract_size, bend.shares.value()) }
 
   claim every price: FinalPrice {
     pays(result, price) == first_line.pays(price) + bends_pay(bends, price)
@@ -82,7 +84,7 @@ fn choose_holdings(first_line: Line, bends: [Bend], quotes: Quotes) -> List<Hold
 // Returns calls and puts that make the bend, and the cash and shares that have to go with them. A
 // call pays the same as a put, plus the shares that it covers, less their price at the strike.
 fn make_bend(bend: Bend, shares_held: Integer, quotes: Quotes) -> (Holding, Holding, Line) {
-  proved require has_strike(quotes, bend.price)
+  proved require has_strike(quotes, bend.price), divides(quotes.contract_size, bend.shares.value())
 
   claim every price: FinalPrice {
     result.0.pays(price) + result.1.pays(price) + result.2.pays(price) == bend.pays(price)
