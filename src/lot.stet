@@ -9,8 +9,8 @@ import big { Integer }
 import ./division { divide_exactly, divides, is_multiple, make_whole, quotient_of }
 import ./drawing { Drawing, Point, is_corner, is_on_line }
 import ./line { Bend, Line, bends_pay }
-import ./money { FinalPrice, Price }
-import ./position { ContractSize }
+import ./money { FinalPrice, Price, exactly }
+import ./position { ContractSize, Holding, pays }
 
 // The segment between two points has a slope of `rise / width` shares.
 data Slope { rise: Integer, width: Integer }
@@ -45,6 +45,12 @@ pub spec fn is_whole_lot(drawing: Drawing, lot: Int, size: Int) -> Bool {
   }
 }
 
+pub spec fn has_one_size(position: [Holding], size: Int) -> Bool {
+  every holding in position {
+    if holding.asset is :option(contract) { contract.size == size }
+  }
+}
+
 // The lot can be far too large for an Int, since each segment may add a factor to it.
 pub fn smallest_lot(drawing: Drawing, contract_size: ContractSize) -> Integer {
   claim result.value() >= 1 and is_whole_lot(drawing, result.value(), contract_size)
@@ -52,6 +58,15 @@ pub fn smallest_lot(drawing: Drawing, contract_size: ContractSize) -> Integer {
   // The lots that work are just the multiples of this one.
   claim every other: Integer {
     is_whole_lot(drawing, other.value(), contract_size) == divides(result.value(), other.value())
+  }
+
+  // So no position of whole shares and contracts matches a smaller one.
+  claim every smaller: Integer {
+    every position: List<Holding> {
+      if 1 <= smaller.value() < result.value() and has_one_size(position, contract_size) {
+        not drawing.is_matched_by(position, smaller.value())
+      }
+    }
   }
 
   points = drawing.points
@@ -77,6 +92,17 @@ pub fn smallest_lot(drawing: Drawing, contract_size: ContractSize) -> Integer {
   }
 
   proof is_multiple(lot.value(), lot.value(), 1)
+  prove every smaller: Integer {
+    every position: List<Holding> {
+      if 1 <= smaller.value() < lot.value() and has_one_size(position, contract_size) {
+        not drawing.is_matched_by(position, smaller.value())
+      }
+    }
+  } by {
+    a_match_is_whole(drawing, position, smaller.value(), contract_size)
+    prove not divides(lot.value(), smaller.value())
+  }
+
   lot
 }
 

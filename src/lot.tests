@@ -45,6 +45,27 @@ test "the lot is the first that counting up from 1 finds" (sketch: Sketch) {
   expect small(smallest_lot(drawing, size)) == lot
 }
 
+// If the lot, the shares and the contracts had a common factor, dividing by it would give a smaller
+// match.
+test "a lot for wide segments has no factor to spare" (first: (u32, Int), rest: List<(u32, Int)>) {
+  size: ContractSize = each(1, 100, 1_000_003)
+  var points: List<(Int, Int)> = [(0, 0)]
+  for (width, payoff) in [first] + rest {
+    points.push((points[points.size - 1].0 + 1 + width, payoff))
+  }
+
+  lot = smallest_lot(drawn(points), size)
+  (line, bends) = scale(drawn(points), lot, proof_only(size))
+  var common = lot.magnitude.gcd(line.shares.magnitude)
+  for bend in bends {
+    contracts = bend.shares.div_rem_floor(Integer.from_int(size)) else panic("the size isn't 0")
+    expect contracts.remainder.is_zero()
+    common = common.gcd(contracts.quotient.magnitude)
+  }
+
+  expect common.to_u64() == 1
+}
+
 test "scaling leaves out a point that's in line with its neighbors" {
   (line, bends) =
     scale(drawn([(10, 5), (20, 10), (30, 15), (40, 15)]), Integer.from_int(2), proof_only(1))

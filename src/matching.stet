@@ -21,6 +21,18 @@ pub fn find_match(drawing: Drawing, quotes: Quotes) -> Outcome {
       and every holding in found.position { quotes.lists(holding.asset) }
   }
 
+  // No smaller lot can be matched, by any position at all that the quotes list.
+  claim if result is :matched(found) {
+    every lot: Integer {
+      every other: List<Holding> {
+        if 1 <= lot.value() < found.lot.value()
+            and every holding in other { quotes.lists(holding.asset) } {
+          not drawing.is_matched_by(other, lot.value())
+        }
+      }
+    }
+  }
+
   // Every bend that has no contract is named, and there's no other reason to refuse.
   claim every price: Price {
     (drawing.bends_at(price) and not has_strike(quotes, price))

@@ -1,4 +1,4 @@
-// Why a lot's slopes and bends come out whole.
+// Why a lot's slopes and bends come out whole, and why those of any match have to.
 part of lot
 
 // Whether `shares` is `lot` times the slope from `a` to `b`.
@@ -41,4 +41,92 @@ proof fn bend_is_whole(a: Point, b: Point, c: Point, lot: Int, size: Int, left: 
   prove right * right_width == lot * (c.payoff - b.payoff)
   prove lot * change == (right - left) * (left_width * right_width)
   division.cancels(size, right - left, left_width * right_width)
+}
+
+// How much more the position pays at one cent above `price` than at `price`.
+spec fn rise_at(position: [Holding], price: Price) -> Int {
+  pays(position, exactly(price + 1)) - pays(position, exactly(price))
+}
+
+// Any position's slope is whole at each cent, and only changes by whole contracts.
+proof fn a_match_is_whole(drawing: Drawing, position: [Holding], lot: Int, size: Int) {
+  require size >= 1, has_one_size(position, size)
+
+  claim if drawing.is_matched_by(position, lot) { is_whole_lot(drawing, lot, size) }
+
+  spec points = drawing.points
+  if drawing.is_matched_by(position, lot) {
+    rises_as_drawn(drawing, position, lot, 1)
+    is_multiple(
+      points[1].price - points[0].price,
+      lot * (points[1].payoff - points[0].payoff),
+      rise_at(position, points[0].price),
+    )
+    prove every i in 1..points.size - 1 {
+      has_whole_bend(points[i - 1], points[i], points[i + 1], lot, size)
+    } by {
+      rises_as_drawn(drawing, position, lot, i)
+      rises_as_drawn(drawing, position, lot, i + 1)
+      changes_by_contracts(position, size, points[i - 1].price, points[i].price)
+      bend_is_whole(
+        points[i - 1],
+        points[i],
+        points[i + 1],
+        lot,
+        size,
+        rise_at(position, points[i - 1].price),
+        rise_at(position, points[i].price),
+      )
+    }
+  }
+}
+
+proof fn rises_as_drawn(drawing: Drawing, position: [Holding], lot: Int, end: Int) {
+  require drawing.is_matched_by(position, lot), 1 <= end < drawing.points.size
+
+  spec a = drawing.points[end - 1]
+  spec b = drawing.points[end]
+  claim is_slope(rise_at(position, a.price), a, b, lot)
+
+  prove drawing.is_met(end, lot, exactly(a.price), pays(position, exactly(a.price)))
+  prove drawing.is_met(end, lot, exactly(a.price + 1), pays(position, exactly(a.price + 1)))
+  prove is_on_line(a, b, lot, exactly(a.price), pays(position, exactly(a.price)))
+  prove is_on_line(a, b, lot, exactly(a.price + 1), pays(position, exactly(a.price + 1)))
+}
+
+// How many of a holding's contracts have a strike above `low`, and no higher than `high`.
+spec fn contracts_between(holding: Holding, low: Price, high: Price) -> Int {
+  if holding.asset is :option(contract) and low < contract.strike <= high {
+    holding.quantity.value()
+  } else {
+    0
+  }
+}
+
+proof fn changes_by_contracts(position: [Holding], size: Int, low: Price, high: Price) {
+  require size >= 1, has_one_size(position, size), low <= high
+  decreases position.size
+
+  claim divides(size, rise_at(position, high) - rise_at(position, low))
+
+  spec change = rise_at(position, high) - rise_at(position, low)
+  if position.last() is some(last) {
+    spec rest = position[..position.size - 1]
+    spec rest_change = rise_at(rest, high) - rise_at(rest, low)
+    changes_by_contracts(rest, size, low, high)
+    holding_changes_by_contracts(last, size, low, high)
+    prove change == rest_change + contracts_between(last, low, high) * size
+    is_multiple(size, change, quotient_of(size, rest_change) + contracts_between(last, low, high))
+  } else {
+    is_multiple(size, change, 0)
+  }
+}
+
+proof fn holding_changes_by_contracts(holding: Holding, size: Int, low: Price, high: Price) {
+  require low <= high, if holding.asset is :option(contract) { contract.size == size }
+
+  claim holding.pays(exactly(high + 1)) - holding.pays(exactly(high))
+    == holding.pays(exactly(low + 1))
+      - holding.pays(exactly(low))
+      + contracts_between(holding, low, high) * size
 }
