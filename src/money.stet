@@ -15,12 +15,46 @@ pub spec fn exactly(cents: Int) -> FinalPrice {
   FinalPrice { cents, parts: 1 }
 }
 
+// The words for an amount: its sign, its whole dollars, and two digits for the cents left over.
+pub spec fn in_dollars(cents: Int) -> [u8] {
+  opaque
+  amount = cents.abs()
+  sign = if cents < 0 { "-$" } else { "$" }
+  sign.bytes
+    + decimal_with_commas(amount / 100)
+    + "."
+    + decimal(amount / 10 % 10)
+    + decimal(amount % 10)
+}
+
+// Writes a number as in "1,234".
+pub fn with_commas(number: Integer) -> Text {
+  claim result == decimal_with_commas(number.value())
+
+  number.decimal().with_commas()
+}
+
 // Writes cents as in "-$1,234.50".
 pub fn dollars(cents: Integer) -> Text {
+  claim result == in_dollars(cents.value())
+
   digits = cents.abs().decimal().pad_start(3, '0')
   point = digits.size - 2
+  spec amount = cents.value().abs()
+  proof last_two_digits(amount)
+  prove digits == decimal(amount / 100) + decimal(amount / 10 % 10) + decimal(amount % 10)
+  prove digits[..point] == decimal(amount / 100)
+  prove digits[point..] == decimal(amount / 10 % 10) + decimal(amount % 10)
   sign = if cents.negative { "-" } else { "" }
   "{sign}${digits[..point].with_commas()}.{digits[point..]}"
+}
+
+proof fn last_two_digits(amount: Int) {
+  require amount >= 0
+
+  claim decimal(amount).pad_start(3, '0')
+    == decimal(amount / 100) + decimal(amount / 10 % 10) + decimal(amount % 10)
+  claim decimal(amount / 10 % 10).size == 1 and decimal(amount % 10).size == 1
 }
 
 expect dollars(Integer.from_int(0)) == "$0.00"

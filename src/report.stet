@@ -5,13 +5,13 @@ import ./break_even { BreakEven, break_evens }
 import ./curve { Piece, trace_payoff }
 import ./loss { is_bottomless, worst_loss }
 import ./matching { Match }
-import ./money { Price, dollars }
+import ./money { Price, dollars, with_commas }
 import ./position { Holding }
 import ./quotes { Quotes }
 import ./twins { Named, group_twins }
 
 pub fn describe_match(found: Match, quotes: Quotes) -> Text {
-  var text = "Smallest whole lot: {found.lot.decimal().with_commas()}\n"
+  var text = "Smallest whole lot: {with_commas(found.lot)}\n"
   text += "Shares per contract: {quotes.contract_size.with_commas()}\n\n"
   text += trade_table(found.position, quotes) + "\n"
   text += payoff_table(trace_payoff(found.position)) + "\n"
@@ -79,7 +79,7 @@ fn trade_table(position: [Holding], quotes: Quotes) -> Text {
 
 fn trade_text(holding: Holding) -> Text {
   is_sale = holding.quantity.sign() < 0
-  count = holding.quantity.abs().decimal().with_commas()
+  count = with_commas(holding.quantity.abs())
   plural = if count == "1" { "" } else { "s" }
   match holding.asset {
     :cash => "{if is_sale { "borrow" } else { "hold" }} {dollars(holding.quantity.abs())} in cash"
