@@ -21,6 +21,11 @@ pub fn worst_loss(position: [Holding], cost: Integer) -> WorstLoss {
       and loss(position, cost, exactly(worst_price)) == amount.value()
   }
 
+  // No lower price loses as much.
+  claim if result is :limited(amount, worst_price) {
+    is_first_at(position, cost, amount, worst_price)
+  }
+
   // A loss is called unlimited exactly when it passes every limit.
   claim (result is :unlimited) == is_bottomless(position, cost)
 
@@ -29,6 +34,8 @@ pub fn worst_loss(position: [Holding], cost: Integer) -> WorstLoss {
   for at, piece in pieces {
     invariant lowest.value() == pays(position, exactly(worst_price))
     invariant every done in pieces[..at] { stays_above(done, lowest.value()) }
+    invariant every done in pieces[..at] { is_higher_before(done, lowest.value(), worst_price) }
+    invariant if at < pieces.size { worst_price <= pieces[at].from }
 
     price = low_point(piece) else {
       proof falls_for_ever(position, cost, piece)
@@ -36,10 +43,23 @@ pub fn worst_loss(position: [Holding], cost: Integer) -> WorstLoss {
     }
 
     payoff = piece.line.at(price)
+    prove every done in pieces[..at] {
+      if payoff.value() < lowest.value() { is_higher_before(done, payoff.value(), price) }
+    }
+
+    prove is_higher_before(piece, lowest.value(), worst_price)
     if payoff.compare(lowest) < 0 { (lowest, worst_price) = (payoff, price) }
   }
 
   prove every price: FinalPrice { lowest.value() * price.parts <= pays(position, price) } by {
+    is_covered(pieces, price)
+  }
+
+  prove every price: FinalPrice {
+    if price.cents < worst_price * price.parts {
+      lowest.value() * price.parts < pays(position, price)
+    }
+  } by {
     is_covered(pieces, price)
   }
 
@@ -54,6 +74,22 @@ pub spec fn is_bottomless(position: [Holding], cost: Integer) -> Bool {
   }
 }
 
+pub spec fn is_first_at(position: [Holding], cost: Integer, amount: Integer, first: Price) -> Bool {
+  every price: FinalPrice {
+    if price.cents < first * price.parts {
+      loss(position, cost, price) < amount.value() * price.parts
+    }
+  }
+}
+
+spec fn is_higher_before(piece: Piece, floor: Int, first: Price) -> Bool {
+  every price: FinalPrice {
+    if piece.covers(price) and price.cents < first * price.parts {
+      floor * price.parts < piece.line.pays(price)
+    }
+  }
+}
+
 spec fn stays_above(piece: Piece, floor: Int) -> Bool {
   every price: FinalPrice {
     if piece.covers(price) { floor * price.parts <= piece.line.pays(price) }
@@ -64,6 +100,9 @@ spec fn stays_above(piece: Piece, floor: Int) -> Bool {
 fn low_point(piece: Piece) -> Price? {
   claim (result is none) == (piece.to is none and piece.line.shares.value() < 0)
   claim if result is some(price) { stays_above(piece, piece.line.pays(exactly(price))) }
+  claim if result is some(price) {
+    is_higher_before(piece, piece.line.pays(exactly(price)), price)
+  }
 
   if piece.line.shares.sign() < 0 { piece.to } else { piece.from }
 }

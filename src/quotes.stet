@@ -14,6 +14,19 @@ pub fn Quotes.contract(self, kind: Kind, strike: Price) -> Asset {
 
 // Returns none if the asset isn't listed. A cent always costs a cent.
 pub fn Quotes.find(self, asset: Asset) -> Quote? {
+  claim if asset is :cash { result == Quote { bid: 1, ask: 1 } }
+  claim if asset is :share { result == @share }
+
+  // A contract is only quoted by the row with its own kind and strike, and at the quotes' size.
+  claim if asset is :option(contract) {
+    every quote: Quote {
+      (result == quote)
+        == (contract.size == @contract_size and any (kind, strike), listed in @options {
+          kind == contract.kind and strike == contract.strike and listed == quote
+        })
+    }
+  }
+
   match asset {
     :cash => Quote { bid: 1, ask: 1 }
     :share => @share
@@ -23,7 +36,14 @@ pub fn Quotes.find(self, asset: Asset) -> Quote? {
   }
 }
 
-pub fn Quotes.lists(self, asset: Asset) -> Bool { @find(asset) is not none }
+pub fn Quotes.lists(self, asset: Asset) -> Bool {
+  claim result
+    == if asset is :option(contract) {
+      contract.size == @contract_size and @options.has((contract.kind, contract.strike))
+    }
+
+  @find(asset) is not none
+}
 
 pub spec fn Quotes.charge(self, holding: Holding) -> Int {
   quote = @find(holding.asset) else return 0
