@@ -5,10 +5,13 @@ import ./break_even { BreakEven, break_evens }
 import ./curve { Piece, trace_payoff }
 import ./loss { is_bottomless, worst_loss }
 import ./matching { Match }
-import ./money { Price, dollars, with_commas }
+import ./money { Price, dollars, in_dollars, with_commas }
 import ./position { Holding }
 import ./quotes { Quotes }
 import ./twins { Named, group_twins }
+import ./wording {
+  break_even_words, limited_loss_words, risk_lines, says_break_evens, says_risk, says_worst_loss,
+}
 
 pub fn describe_match(found: Match, quotes: Quotes) -> Text {
   var text = "Smallest whole lot: {with_commas(found.lot)}\n"
@@ -65,7 +68,11 @@ fn cash_difference(named: Named, earlier: Named) -> Text {
   "{quoted(named)} always pays exactly {amount} than {quoted(earlier)}."
 }
 
-fn price_text(price: Price) -> Text { dollars(Integer.from_int(price)) }
+fn price_text(price: Price) -> Text {
+  claim result == in_dollars(price)
+
+  dollars(Integer.from_int(price))
+}
 
 fn trade_table(position: [Holding], quotes: Quotes) -> Text {
   if position.is_empty() { return "There's nothing to trade.\n" }
@@ -109,18 +116,33 @@ fn slope_text(piece: Piece) -> Text {
 }
 
 fn cost_and_risk(position: [Holding], quotes: Quotes) -> Text {
+  claim says_risk(result, position, quotes)
+
   cost = quotes.total_cost(position)
-  evens = break_evens(position, cost).map(found => break_even_text(found))
+  (evens, worst) = (break_evens_text(position, cost), worst_loss_text(position, cost))
   var text = "Cost: {dollars(cost)}{if cost.sign() < 0 { " (you're paid this)" } else { "" }}\n"
-  text += "Breaks even: {if evens.is_empty() { "never" } else { evens.join(" and ") }}\n"
-  text + "Worst loss: {worst_loss_text(position, cost)}\n"
+  text += "Breaks even: {evens}\nWorst loss: {worst}\n"
+  prove text == risk_lines(cost.value(), evens, worst)
+  text
+}
+
+fn break_evens_text(position: [Holding], cost: Integer) -> Text {
+  claim says_break_evens(result, position, cost)
+
+  found = break_evens(position, cost)
+  if found.is_empty() { "never" } else { found.map(each => break_even_text(each)).join(" and ") }
 }
 
 fn break_even_text(found: BreakEven) -> Text {
+  proved require found.is_well_formed()
+
+  claim result == break_even_words(found)
+
   match found {
     :crossing(top, bottom) => {
       nearest = top.div_rounded(bottom, :half_up) else panic("a level line doesn't cross")
-      if nearest.mul(bottom) == top {
+      proof rounds_to_nearest(top.value().abs(), bottom.value().abs(), nearest.value())
+      if nearest.mul(bottom).compare(top) == 0 {
         "at {dollars(nearest)}"
       } else {
         "at about {dollars(nearest)}"
@@ -136,6 +158,7 @@ fn break_even_text(found: BreakEven) -> Text {
 fn worst_loss_text(position: [Holding], cost: Integer) -> Text {
   // An unlimited loss is always called unlimited.
   claim if is_bottomless(position, cost) { result == "unlimited" }
+  claim says_worst_loss(result, position, cost)
 
   match worst_loss(position, cost) {
     :unlimited => "unlimited"
@@ -143,4 +166,11 @@ fn worst_loss_text(position: [Holding], cost: Integer) -> Text {
     :limited(amount, _) if amount.sign() < 0 => "none (it gains at least {dollars(amount.neg())})"
     :limited(amount, price) => "{dollars(amount)}, reached at {price_text(price)}"
   }
+}
+
+proof fn rounds_to_nearest(cents: Int, parts: Int, nearest: Int) {
+  require cents >= 0, parts >= 1, -parts < 2 * (nearest * parts - cents) <= parts
+
+  claim nearest == (2 * cents + parts) / (2 * parts)
+  claim (nearest * parts == cents) == (cents % parts == 0)
 }
