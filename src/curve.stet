@@ -31,6 +31,10 @@ pub spec fn is_chain(pieces: [Piece], end: Price?) -> Bool {
     }
 }
 
+pub spec fn is_payoff_of(pieces: [Piece], position: [Holding]) -> Bool {
+  is_chain(pieces, none) and every piece in pieces { piece.follows(position) }
+}
+
 // Returns the position's payoff, in as few pieces as possible.
 pub fn trace_payoff(position: [Holding]) -> List<Piece> {
   claim is_chain(result, none)

@@ -1,6 +1,6 @@
 // The most that a position can lose.
 import big { Integer }
-import ./curve { Piece, is_covered }
+import ./curve { Piece, is_covered, is_payoff_of }
 import ./money { FinalPrice, Price, exactly }
 import ./position { Holding, pays }
 
@@ -74,6 +74,12 @@ pub spec fn is_bottomless(position: [Holding], cost: Integer) -> Bool {
   }
 }
 
+// What a position cost makes no difference to this.
+pub spec fn has_unlimited_loss(position: [Holding]) -> Bool {
+  opaque
+  any cost: Integer { is_bottomless(position, cost) }
+}
+
 pub spec fn is_first_at(position: [Holding], cost: Integer, amount: Integer, first: Price) -> Bool {
   every price: FinalPrice {
     if price.cents < first * price.parts {
@@ -125,4 +131,49 @@ proof fn has_limit(position: [Holding], cost: Integer, limit: Limit) {
   require every price: FinalPrice { loss(position, cost, price) <= limit.cents * price.parts }
 
   claim not is_bottomless(position, cost)
+}
+
+// The slope of the last piece is all that decides whether a loss is unlimited.
+pub proof fn last_piece_decides(pieces: [Piece], position: [Holding]) {
+  require is_payoff_of(pieces, position)
+
+  claim has_unlimited_loss(position) == (pieces[pieces.size - 1].line.shares.value() < 0)
+
+  spec last = pieces[pieces.size - 1]
+  if last.line.shares.value() < 0 {
+    falls_for_ever(position, last.line.cash, last)
+  } else {
+    spec floor = floor_of(pieces)
+    prove every piece in pieces { stays_above(piece, floor) } by {
+      stays_above_its_ends(piece, floor)
+    }
+
+    prove every price: FinalPrice { floor * price.parts <= pays(position, price) } by {
+      is_covered(pieces, price)
+    }
+
+    prove every cost: Integer { not is_bottomless(position, cost) } by {
+      has_limit(position, cost, Limit { cents: cost.value() - floor })
+    }
+  }
+}
+
+spec fn lower_end(piece: Piece) -> Int {
+  min(piece.line.pays(exactly(piece.from)), piece.line.pays(exactly(piece.to else piece.from)))
+}
+
+spec fn floor_of(pieces: [Piece]) -> Int {
+  claim every piece in pieces { result <= lower_end(piece) }
+
+  last = pieces.last() else return 0
+  min(floor_of(pieces[..pieces.size - 1]), lower_end(last))
+}
+
+proof fn stays_above_its_ends(piece: Piece, floor: Int) {
+  require floor <= lower_end(piece), piece.to is not none or piece.line.shares.value() >= 0
+
+  claim stays_above(piece, floor)
+
+  spec end = if piece.line.shares.value() < 0 { piece.to else piece.from } else { piece.from }
+  prove stays_above(piece, piece.line.pays(exactly(end)))
 }

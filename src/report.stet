@@ -2,15 +2,16 @@
 import big { Integer }
 import unicode
 import ./break_even { BreakEven, break_evens }
-import ./curve { Piece, trace_payoff }
-import ./loss { is_bottomless, worst_loss }
+import ./curve { Piece, is_payoff_of, trace_payoff }
+import ./loss { has_unlimited_loss, is_bottomless, last_piece_decides, worst_loss }
 import ./matching { Match }
-import ./money { Price, dollars, in_dollars, with_commas }
-import ./position { Holding }
+import ./money { Price, dollars, exactly, in_dollars, with_commas }
+import ./position { Holding, pays }
 import ./quotes { Quotes }
 import ./twins { Named, group_twins }
 import ./wording {
-  break_even_words, limited_loss_words, risk_lines, says_break_evens, says_risk, says_worst_loss,
+  are_payoff_rows, is_payoff_row, is_table, says_payoff, slope_words, break_even_words,
+  limited_loss_words, risk_lines, says_break_evens, says_risk, says_worst_loss,
 }
 
 pub fn describe_match(found: Match, quotes: Quotes) -> Text {
@@ -99,15 +100,62 @@ fn trade_text(holding: Holding) -> Text {
 }
 
 fn payoff_table(pieces: [Piece]) -> Text {
-  var rows: List<List<Text>> = [["Final price", "Pays", "From there up"]]
-  for piece in pieces {
-    rows.push([price_text(piece.from), dollars(piece.line.at(piece.from)), slope_text(piece)])
+  claim every position: List<Holding> {
+    if is_payoff_of(pieces, position) { says_payoff(result, position) }
   }
 
-  unicode.format_table(rows, [:right, :right, :left])
+  rows = payoff_rows(pieces)
+  text = unicode.format_table(rows, [:right, :right, :left])
+  prove is_table(text, rows, [:right, :right, :left])
+  text
+}
+
+fn payoff_rows(pieces: [Piece]) -> List<List<Text>> {
+  claim every position: List<Holding> {
+    if is_payoff_of(pieces, position) { are_payoff_rows(result, pieces, position) }
+  }
+
+  // An unlimited loss is always called unlimited, even when there are no quotes.
+  claim every position: List<Holding> {
+    if is_payoff_of(pieces, position) and has_unlimited_loss(position) {
+      result[pieces.size][2].ends_with("an unlimited loss")
+    }
+  }
+
+  var rows: List<List<Text>> = [["Final price", "Pays", "From there up"]]
+  for at, piece in pieces {
+    invariant rows.size == at + 1 and rows[0] == ["Final price", "Pays", "From there up"]
+    invariant every position: List<Holding> {
+      if is_payoff_of(pieces, position) {
+        every done in 0..at { is_payoff_row(rows[done + 1], pieces[done], position) }
+      }
+    }
+
+    row: List<Text> = [
+      price_text(piece.from),
+      dollars(piece.line.at(piece.from)),
+      slope_text(piece),
+    ]
+    prove every position: List<Holding> {
+      if is_payoff_of(pieces, position) { is_payoff_row(row, piece, position) }
+    } by {
+      last_piece_decides(pieces, position)
+      prove piece.covers(exactly(piece.from)) and piece.covers(exactly(piece.from + 1))
+      prove pays(position, exactly(piece.from + 1)) - pays(position, exactly(piece.from))
+        == piece.line.shares.value()
+      prove (piece.to is none) == (at == pieces.size - 1)
+    }
+
+    rows.push(row)
+  }
+
+  rows
 }
 
 fn slope_text(piece: Piece) -> Text {
+  claim result
+    == slope_words(piece.line.shares.value(), piece.to is none and piece.line.shares.value() < 0)
+
   slope = piece.line.shares
   if slope.is_zero() { return "stays level" }
   rate = "{dollars(slope.abs().mul_int(100))} per $1"

@@ -1,6 +1,6 @@
 // Finds the positions that pay exactly the same, whatever they're called or made of.
 import big { Integer }
-import ./curve { Piece, is_chain, is_covered, trace_payoff }
+import ./curve { Piece, is_covered, is_payoff_of, trace_payoff }
 import ./money { FinalPrice, Price, exactly }
 import ./position { Holding, pays }
 
@@ -14,10 +14,6 @@ pub type Named {
 pub fn Named.new(name: Str, take position: List<Holding>) -> Named {
   payoff = trace_payoff(position)
   Named { name, position, payoff }
-}
-
-pub spec fn is_payoff_of(pieces: [Piece], position: [Holding]) -> Bool {
-  is_chain(pieces, none) and every piece in pieces { piece.follows(position) }
 }
 
 pub spec fn pay_the_same(a: [Holding], b: [Holding]) -> Bool {

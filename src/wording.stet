@@ -3,10 +3,12 @@
 // Each figure is described here by what it means for the position, and not by the code that finds
 // it.
 import big { Integer }
+import unicode
 import ./break_even { BreakEven, is_among, is_rising }
-import ./loss { is_bottomless, is_first_at, loss }
+import ./curve { Piece, is_payoff_of }
+import ./loss { has_unlimited_loss, is_bottomless, is_first_at, loss }
 import ./money { FinalPrice, Price, exactly, in_dollars }
-import ./position { Holding }
+import ./position { Holding, pays }
 import ./quotes { Quotes }
 
 // The lines "Cost", "Breaks even" and "Worst loss", which all go by the same cost.
@@ -93,4 +95,49 @@ pub spec fn crossing_words(cents: Int, parts: Int) -> [u8] {
   if parts <= 0 { return "" }
   (if cents % parts == 0 { "at " } else { "at about " })
     + in_dollars((2 * cents + parts) / (2 * parts))
+}
+
+// The proofs stop at a table's cells, since the library that lines them up has no claims.
+pub spec fn is_table(text: Text, rows: List<List<Text>>, alignments: List<unicode.Align>) -> Bool {
+  opaque
+  unicode.format_table(rows, alignments) returns _
+    and unicode.format_table(rows, alignments) == text
+}
+
+// A table with a row for a price of 0, and for each price at which the position's payoff bends.
+pub spec fn says_payoff(text: Text, position: [Holding]) -> Bool {
+  opaque
+  any pieces: List<Piece> {
+    any rows: List<List<Text>> {
+      is_payoff_of(pieces, position)
+        and are_payoff_rows(rows, pieces, position)
+        and is_table(text, rows, [:right, :right, :left])
+    }
+  }
+}
+
+pub spec fn are_payoff_rows(rows: [List<Text>], pieces: [Piece], position: [Holding]) -> Bool {
+  rows.size == pieces.size + 1
+    and rows[0] == ["Final price", "Pays", "From there up"]
+    and every at, piece in pieces { is_payoff_row(rows[at + 1], piece, position) }
+}
+
+pub spec fn is_payoff_row(row: [Text], piece: Piece, position: [Holding]) -> Bool {
+  opaque
+  payoff = pays(position, exactly(piece.from))
+  slope = pays(position, exactly(piece.from + 1)) - payoff
+  row.size == 3
+    and row[0] == in_dollars(piece.from)
+    and row[1] == in_dollars(payoff)
+    and row[2] == slope_words(slope, piece.to is none and has_unlimited_loss(position))
+}
+
+pub spec fn slope_words(slope: Int, is_unlimited: Bool) -> [u8] {
+  words: [u8] = if slope == 0 {
+    "stays level"
+  } else {
+    (if slope > 0 { "rises " } else { "falls " }) + in_dollars(100 * slope.abs()) + " per $1"
+  }
+
+  if is_unlimited { words + ", an unlimited loss" } else { words }
 }
