@@ -10,21 +10,29 @@ import ./position { Holding, pays }
 import ./quotes { Quotes }
 import ./twins { Named, group_twins }
 import ./wording {
-  are_payoff_rows, is_payoff_row, is_table, says_payoff, slope_words, break_even_words,
-  limited_loss_words, risk_lines, says_break_evens, says_risk, says_worst_loss,
+  is_trade_row, lot_lines, says_match, says_trades, trade_words, unlisted_words, are_payoff_rows,
+  is_payoff_row, is_table, says_payoff, slope_words, break_even_words, limited_loss_words,
+  risk_lines, says_break_evens, says_risk, says_worst_loss,
 }
 
 pub fn describe_match(found: Match, quotes: Quotes) -> Text {
+  claim says_match(result, found, quotes)
+
   var text = "Smallest whole lot: {with_commas(found.lot)}\n"
   text += "Shares per contract: {quotes.contract_size.with_commas()}\n\n"
+  prove text == lot_lines(found.lot.value(), quotes.contract_size)
   text += trade_table(found.position, quotes) + "\n"
   text += payoff_table(trace_payoff(found.position)) + "\n"
   text + cost_and_risk(found.position, quotes)
 }
 
 pub fn describe_unlisted(prices: [Price]) -> Text {
+  claim result == unlisted_words(prices)
+
   var text = "No match.\n"
-  for price in prices {
+  for at, price in prices {
+    invariant text == unlisted_words(prices[..at])
+
     text += "The payoff bends at {price_text(price)}, where no contract is listed.\n"
   }
 
@@ -76,21 +84,31 @@ fn price_text(price: Price) -> Text {
 }
 
 fn trade_table(position: [Holding], quotes: Quotes) -> Text {
+  claim says_trades(result, position, quotes)
+
   if position.is_empty() { return "There's nothing to trade.\n" }
   var rows: List<List<Text>> = [["Trade", "Cost"]]
-  for holding in position {
+  for at, holding in position {
+    invariant rows.size == at + 1 and rows[0] == ["Trade", "Cost"]
+    invariant every done in 0..at { is_trade_row(rows[done + 1], position[done], quotes) }
+
     rows.push([trade_text(holding), dollars(quotes.cost_of(holding))])
   }
 
-  unicode.format_table(rows, [:left, :right])
+  text = unicode.format_table(rows, [:left, :right])
+  prove is_table(text, rows, [:left, :right])
+  text
 }
 
 fn trade_text(holding: Holding) -> Text {
+  claim result == trade_words(holding)
+
   is_sale = holding.quantity.sign() < 0
-  count = with_commas(holding.quantity.abs())
-  plural = if count == "1" { "" } else { "s" }
+  amount = holding.quantity.abs()
+  count = with_commas(amount)
+  plural = if amount.to_int() == 1 { "" } else { "s" }
   match holding.asset {
-    :cash => "{if is_sale { "borrow" } else { "hold" }} {dollars(holding.quantity.abs())} in cash"
+    :cash => "{if is_sale { "borrow" } else { "hold" }} {dollars(amount)} in cash"
     :share => "{if is_sale { "sell short" } else { "buy" }} {count} share{plural}"
     :option(contract) => {
       verb = if is_sale { "sell" } else { "buy" }

@@ -7,6 +7,7 @@ import unicode
 import ./break_even { BreakEven, is_among, is_rising }
 import ./curve { Piece, is_payoff_of }
 import ./loss { has_unlimited_loss, is_bottomless, is_first_at, loss }
+import ./matching { Match }
 import ./money { FinalPrice, Price, exactly, in_dollars }
 import ./position { Holding, pays }
 import ./quotes { Quotes }
@@ -140,4 +141,77 @@ pub spec fn slope_words(slope: Int, is_unlimited: Bool) -> [u8] {
   }
 
   if is_unlimited { words + ", an unlimited loss" } else { words }
+}
+
+// All that build prints for a match. Every figure is for the one position whose trades are listed.
+pub spec fn says_match(text: [u8], found: Match, quotes: Quotes) -> Bool {
+  opaque
+  any trades: Text {
+    any payoff: Text {
+      any risk: Text {
+        says_trades(trades, found.position, quotes)
+          and says_payoff(payoff, found.position)
+          and says_risk(risk, found.position, quotes)
+          and text
+            == lot_lines(found.lot.value(), quotes.contract_size)
+              + trades
+              + "\n"
+              + payoff
+              + "\n"
+              + risk
+      }
+    }
+  }
+}
+
+pub spec fn lot_lines(lot: Int, contract_size: Int) -> [u8] {
+  "Smallest whole lot: "
+    + decimal_with_commas(lot)
+    + "\nShares per contract: "
+    + decimal_with_commas(contract_size)
+    + "\n\n"
+}
+
+pub spec fn says_trades(text: Text, position: [Holding], quotes: Quotes) -> Bool {
+  opaque
+  if position.is_empty() { return text == "There's nothing to trade.\n" }
+  any rows: List<List<Text>> {
+    rows.size == position.size + 1
+      and rows[0] == ["Trade", "Cost"]
+      and (every at, holding in position { is_trade_row(rows[at + 1], holding, quotes) })
+      and is_table(text, rows, [:left, :right])
+  }
+}
+
+pub spec fn is_trade_row(row: [Text], holding: Holding, quotes: Quotes) -> Bool {
+  opaque
+  row.size == 2 and row[0] == trade_words(holding) and row[1] == in_dollars(quotes.charge(holding))
+}
+
+pub spec fn trade_words(holding: Holding) -> [u8] {
+  opaque
+  quantity = holding.quantity.value()
+  match holding.asset {
+    :cash if quantity >= 0 => "hold " + in_dollars(quantity) + " in cash"
+    :cash => "borrow " + in_dollars(-quantity) + " in cash"
+    :share if quantity >= 0 => "buy " + counted(quantity, "share")
+    :share => "sell short " + counted(-quantity, "share")
+    :option(contract) => {
+      noun = if contract.kind is :call { "call" } else { "put" }
+      (if quantity >= 0 { "buy " } else { "sell " })
+        + counted(quantity.abs(), noun)
+        + " at "
+        + in_dollars(contract.strike)
+    }
+  }
+}
+
+spec fn counted(count: Int, noun: [u8]) -> [u8] {
+  decimal_with_commas(count) + " " + noun + if count == 1 { "" } else { "s" }
+}
+
+pub spec fn unlisted_words(prices: [Price]) -> [u8] {
+  "No match.\n" + prices.flat_map(
+    price => "The payoff bends at " + in_dollars(price) + ", where no contract is listed.\n"
+  )
 }
