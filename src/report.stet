@@ -8,30 +8,26 @@ import ./matching { Match }
 import ./money { Price, dollars, exactly, in_dollars, with_commas }
 import ./position { Holding, pays }
 import ./quotes { Quotes }
-import ./twins { Named, group_twins }
-import ./wording {
-  is_trade_row, lot_lines, says_match, says_trades, trade_words, unlisted_words, are_payoff_rows,
-  is_payoff_row, is_table, says_payoff, slope_words, break_even_words, limited_loss_words,
-  risk_lines, says_break_evens, says_risk, says_worst_loss,
-}
+import ./twins { CashGap, Named, find_cash_gaps, group_twins, is_gap_of }
+import ./wording
 
 pub fn describe_match(found: Match, quotes: Quotes) -> Text {
-  claim says_match(result, found, quotes)
+  claim wording.says_match(result, found, quotes)
 
   var text = "Smallest whole lot: {with_commas(found.lot)}\n"
   text += "Shares per contract: {quotes.contract_size.with_commas()}\n\n"
-  prove text == lot_lines(found.lot.value(), quotes.contract_size)
+  prove text == wording.lot_lines(found.lot.value(), quotes.contract_size)
   text += trade_table(found.position, quotes) + "\n"
   text += payoff_table(trace_payoff(found.position)) + "\n"
   text + cost_and_risk(found.position, quotes)
 }
 
 pub fn describe_unlisted(prices: [Price]) -> Text {
-  claim result == unlisted_words(prices)
+  claim result == wording.unlisted_words(prices)
 
   var text = "No match.\n"
   for at, price in prices {
-    invariant text == unlisted_words(prices[..at])
+    invariant text == wording.unlisted_words(prices[..at])
 
     text += "The payoff bends at {price_text(price)}, where no contract is listed.\n"
   }
@@ -40,16 +36,13 @@ pub fn describe_unlisted(prices: [Price]) -> Text {
 }
 
 pub fn describe_positions(positions: [Named], quotes: Quotes?) -> Text {
-  var sections = List<Text>(), first_with_shape = Map<List<Piece>, Named>()
-  for payoff, group in group_twins(positions) {
-    var text = "{verdict(group)}\n"
-    shape = group[0].shape()
-    if first_with_shape.get(shape) is some(earlier) {
-      text += "{cash_difference(group[0], earlier)}\n"
-    } else {
-      first_with_shape[shape] = group[0]
-    }
-
+  groups = group_twins(positions)
+  leaders = groups.map((_, group) => group[0])
+  gaps = find_cash_gaps(leaders)
+  var sections = List<Text>()
+  for payoff, group in groups {
+    at = sections.size
+    var text = "{verdict(group)}\n{cash_gap_line(gaps[at], leaders, at)}"
     text += "\n{payoff_table(payoff)}"
     if quotes is some(listed) {
       for named in group {
@@ -63,7 +56,11 @@ pub fn describe_positions(positions: [Named], quotes: Quotes?) -> Text {
   sections.join("\n")
 }
 
-fn quoted(named: Named) -> Text { "\"{named.name}\"" }
+fn quoted(named: Named) -> Text {
+  claim result == wording.in_quotes(named)
+
+  "\"{named.name}\""
+}
 
 fn verdict(group: [Named]) -> Text {
   names = group.map(named => quoted(named)).join(" and ")
@@ -71,10 +68,14 @@ fn verdict(group: [Named]) -> Text {
   "{names} pay exactly the same at every final price."
 }
 
-fn cash_difference(named: Named, earlier: Named) -> Text {
-  extra = named.base().sub(earlier.base())
+fn cash_gap_line(gap: CashGap?, positions: [Named], at: Int) -> Text {
+  claim if is_gap_of(gap, positions, at) { wording.says_cash_gap(result, positions, at) }
+
+  CashGap { earlier, extra } = gap else return ""
   amount = "{dollars(extra.abs())} {if extra.sign() < 0 { "less" } else { "more" }}"
-  "{quoted(named)} always pays exactly {amount} than {quoted(earlier)}."
+  text = "{quoted(positions[at])} always pays exactly {amount} than {quoted(positions[earlier])}.\n"
+  prove text == wording.cash_gap_words(gap, positions, at)
+  text
 }
 
 fn price_text(price: Price) -> Text {
@@ -84,24 +85,24 @@ fn price_text(price: Price) -> Text {
 }
 
 fn trade_table(position: [Holding], quotes: Quotes) -> Text {
-  claim says_trades(result, position, quotes)
+  claim wording.says_trades(result, position, quotes)
 
   if position.is_empty() { return "There's nothing to trade.\n" }
   var rows: List<List<Text>> = [["Trade", "Cost"]]
   for at, holding in position {
     invariant rows.size == at + 1 and rows[0] == ["Trade", "Cost"]
-    invariant every done in 0..at { is_trade_row(rows[done + 1], position[done], quotes) }
+    invariant every done in 0..at { wording.is_trade_row(rows[done + 1], position[done], quotes) }
 
     rows.push([trade_text(holding), dollars(quotes.cost_of(holding))])
   }
 
   text = unicode.format_table(rows, [:left, :right])
-  prove is_table(text, rows, [:left, :right])
+  prove wording.is_table(text, rows, [:left, :right])
   text
 }
 
 fn trade_text(holding: Holding) -> Text {
-  claim result == trade_words(holding)
+  claim result == wording.trade_words(holding)
 
   is_sale = holding.quantity.sign() < 0
   amount = holding.quantity.abs()
@@ -119,18 +120,18 @@ fn trade_text(holding: Holding) -> Text {
 
 fn payoff_table(pieces: [Piece]) -> Text {
   claim every position: List<Holding> {
-    if is_payoff_of(pieces, position) { says_payoff(result, position) }
+    if is_payoff_of(pieces, position) { wording.says_payoff(result, position) }
   }
 
   rows = payoff_rows(pieces)
   text = unicode.format_table(rows, [:right, :right, :left])
-  prove is_table(text, rows, [:right, :right, :left])
+  prove wording.is_table(text, rows, [:right, :right, :left])
   text
 }
 
 fn payoff_rows(pieces: [Piece]) -> List<List<Text>> {
   claim every position: List<Holding> {
-    if is_payoff_of(pieces, position) { are_payoff_rows(result, pieces, position) }
+    if is_payoff_of(pieces, position) { wording.are_payoff_rows(result, pieces, position) }
   }
 
   // An unlimited loss is always called unlimited, even when there are no quotes.
@@ -145,7 +146,9 @@ fn payoff_rows(pieces: [Piece]) -> List<List<Text>> {
     invariant rows.size == at + 1 and rows[0] == ["Final price", "Pays", "From there up"]
     invariant every position: List<Holding> {
       if is_payoff_of(pieces, position) {
-        every done in 0..at { is_payoff_row(rows[done + 1], pieces[done], position) }
+        every done in 0..at {
+          wording.is_payoff_row(rows[done + 1], pieces[done], position)
+        }
       }
     }
 
@@ -155,7 +158,7 @@ fn payoff_rows(pieces: [Piece]) -> List<List<Text>> {
       slope_text(piece),
     ]
     prove every position: List<Holding> {
-      if is_payoff_of(pieces, position) { is_payoff_row(row, piece, position) }
+      if is_payoff_of(pieces, position) { wording.is_payoff_row(row, piece, position) }
     } by {
       last_piece_decides(pieces, position)
       prove piece.covers(exactly(piece.from)) and piece.covers(exactly(piece.from + 1))
@@ -171,8 +174,10 @@ fn payoff_rows(pieces: [Piece]) -> List<List<Text>> {
 }
 
 fn slope_text(piece: Piece) -> Text {
-  claim result
-    == slope_words(piece.line.shares.value(), piece.to is none and piece.line.shares.value() < 0)
+  claim result == wording.slope_words(
+    piece.line.shares.value(),
+    piece.to is none and piece.line.shares.value() < 0,
+  )
 
   slope = piece.line.shares
   if slope.is_zero() { return "stays level" }
@@ -182,18 +187,18 @@ fn slope_text(piece: Piece) -> Text {
 }
 
 fn cost_and_risk(position: [Holding], quotes: Quotes) -> Text {
-  claim says_risk(result, position, quotes)
+  claim wording.says_risk(result, position, quotes)
 
   cost = quotes.total_cost(position)
   (evens, worst) = (break_evens_text(position, cost), worst_loss_text(position, cost))
   var text = "Cost: {dollars(cost)}{if cost.sign() < 0 { " (you're paid this)" } else { "" }}\n"
   text += "Breaks even: {evens}\nWorst loss: {worst}\n"
-  prove text == risk_lines(cost.value(), evens, worst)
+  prove text == wording.risk_lines(cost.value(), evens, worst)
   text
 }
 
 fn break_evens_text(position: [Holding], cost: Integer) -> Text {
-  claim says_break_evens(result, position, cost)
+  claim wording.says_break_evens(result, position, cost)
 
   found = break_evens(position, cost)
   if found.is_empty() { "never" } else { found.map(each => break_even_text(each)).join(" and ") }
@@ -202,7 +207,7 @@ fn break_evens_text(position: [Holding], cost: Integer) -> Text {
 fn break_even_text(found: BreakEven) -> Text {
   proved require found.is_well_formed()
 
-  claim result == break_even_words(found)
+  claim result == wording.break_even_words(found)
 
   match found {
     :crossing(top, bottom) => {
@@ -224,7 +229,7 @@ fn break_even_text(found: BreakEven) -> Text {
 fn worst_loss_text(position: [Holding], cost: Integer) -> Text {
   // An unlimited loss is always called unlimited.
   claim if is_bottomless(position, cost) { result == "unlimited" }
-  claim says_worst_loss(result, position, cost)
+  claim wording.says_worst_loss(result, position, cost)
 
   match worst_loss(position, cost) {
     :unlimited => "unlimited"

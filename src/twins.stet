@@ -63,12 +63,108 @@ pub fn group_twins(positions: [Named]) -> Map<List<Piece>, List<Named>> {
   positions.group_by(named => named.payoff)
 }
 
-// What the position pays at a final price of 0.
-pub fn Named.base(self) -> Integer { @payoff[0].line.cash }
+// Whether `a` pays exactly `extra` cents more than `b` at every final price.
+pub spec fn pays_more_by(a: Named, b: Named, extra: Int) -> Bool {
+  opaque
+  every price: FinalPrice {
+    pays(a.position, price) == pays(b.position, price) + extra * price.parts
+  }
+}
+
+pub spec fn Named.pays_at_0(self) -> Int { pays(@position, exactly(0)) }
+
+pub spec fn differ_by_cash(a: Named, b: Named) -> Bool {
+  pays_more_by(a, b, a.pays_at_0() - b.pays_at_0())
+}
+
+// A position always pays `extra` cents more than the one at the index `earlier`.
+pub data CashGap { earlier: Int, extra: Integer }
+
+// A gap is to the first position that differs only by cash, and there's none if no earlier one
+// does.
+pub spec fn is_gap_of(gap: CashGap?, positions: [Named], at: Int) -> Bool {
+  opaque
+  first = gap?.earlier else at
+  0 <= first <= at < positions.size
+    and (every i in 0..first { not differ_by_cash(positions[at], positions[i]) })
+    and if gap is some(found) {
+      first < at and pays_more_by(positions[at], positions[first], found.extra.value())
+    }
+}
+
+pub fn find_cash_gaps(positions: [Named]) -> List<CashGap?> {
+  claim result.size == positions.size
+  claim every at, gap in result { is_gap_of(gap, positions, at) }
+
+  var gaps = List<CashGap?>(), first_with_shape = Map<List<Piece>, Int>()
+  spec var shapes: List<List<Piece>> = []
+  for at, named in positions {
+    invariant gaps.size == at and shapes.size == at
+    invariant every done in 0..at { is_gap_of(gaps[done], positions, done) }
+    invariant every done in 0..at { is_shape_of(shapes[done], positions[done]) }
+    invariant every done in 0..at {
+      first_with_shape.get(shapes[done]) is some(first) and first <= done
+    }
+
+    invariant every shape, first in first_with_shape { 0 <= first < at and shapes[first] == shape }
+
+    shape = named.shape()
+    prove every done in 0..at {
+      (shape == shapes[done]) == differ_by_cash(named, positions[done])
+    } by {
+      shape_is_unique(shape, named, shapes[done], positions[done])
+    }
+
+    spec shapes = shapes + [shape]
+    if first_with_shape.get(shape) is some(earlier) {
+      gaps.push(CashGap { earlier, extra: named.base().sub(positions[earlier].base()) })
+    } else {
+      gaps.push(none)
+      first_with_shape[shape] = at
+    }
+  }
+
+  gaps
+}
+
+fn Named.base(self) -> Integer {
+  claim result.value() == @pays_at_0()
+
+  prove @payoff[0].covers(exactly(0))
+  @payoff[0].line.cash
+}
 
 // Returns the payoff less its base. Positions that differ only by cash have the same shape.
-pub fn Named.shape(self) -> List<Piece> {
-  trace_payoff(@position + [Holding { asset: :cash, quantity: @base().neg() }])
+fn Named.shape(self) -> List<Piece> {
+  claim is_shape_of(result, self)
+
+  lowered = Named(@name, @position + [Holding { asset: :cash, quantity: @base().neg() }])
+  prove pays_more_by(self, lowered, @pays_at_0())
+  lowered.payoff
+}
+
+spec fn is_shape_of(shape: [Piece], named: Named) -> Bool {
+  opaque
+  any lowered: Named {
+    lowered.payoff == shape and pays_more_by(named, lowered, named.pays_at_0())
+  }
+}
+
+proof fn shape_is_unique(a_shape: [Piece], a: Named, b_shape: [Piece], b: Named) {
+  require is_shape_of(a_shape, a), is_shape_of(b_shape, b)
+
+  claim (a_shape == b_shape) == differ_by_cash(a, b)
+
+  prove every low_a: Named {
+    every low_b: Named {
+      if pays_more_by(a, low_a, a.pays_at_0()) and pays_more_by(b, low_b, b.pays_at_0()) {
+        (low_a.payoff == low_b.payoff) == differ_by_cash(a, b)
+      }
+    }
+  } by {
+    payoff_is_unique(low_a, low_b)
+    prove pay_the_same(low_a.position, low_b.position) == differ_by_cash(a, b)
+  }
 }
 
 // A payoff can only be cut into pieces in one way, so comparing the pieces compares the payoffs.

@@ -11,6 +11,7 @@ import ./matching { Match }
 import ./money { FinalPrice, Price, exactly, in_dollars }
 import ./position { Holding, pays }
 import ./quotes { Quotes }
+import ./twins { CashGap, Named, is_gap_of }
 
 // The lines "Cost", "Breaks even" and "Worst loss", which all go by the same cost.
 pub spec fn says_risk(text: [u8], position: [Holding], quotes: Quotes) -> Bool {
@@ -215,3 +216,26 @@ pub spec fn unlisted_words(prices: [Price]) -> [u8] {
     price => "The payoff bends at " + in_dollars(price) + ", where no contract is listed.\n"
   )
 }
+
+// The line that compares one of the positions with an earlier one, if they differ only by cash.
+pub spec fn says_cash_gap(text: [u8], positions: [Named], at: Int) -> Bool {
+  opaque
+  any gap: CashGap? {
+    is_gap_of(gap, positions, at) and text == cash_gap_words(gap, positions, at)
+  }
+}
+
+pub spec fn cash_gap_words(gap: CashGap?, positions: [Named], at: Int) -> [u8] {
+  CashGap { earlier, extra } = gap else return ""
+  named = positions.get(at) else return ""
+  other = positions.get(earlier) else return ""
+  amount = if extra.value() < 0 {
+    in_dollars(-extra.value()) + " less"
+  } else {
+    in_dollars(extra.value()) + " more"
+  }
+
+  in_quotes(named) + " always pays exactly " + amount + " than " + in_quotes(other) + ".\n"
+}
+
+pub spec fn in_quotes(named: Named) -> [u8] { "\"" + named.name.bytes + "\"" }
