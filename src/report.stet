@@ -36,24 +36,47 @@ pub fn describe_unlisted(prices: [Price]) -> Text {
 }
 
 pub fn describe_positions(positions: [Named], quotes: Quotes?) -> Text {
+  claim if group_twins(positions) returns groups {
+    wording.says_groups(result, groups.values(), quotes)
+  }
+
   groups = group_twins(positions)
   leaders = groups.map((_, group) => group[0])
   gaps = find_cash_gaps(leaders)
+  spec members = groups.values()
+  prove leaders.size == members.size and every at, group in members { group.first() == leaders[at] }
   var sections = List<Text>()
   for payoff, group in groups {
-    at = sections.size
-    var text = "{verdict(group)}\n{cash_gap_line(gaps[at], leaders, at)}"
-    text += "\n{payoff_table(payoff)}"
-    if quotes is some(listed) {
-      for named in group {
-        text += "\n{quoted(named)}\n{cost_and_risk(named.position, listed)}"
-      }
+    invariant sections.size + _rest.size() == members.size
+    invariant every done, section in sections {
+      wording.says_group(section, members[done], leaders, done, quotes)
     }
 
-    sections.push(text)
+    at = sections.size
+    prove group == members[at]
+    gap = cash_gap_line(gaps[at], leaders, at)
+    shown = payoff_table(payoff)
+    risks = if quotes is some(listed) { each_cost_and_risk(group, listed) } else { "" }
+    section = "{verdict(group)}\n{gap}\n{shown}{risks}"
+    prove wording.says_group(section, group, leaders, at, quotes)
+    sections.push(section)
   }
 
   sections.join("\n")
+}
+
+fn each_cost_and_risk(group: [Named], quotes: Quotes) -> Text {
+  claim wording.says_risks(result, group, quotes)
+
+  var parts = List<Text>()
+  for at, named in group {
+    invariant parts.size == at
+    invariant every done, part in parts { wording.says_named_risk(part, group[done], quotes) }
+
+    parts.push("\n{quoted(named)}\n{cost_and_risk(named.position, quotes)}")
+  }
+
+  parts.join("")
 }
 
 fn quoted(named: Named) -> Text {
@@ -63,6 +86,8 @@ fn quoted(named: Named) -> Text {
 }
 
 fn verdict(group: [Named]) -> Text {
+  claim result == wording.verdict_words(group)
+
   names = group.map(named => quoted(named)).join(" and ")
   if group.size == 1 { return "No other position pays the same as {names}." }
   "{names} pay exactly the same at every final price."

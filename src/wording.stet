@@ -239,3 +239,63 @@ pub spec fn cash_gap_words(gap: CashGap?, positions: [Named], at: Int) -> [u8] {
 }
 
 pub spec fn in_quotes(named: Named) -> [u8] { "\"" + named.name.bytes + "\"" }
+
+// All that compare prints, which is a section for each group.
+pub spec fn says_groups(text: [u8], groups: [List<Named>], quotes: Quotes?) -> Bool {
+  opaque
+  any leaders: List<Named> {
+    any sections: List<Text> {
+      leaders.size == groups.size
+        and sections.size == groups.size
+        and (every at, group in groups {
+          group.first() == leaders[at] and says_group(sections[at], group, leaders, at, quotes)
+        })
+        and text == sections.join("\n")
+    }
+  }
+}
+
+// `leaders` has the first member of each group, and this group is the one at `at`.
+pub spec fn says_group(
+  text: [u8],
+  group: [Named],
+  leaders: [Named],
+  at: Int,
+  quotes: Quotes?,
+) -> Bool {
+  opaque
+  any gap: Text {
+    any payoff: Text {
+      any risks: Text {
+        says_cash_gap(gap, leaders, at)
+          and (every named in group { says_payoff(payoff, named.position) })
+          and (if quotes is some(listed) { says_risks(risks, group, listed) } else { risks == "" })
+          and text == verdict_words(group) + "\n" + gap + "\n" + payoff + risks
+      }
+    }
+  }
+}
+
+pub spec fn verdict_words(group: [Named]) -> [u8] {
+  opaque
+  names = group.map(named => in_quotes(named)).join(" and ")
+  if group.size == 1 { return "No other position pays the same as " + names + "." }
+  names + " pay exactly the same at every final price."
+}
+
+// Each member has its own cost and risk, under its own name.
+pub spec fn says_risks(text: [u8], group: [Named], quotes: Quotes) -> Bool {
+  opaque
+  any parts: List<Text> {
+    parts.size == group.size
+      and (every at, named in group { says_named_risk(parts[at], named, quotes) })
+      and text == parts.join("")
+  }
+}
+
+pub spec fn says_named_risk(text: [u8], named: Named, quotes: Quotes) -> Bool {
+  opaque
+  any risk: Text {
+    says_risk(risk, named.position, quotes) and text == "\n" + in_quotes(named) + "\n" + risk
+  }
+}
