@@ -3,11 +3,13 @@ import cli
 import io
 import system
 import ./input
-import ./matching
+import ./matching { Outcome }
 import ./position { ContractSize }
 import ./quotes { Quotes }
 import ./report
 import ./sheet { BadInput }
+import ./twins
+import ./wording
 
 // Builds and compares option payoffs. All files are CSV, with amounts in dollars.
 data Options {
@@ -48,7 +50,23 @@ fn load_quotes(file: cli.File, contract_size: ContractSize) -> Quotes {
   load(file, text => input.read_quotes(text, contract_size))
 }
 
+spec fn Answer.tells(self, outcome: Outcome, quotes: Quotes) -> Bool {
+  match outcome {
+    :matched(found) => @exit_code == 0 and wording.says_match(@text, found, quotes)
+    :unlisted(prices) => @exit_code == 1 and @text == wording.unlisted_words(prices)
+  }
+}
+
 fn build(drawing_file: cli.File, quotes_file: cli.File, contract_size: ContractSize) -> Answer {
+  // The answer tells what was found for the drawing and the quotes that were read.
+  claim if succeeds {
+    any input.read_drawing(_) returned drawing {
+      any input.read_quotes(_, _) returned quotes {
+        if matching.find_match(drawing, quotes) returns outcome { result.tells(outcome, quotes) }
+      }
+    }
+  }
+
   drawing = load(drawing_file, text => input.read_drawing(text))
   quotes = load_quotes(quotes_file, contract_size)
   match matching.find_match(drawing, quotes) {
@@ -62,12 +80,28 @@ fn compare(
   quotes_file: cli.File?,
   contract_size: ContractSize,
 ) -> Answer {
+  // The answer shows the groups of the positions that were read.
+  claim if succeeds {
+    any input.read_positions(_, _, quotes) returned positions {
+      result.exit_code == 0
+        and (quotes is none) == (quotes_file is none)
+        and if twins.group_twins(positions) returns groups {
+          wording.says_groups(result.text, groups.values(), quotes)
+        }
+    }
+  }
+
   quotes: Quotes? = if quotes_file is some(file) { load_quotes(file, contract_size) } else { none }
   positions = load(positions_file, text => input.read_positions(text, contract_size, quotes))
   Answer { text: report.describe_positions(positions, quotes) }
 }
 
 fn run(options: Options) -> Answer {
+  claim if succeeds {
+    (any build(_, _, _) returned answer { answer == result })
+      or any compare(_, _, _) returned answer { answer == result }
+  }
+
   match options.command {
     :build(drawing, quotes) => build(drawing, quotes, options.contract_size)
     :compare(positions, quotes) => compare(positions, quotes, options.contract_size)
@@ -75,6 +109,11 @@ fn run(options: Options) -> Answer {
 }
 
 fn main() -> u8 {
+  // Unless the output is lost, it's the answer and nothing else.
+  claim every run(_) returned answer {
+    result == exit_output_lost or (result == answer.exit_code and io.printed() == answer.text.bytes)
+  }
+
   options = cli.read<Options>("payoff") catch e { return cli.report(e) }
   answer = run(options) catch e {
     return io.report(exit_bad_input, "payoff: {system.unquoted_line(e.message)}")
