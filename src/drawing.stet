@@ -51,3 +51,14 @@ pub spec fn Drawing.bends_at(self, price: Int) -> Bool {
     @points[i].price == price and is_corner(@points[i - 1], @points[i], @points[i + 1])
   }
 }
+
+// A match can't get by on a price that no segment covers.
+pub proof fn every_price_is_drawn(drawing: Drawing, price: FinalPrice) {
+  claim any end in 1..drawing.points.size { drawing.covers(end, price) }
+
+  prove every start in 1..drawing.points.size {
+    start == 1
+      or drawing.points[start - 1].price * price.parts <= price.cents
+      or any end in 1..drawing.points.size { drawing.covers(end, price) }
+  }
+}

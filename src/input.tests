@@ -41,6 +41,17 @@ test "an amount is never rounded or cut short" {
   expect drawing_fault("price,payoff\n0,100000000000000000\n1,0") == "2: the payoff is too large"
 }
 
+test "any amount that's printed reads back as the same cents" (cents: Int) {
+  amount = each(cents, Int.min_value(), Int.max_value())
+  cell = dollars(Integer.from_int(amount)).replace("$", "").replace(",", "")
+  expect read_drawing("price,payoff\n0,{cell}\n1,0") == drawn([(0, amount), (100, 0)])
+}
+
+test "an amount that's one cent past 64 bits is refused" {
+  cell = each("92233720368547758.08", "-92233720368547758.09")
+  expect drawing_fault("price,payoff\n0,{cell}\n1,0") == "2: the payoff is too large"
+}
+
 test "a file has just its own columns" {
   text = each("", "0,0\n1,1", "price\n0", "price,payoff,expiry\n0,0,May")
   expect drawing_fault(text) == "0: it has to begin with the header price,payoff"

@@ -13,6 +13,10 @@ grep -qx 'Smallest whole lot: 1' out
 [ "$(grep -c ' 2 calls at ' out)" = 100000 ]
 grep -qx 'Worst loss: none' out
 
+# It cost nothing, so it breaks even at the foot of each tooth, and nowhere else.
+awk 'BEGIN { for (i = 0; i <= 100000; i += 2) print "at $" i ".00" }' > feet
+sed -n 's/^Breaks even: //p' out | tr -d , | awk '{ gsub(/ and /, "\n"); print }' | cmp - feet
+
 # 50,000 covered calls, each with a cash-secured put as its only twin.
 awk 'BEGIN {
   print "name,quantity,kind,strike"
