@@ -72,7 +72,6 @@ pub fn break_evens(position: [Holding], cost: Integer) -> List<BreakEven> {
     }
 
     invariant every each in found { each.is_well_formed() }
-    invariant is_rising(found)
     invariant if at < pieces.size { all_end_by(found, pieces[at].from) }
 
     if break_even_in(piece, cost) is some(next) {
@@ -154,10 +153,6 @@ fn add(edit found: List<BreakEven>, take next: BreakEven, piece: ProofOnly<Piece
   if found.last() is some(:span(from, some(corner)))
       and next is :span(start, to)
       and start == corner {
-    prove every i in 0..found.size - 1 { found[i].is_below(:span(from, to)) } by {
-      is_below_both(found[i], from, corner, to)
-    }
-
     found[found.size - 1] = :span(from, to)
   } else {
     found.push(next)

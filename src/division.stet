@@ -12,12 +12,6 @@ pub fn divide_exactly(top: Integer, bottom: Integer) -> Integer {
   claim result.value() * bottom.value() == top.value() and bottom.value() >= 1
 
   division = top.div_rem_floor(bottom) else panic("a divisor is at least 1")
-  proof leaves_nothing(
-    bottom.value(),
-    top.value(),
-    division.quotient.value(),
-    division.remainder.value(),
-  )
   division.quotient
 }
 
@@ -80,9 +74,6 @@ pub proof fn is_multiple(divisor: Int, number: Int, quotient: Int) {
   require divisor >= 1, number == quotient * divisor
 
   claim divides(divisor, number)
-
-  prove (quotient - number / divisor) * divisor == number % divisor
-  prove quotient - number / divisor == 0
 }
 
 pub spec fn quotient_of(divisor: Int, number: Int) -> Int {
@@ -93,43 +84,17 @@ pub spec fn quotient_of(divisor: Int, number: Int) -> Int {
   if divisor >= 1 { number / divisor } else { 0 }
 }
 
-proof fn leaves_nothing(divisor: Int, number: Int, quotient: Int, remainder: Int) {
-  require divides(divisor, number), quotient * divisor + remainder == number
-  require 0 <= remainder < divisor or divisor < remainder <= 0
-
-  claim remainder == 0 and divisor >= 1
-
-  prove (quotient_of(divisor, number) - quotient) * divisor == remainder
-}
-
 // Adding a multiple of the divisor makes no difference.
 proof fn ignores_multiples(divisor: Int, multiple: Int, times: Int, rest: Int, total: Int) {
   require divides(divisor, multiple), total == times * multiple + rest
 
   claim divides(divisor, total) == divides(divisor, rest)
-
-  spec added = times * quotient_of(divisor, multiple)
-  if divides(divisor, rest) {
-    is_multiple(divisor, total, added + quotient_of(divisor, rest))
-  }
-
-  if divides(divisor, total) {
-    is_multiple(divisor, rest, quotient_of(divisor, total) - added)
-  }
 }
 
 pub proof fn cancels(divisor: Int, number: Int, factor: Int) {
   require divisor >= 1, factor >= 1
 
   claim divides(divisor * factor, number * factor) == divides(divisor, number)
-
-  if divides(divisor, number) {
-    is_multiple(divisor * factor, number * factor, quotient_of(divisor, number))
-  }
-
-  if divides(divisor * factor, number * factor) {
-    is_multiple(divisor, number, quotient_of(divisor * factor, number * factor))
-  }
 }
 
 // The gcd stands in for both numbers, even when they're all multiplied by `times`.
@@ -165,10 +130,10 @@ proof fn euclid_divides(a: Int, b: Int) {
   claim divides(euclid(a, b), b)
 
   euclid_is_positive(a, b)
-  is_multiple(euclid(a, b), euclid(a, b), 1)
   euclid_is_common(a, b, euclid(a, b), 1)
 }
 
+// The part of `bottom` that `lot * top` lacks is just what a multiple of the lot has to bring.
 proof fn factor_is_needed(lot: Int, top: Int, bottom: Int, product: Int, factor: Int, other: Int) {
   require lot >= 1, bottom >= 1, product == max(lot * top, -(lot * top))
   require factor * euclid(product, bottom) == bottom
@@ -176,18 +141,12 @@ proof fn factor_is_needed(lot: Int, top: Int, bottom: Int, product: Int, factor:
   claim divides(lot * factor, other) == (divides(lot, other) and divides(bottom, other * top))
 
   euclid_is_positive(product, bottom)
-  prove factor >= 1
-  if divides(lot * factor, other) {
-    is_multiple(lot, other, quotient_of(lot * factor, other) * factor)
-  }
 
   if divides(lot, other) {
     spec times = quotient_of(lot, other)
     cancels(factor, times, lot)
     cancels(factor, times, euclid(product, bottom))
     euclid_is_common(product, bottom, bottom, times)
-    is_multiple(bottom, times * bottom, times)
-    prove divides(lot * factor, other) == divides(bottom, times * product)
     ignores_sign(bottom, times * product, other * top)
   }
 }

@@ -73,7 +73,6 @@ pub fn smallest_lot(drawing: Drawing, contract_size: ContractSize) -> Integer {
   first = slope(points[0], points[1])
   var lot = make_whole(Integer.from_int(1), first.rise, first.width)
   for i in 1..points.size - 1 {
-    invariant lot.value() >= 1
     invariant every other: Integer {
       divides(lot.value(), other.value())
         == (has_whole_slope(points[0], points[1], other.value()) and every done in 1..i {

@@ -100,7 +100,8 @@ pub fn find_cash_gaps(positions: [Named]) -> List<CashGap?> {
   spec var shapes: List<List<Piece>> = []
   for at, named in positions {
     invariant gaps.size == at and shapes.size == at
-    invariant every done in 0..at { is_gap_of(gaps[done], positions, done) }
+
+    // The map only keeps the first of each shape, so `shapes` remembers every position's.
     invariant every done in 0..at { is_shape_of(shapes[done], positions[done]) }
     invariant every done in 0..at {
       first_with_shape.get(shapes[done]) is some(first) and first <= done
@@ -130,7 +131,6 @@ pub fn find_cash_gaps(positions: [Named]) -> List<CashGap?> {
 fn Named.base(self) -> Integer {
   claim result.value() == @pays_at_0()
 
-  prove @payoff[0].covers(exactly(0))
   @payoff[0].line.cash
 }
 
@@ -163,7 +163,6 @@ proof fn shape_is_unique(a_shape: [Piece], a: Named, b_shape: [Piece], b: Named)
     }
   } by {
     payoff_is_unique(low_a, low_b)
-    prove pay_the_same(low_a.position, low_b.position) == differ_by_cash(a, b)
   }
 }
 

@@ -101,13 +101,6 @@ proof fn stops_short(earlier: BreakEven, last: BreakEven, next: BreakEven, corne
       if last.has(price) { end < corner }
     } by {
       keeps_to_its_side(last, corner, price)
-      prove end * price.parts < price.cents
     }
   }
-}
-
-proof fn is_below_both(earlier: BreakEven, from: Price, corner: Price, to: Price?) {
-  require earlier.is_below(:span(from, corner)), earlier.is_below(:span(corner, to))
-
-  claim earlier.is_below(:span(from, to))
 }

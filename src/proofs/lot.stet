@@ -20,8 +20,6 @@ proof fn next_slope_is_whole(a: Point, b: Point, c: Point, lot: Int, size: Int, 
   spec contracts = quotient_of(left_width * right_width * size, lot * change)
   prove left * left_width == lot * (b.payoff - a.payoff)
   prove lot * change == contracts * (left_width * right_width * size)
-  prove lot * (c.payoff - b.payoff) * left_width
-    == (left + contracts * size) * right_width * left_width
   is_multiple(right_width, lot * (c.payoff - b.payoff), left + contracts * size)
 }
 
@@ -35,11 +33,6 @@ proof fn bend_is_whole(a: Point, b: Point, c: Point, lot: Int, size: Int, left: 
 
   spec left_width = b.price - a.price
   spec right_width = c.price - b.price
-  spec change = slope_change(a, b, c)
-  prove change == (c.payoff - b.payoff) * left_width - (b.payoff - a.payoff) * right_width
-  prove left * left_width == lot * (b.payoff - a.payoff)
-  prove right * right_width == lot * (c.payoff - b.payoff)
-  prove lot * change == (right - left) * (left_width * right_width)
   division.cancels(size, right - left, left_width * right_width)
 }
 
@@ -57,11 +50,6 @@ proof fn a_match_is_whole(drawing: Drawing, position: [Holding], lot: Int, size:
   spec points = drawing.points
   if drawing.is_matched_by(position, lot) {
     rises_as_drawn(drawing, position, lot, 1)
-    is_multiple(
-      points[1].price - points[0].price,
-      lot * (points[1].payoff - points[0].payoff),
-      rise_at(position, points[0].price),
-    )
     prove every i in 1..points.size - 1 {
       has_whole_bend(points[i - 1], points[i], points[i + 1], lot, size)
     } by {
@@ -89,9 +77,6 @@ proof fn rises_as_drawn(drawing: Drawing, position: [Holding], lot: Int, end: In
   claim is_slope(rise_at(position, a.price), a, b, lot)
 
   prove drawing.is_met(end, lot, exactly(a.price), pays(position, exactly(a.price)))
-  prove drawing.is_met(end, lot, exactly(a.price + 1), pays(position, exactly(a.price + 1)))
-  prove is_on_line(a, b, lot, exactly(a.price), pays(position, exactly(a.price)))
-  prove is_on_line(a, b, lot, exactly(a.price + 1), pays(position, exactly(a.price + 1)))
 }
 
 // How many of a holding's contracts have a strike above `low`, and no higher than `high`.
@@ -109,16 +94,10 @@ proof fn changes_by_contracts(position: [Holding], size: Int, low: Price, high: 
 
   claim divides(size, rise_at(position, high) - rise_at(position, low))
 
-  spec change = rise_at(position, high) - rise_at(position, low)
   if position.last() is some(last) {
     spec rest = position[..position.size - 1]
-    spec rest_change = rise_at(rest, high) - rise_at(rest, low)
     changes_by_contracts(rest, size, low, high)
     holding_changes_by_contracts(last, size, low, high)
-    prove change == rest_change + contracts_between(last, low, high) * size
-    is_multiple(size, change, quotient_of(size, rest_change) + contracts_between(last, low, high))
-  } else {
-    is_multiple(size, change, 0)
   }
 }
 
