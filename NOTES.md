@@ -26,7 +26,8 @@ The spec is a short brief. These are the readings that were chosen where it's si
 - Cash counts toward the cost at face value. There's no interest, dividend, fee, margin or early
   exercise, and shares can be sold short.
 - A bid of 0 is a price like any other, so a match may sell a contract for nothing.
-- A break-even price between two cents is rounded to the nearest, and marked "about".
+- A break-even price between two cents is rounded to the nearest, with a half going up, and marked
+  "about".
 - If several prices reach the worst loss, the lowest is given.
 - An amount in a file is whole cents that fit in 64 bits. Anything else is refused, and never rounded.
 - A drawing with two payoffs at one price is bad input, and the message names that price. A point

@@ -83,22 +83,43 @@ The exit code is 0 for an answer, 1 for no match, 2 for bad input and 3 if outpu
 
 ## What's proved, and what's tested
 
-These are proved. "Every final price" includes any fraction of a cent, and has no upper limit.
+These are proved, from the drawing, quotes and positions as they were read. "Every final price"
+includes any fraction of a cent, and has no upper limit.
 
 - A match pays exactly the lot times the drawing at every final price. The lot is at least 1, and
   the match holds only whole shares, whole cents and whole listed contracts.
+- No smaller lot can be matched, by any position that the quotes list.
 - A drawing gets no match exactly when it bends where no contract is listed, and the prices named
   are just those bends.
 - The worst loss is called unlimited exactly when the loss passes every limit. Otherwise no final
-  price loses more than the worst loss, and the price that's given with it loses just that.
-- The break-even prices that are found are all the prices where the payoff equals the cost, and no
-  others.
-- Two positions are grouped together exactly when they pay the same at every final price.
-- The cost adds up purchases at the ask and sales at the bid. Looking up a quote is only tested.
+  price loses more than the worst loss, and the price that's given is the lowest that loses that
+  much.
+- A payoff table has a row for $0 and for each bend, with what the position pays there and its
+  slope. Its last row calls the loss unlimited exactly when it is, with or without quotes.
+- The break-even prices are all the prices where the payoff equals the cost, and no others. Each is
+  a price that a share could have, and they come from the lowest up with none repeated. One is
+  marked "about" exactly when it's between two cents, and is then rounded to the nearest.
+- Two positions are grouped together exactly when they pay the same at every final price. Each is in
+  just one group, no group is empty, and a group's table is the payoff of each of its members.
+- "Always pays exactly ... more than" (or less) is true at every final price. It's said of each
+  group that differs only by cash from an earlier one, and names the first such.
+- The cost adds up purchases at the ask and sales at the bid, each by the quote for its own kind and
+  strike.
+- What's printed is those answers: the lot, each trade and its cost, the total, the break-even
+  prices and the worst loss, digit for digit, in the words that src/wording.stet sets out. Unless
+  output is lost, an answer's exit code is 1 for no match and otherwise 0.
 
-That the lot divides into whole shares and contracts is checked on every run, and the program would
-stop before it printed a match that didn't.
+The proofs stop at these places, which are only tested:
 
-These are only tested: that no smaller lot would do (against counting up from 1), the choice between
-calls and puts, the order of the break-even prices, finding positions that differ only by cash,
-reading the files, and turning the answers into words and tables.
+- Reading the command line and the files, and the messages for bad input.
+- Lining up a table's cells in columns, which a library does. The cells themselves are proved.
+- The choice between calls and puts, and the order of the trades and of the groups.
+- That the unlisted bends are named in order, and once each.
+- That a run finishes without crashing. The proofs are about the runs that do.
+
+The tests also compare all that both commands print with a slow model in src/plain.tests, on small
+generated files. The scripts in test/ run the built program on files of up to 200,000 rows.
+
+Checked on every run, besides the readers' own checks: that a drawing's prices rise, that no bid is
+above its ask, and that whatever is priced has a quote. The program would stop before it printed an
+answer that broke one of those.
