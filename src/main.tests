@@ -209,6 +209,15 @@ test "a short sale is called an unlimited loss, even with no quotes" with scenar
   })
 }
 
+test "a no-break space doesn't split a covered call into shares and a naked call" with scenarios {
+  rows = "covered call,100,share,\ncovered\u{a0}call,-1,call,100\n"
+  with_tool(() => {
+    write_file("pasted", "name,quantity,kind,strike\n{rows}")
+    expect run_command("compare pasted")
+      == refused("pasted, line 3: the name looks like the one on line 2, but is typed differently")
+  })
+}
+
 // Reads a count such as "1,200", or the cents in an amount such as "-$1,234.50".
 fn figure(word: Str) -> Int {
   word.replace("$", "").replace(",", "").replace(".", "").to_int() else panic("not a figure")
