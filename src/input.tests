@@ -102,3 +102,38 @@ test "positions that are unclear are refused" {
   expect positions_fault("a\u{1b}[2J,1,share,") == "2: the name has a control character"
   expect positions_fault("a,0.5,call,5") == "2: the quantity has to be a whole number"
 }
+
+// Each of these reads as one name, however it's typed.
+table Reading | spellings: [Str] {
+  two_words   | ["a b", "a\u{a0}b", "a  b", "a\u{2009}b", "a \u{200b} b", "\u{200b} a b"]
+  one_word    | ["ab", "a\u{200b}b", "a\u{ad}b", "\u{feff}ab", "ab\u{2060}", "ab\u{fe0f}"]
+  accented    | ["\u{e1}b", "a\u{301}b", "a\u{200d}\u{301}b"]
+  capital     | ["Ab", "A\u{200c}b"]
+}
+
+test "no two positions have names that read the same" (
+  first: (Reading, u8),
+  rest: List<(Reading, u8)>,
+) {
+  var rows = "", held = Map<Text, List<Holding>>(), readings = Set<Text>()
+  for at, (reading, choice) in [first] + rest {
+    name = reading.spellings[Int(choice) % reading.spellings.size]
+    rows += "{name},{at},share,\n"
+    held.get_or_insert(name, []).push(shares(at))
+    readings.add(reading.name)
+    if held.size > readings.size {
+      expect positions_fault(rows).starts_with("{at + 2}: the name looks like the one on line")
+      return
+    }
+
+    // Until then, each name is kept as it was typed, with just its own rows.
+    read = read_positions("{positions_header}{rows}", 100, none)
+    expect read.map(named => (copy named.name, copy named.position))
+      == held.map((typed, position) => (copy typed, copy position))
+  }
+}
+
+test "a name with nothing to see is missing" {
+  name = each("\u{200b}", "\u{ad} \u{2060}", "\u{a0}")
+  expect positions_fault("{name},1,share,") == "2: the name is missing"
+}
