@@ -34,6 +34,8 @@ The spec is a short brief. These are the readings that were chosen where it's si
   that's simply repeated counts once.
 - A file has just its own columns, in any order. Capitals in headers and kinds don't matter, but they
   do in a position's name.
+- Two names are refused if they differ only in their spaces between words, in invisible characters
+  or in how an accent was typed. Letters of two alphabets that look alike still make two names.
 - Quotes are refused if one is repeated, if a bid is above its ask, or if the share has none.
 - When `compare` is given quotes, they have to list every contract that's held. Each row is priced
   as written, so buying and selling the same contract pays the spread.

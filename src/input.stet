@@ -1,5 +1,6 @@
 // Reads the user's files.
 import big { Integer }
+import unicode
 import ./drawing { Drawing, Point }
 import ./money { Price, dollars }
 import ./position { Asset, Contract, ContractSize, Holding, Kind }
@@ -59,14 +60,10 @@ pub fn read_quotes(text: Str, contract_size: ContractSize) -> Quotes {
 
 // Rows with the same name make up one position. If there are quotes, they have to list every row.
 pub fn read_positions(text: Str, contract_size: ContractSize, quotes: Quotes?) -> List<Named> {
-  var by_name = Map<Text, List<Holding>>()
+  var by_name = Map<Text, List<Holding>>(), first_lines = Map<Text, Int>()
   for row in read_rows(text, ["name", "quantity", "kind", "strike"]) {
     name = row.cell("name")
-    if name.is_empty() { fail row.fault("the name is missing") }
-    if name.char_list().any(char => char.is_unsafe_to_print()) {
-      fail row.fault("the name has a control character")
-    }
-
+    if not by_name.has(name) { check_new_name(row, edit first_lines) }
     asset = read_asset(row, contract_size)
     if quotes is some(listed) and not listed.lists(asset) {
       fail row.fault("this contract isn't in the quotes")
@@ -81,6 +78,34 @@ pub fn read_positions(text: Str, contract_size: ContractSize, quotes: Quotes?) -
   }
 
   by_name.map((name, position) => Named(name, position))
+}
+
+// A report's reader can only tell positions apart by how their names look. `first_lines` has the
+// line on which each look was first seen.
+fn check_new_name(row: Row, edit first_lines: Map<Text, Int>) {
+  name = row.cell("name")
+  if name.char_list().any(char => char.is_unsafe_to_print()) {
+    fail row.fault("the name has a control character")
+  }
+
+  look = look_of(name)
+  if look.is_empty() { fail row.fault("the name is missing") }
+  if first_lines.get(look) is some(line) {
+    fail row.fault("the name looks like the one on line {line}, but is typed differently")
+  }
+
+  first_lines[look] = row.line
+}
+
+// Leaves out what can't be seen: invisible characters, the kind and number of spaces between words,
+// and whether an accent was typed as a character of its own.
+fn look_of(name: Str) -> Text {
+  var visible = ""
+  for char in name.chars {
+    if not unicode.is_default_ignorable(char) { visible.push_char(char) }
+  }
+
+  unicode.nfc(unicode.words(visible).join(" "))
 }
 
 fn read_asset(row: Row, size: ContractSize) -> Asset {

@@ -7,7 +7,7 @@ import ./money { Price }
 // There's no line number if the fault is in the file as a whole.
 pub data BadInput { line: Int?, message: Text }
 
-pub type Row { line: Int, cells: Map<Text, Text> }
+pub type Row { pub readonly line: Int, cells: Map<Text, Text> }
 
 // The columns may be in any order. An extra one is refused, since it could hold something that
 // would change the answer, such as a second expiry date.
