@@ -1,0 +1,17 @@
+#!/bin/sh
+# A drawing with no match is answered in well under a second, however large its lot would have been.
+set -eu
+
+# Each of 200,000 segments has its own width, so the lot would have nearly a million digits.
+awk 'BEGIN {
+  print "price,payoff"
+  for (i = 0; i <= 200000; i++) { printf "%.0f,%d\n", price, i % 2; price += 1000000000 + i }
+}' > uneven
+printf 'kind,strike,bid,ask\nshare,,1,2\n' > quotes
+code=0
+timeout 15 "$PROGRAM" build uneven quotes > out || code=$?
+[ "$code" = 1 ] || { echo "expected exit code 1, but got $code"; exit 1; }
+
+# Every inner point is named, once and in order.
+sed '1,2d; $d; s/,.*//' uneven > bends
+sed '1d; s/^The payoff bends at \$//; s/\.00, where no contract is listed\.$//; s/,//g' out | cmp - bends
