@@ -41,6 +41,9 @@ pub fn find_match(drawing: Drawing, quotes: Quotes) -> Outcome {
 
   claim if result is :unlisted(prices) { not prices.is_empty() }
 
+  // A lot can have as many digits as the drawing has points, so it's only worked out for a match.
+  claim if smallest_lot called or scale called { result is :matched(_) }
+
   lot = smallest_lot(drawing, quotes.contract_size)
   (line, bends) = scale(drawing, lot, proof_only(quotes.contract_size))
   unlisted = bends.map(bend => bend.price).filter(price => not has_strike(quotes, price))
