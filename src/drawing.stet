@@ -52,6 +52,25 @@ pub spec fn Drawing.bends_at(self, price: Int) -> Bool {
   }
 }
 
+pub fn Drawing.bend_prices(self) -> List<Price> {
+  claim every price: Price { result.has(price) == @bends_at(price) }
+
+  var prices = List<Price>()
+  for i in 1..@points.size - 1 {
+    if changes_slope(@points[i - 1], @points[i], @points[i + 1]) { prices.push(@points[i].price) }
+  }
+
+  prices
+}
+
+fn changes_slope(a: Point, b: Point, c: Point) -> Bool {
+  claim result == is_corner(a, b, c)
+  claim never panics
+
+  (rise_before, rise_after) = (i128(b.payoff) - a.payoff, i128(c.payoff) - b.payoff)
+  rise_before * (c.price - b.price) != rise_after * (b.price - a.price)
+}
+
 // A match can't get by on a price that no segment covers.
 pub proof fn every_price_is_drawn(drawing: Drawing, price: FinalPrice) {
   claim any end in 1..drawing.points.size { drawing.covers(end, price) }

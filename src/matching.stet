@@ -44,11 +44,11 @@ pub fn find_match(drawing: Drawing, quotes: Quotes) -> Outcome {
   // A lot can have as many digits as the drawing has points, so it's only worked out for a match.
   claim if smallest_lot called or scale called { result is :matched(_) }
 
-  lot = smallest_lot(drawing, quotes.contract_size)
-  (line, bends) = scale(drawing, lot, proof_only(quotes.contract_size))
-  unlisted = bends.map(bend => bend.price).filter(price => not has_strike(quotes, price))
+  unlisted = drawing.bend_prices().filter(price => not has_strike(quotes, price))
   if not unlisted.is_empty() { return :unlisted(unlisted) }
 
+  lot = smallest_lot(drawing, quotes.contract_size)
+  (line, bends) = scale(drawing, lot, proof_only(quotes.contract_size))
   :matched(Match { lot, position: choose_holdings(line, bends, quotes) })
 }
 

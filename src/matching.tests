@@ -41,6 +41,13 @@ test "every unlisted bend is named, even a cent from a strike" {
     == :unlisted([41, 59])
 }
 
+test "a bend is found between the largest amounts that a file can hold" {
+  (low, high) = (Int.min_value(), Int.max_value())
+  expect find_match(drawn([(0, low), (1, high), (high, low)]), listing([], [])) == :unlisted([1])
+  expect find_match(drawn([(0, high), (high - 1, 1), (high, 0)]), listing([], []))
+    == matched(1, [shares(-1), cash(high)])
+}
+
 test "a point that isn't a bend needs no contract" {
   expect find_match(drawn([(3, 4), (5, 6), (9, 10)]), listing([], []))
     == matched(1, [shares(1), cash(1)])
