@@ -90,7 +90,7 @@ includes any fraction of a cent, and has no upper limit.
   the match holds only whole shares, whole cents and whole listed contracts.
 - No smaller lot can be matched, by any position that the quotes list.
 - A drawing gets no match exactly when it bends where no contract is listed, and the prices named
-  are just those bends.
+  are just those bends, from the lowest up and once each.
 - The worst loss is called unlimited exactly when the loss passes every limit. Otherwise no final
   price loses more than the worst loss, and the price that's given is the lowest that loses that
   much.
@@ -114,7 +114,6 @@ The proofs stop at these places, which are only tested:
 - Reading the command line and the files, and the messages for bad input.
 - Lining up a table's cells in columns, which a library does. The cells themselves are proved.
 - The choice between calls and puts, and the order of the trades and of the groups.
-- That the unlisted bends are named in order, and once each.
 - That a run finishes without crashing. The proofs are about the runs that do.
 
 The tests also compare all that both commands print with a slow model in src/plain.tests, on small

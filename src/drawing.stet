@@ -52,11 +52,20 @@ pub spec fn Drawing.bends_at(self, price: Int) -> Bool {
   }
 }
 
+pub spec fn is_ascending(prices: [Price]) -> Bool {
+  every j in 0..prices.size {
+    every i in 0..j { prices[i] < prices[j] }
+  }
+}
+
 pub fn Drawing.bend_prices(self) -> List<Price> {
   claim every price: Price { result.has(price) == @bends_at(price) }
+  claim is_ascending(result)
 
   var prices = List<Price>()
   for i in 1..@points.size - 1 {
+    invariant is_ascending(prices) and every price in prices { price < @points[i].price }
+
     if changes_slope(@points[i - 1], @points[i], @points[i + 1]) { prices.push(@points[i].price) }
   }
 

@@ -1,7 +1,7 @@
 // Builds a drawn payoff from cash, shares and listed contracts.
 import big { Integer }
 import ./division { divide_exactly, divides }
-import ./drawing { Drawing }
+import ./drawing { Drawing, is_ascending }
 import ./line { Bend, Line, bends_pay }
 import ./lot { scale, smallest_lot }
 import ./money { FinalPrice, Price }
@@ -39,7 +39,8 @@ pub fn find_match(drawing: Drawing, quotes: Quotes) -> Outcome {
       == (result is :unlisted(prices) and prices.has(price))
   }
 
-  claim if result is :unlisted(prices) { not prices.is_empty() }
+  // They're named from the lowest up, and once each.
+  claim if result is :unlisted(prices) { not prices.is_empty() and is_ascending(prices) }
 
   // A lot can have as many digits as the drawing has points, so it's only worked out for a match.
   claim if smallest_lot called or scale called { result is :matched(_) }
