@@ -61,11 +61,17 @@ fn build(drawing_file: cli.File, quotes_file: cli.File, contract_size: ContractS
   // The answer tells what was found for the drawing and the quotes that were read.
   claim if succeeds {
     any input.read_drawing(_) returned drawing {
-      any input.read_quotes(_, _) returned quotes {
-        if matching.find_match(drawing, quotes) returns outcome { result.tells(outcome, quotes) }
+      any input.read_quotes(_, size) returned quotes {
+        size == contract_size
+          and if matching.find_match(drawing, quotes) returns outcome {
+            result.tells(outcome, quotes)
+          }
       }
     }
   }
+
+  // Files that could be read always get an answer.
+  claim if fails { load failed _ }
 
   drawing = load(drawing_file, text => input.read_drawing(text))
   quotes = load_quotes(quotes_file, contract_size)
@@ -80,16 +86,23 @@ fn compare(
   quotes_file: cli.File?,
   contract_size: ContractSize,
 ) -> Answer {
-  // The answer shows the groups of the positions that were read.
+  // The answer shows the groups of the positions that were read, at the quotes that were read.
   claim if succeeds {
-    any input.read_positions(_, _, quotes) returned positions {
+    any input.read_positions(_, size, quotes) returned positions {
       result.exit_code == 0
+        and size == contract_size
         and (quotes is none) == (quotes_file is none)
+        and (quotes is none or any input.read_quotes(_, quoted_size) returned listed {
+          quoted_size == contract_size and quotes == listed
+        })
         and if twins.group_twins(positions) returns groups {
           wording.says_groups(result.text, groups.values(), quotes)
         }
     }
   }
+
+  // Files that could be read always get an answer.
+  claim if fails { load failed _ }
 
   quotes: Quotes? = if quotes_file is some(file) { load_quotes(file, contract_size) } else { none }
   positions = load(positions_file, text => input.read_positions(text, contract_size, quotes))
@@ -97,10 +110,19 @@ fn compare(
 }
 
 fn run(options: Options) -> Answer {
+  // The answer is that of the command that was asked for, at the contract size that was asked for.
   claim if succeeds {
-    (any build(_, _, _) returned answer { answer == result })
-      or any compare(_, _, _) returned answer { answer == result }
+    match options.command {
+      :build(_, _) => any build(_, _, size) returned answer {
+        size == options.contract_size and answer == result
+      }
+      :compare(_, named) => any compare(_, quotes, size) returned answer {
+        size == options.contract_size and (quotes is none) == (named is none) and answer == result
+      }
+    }
   }
+
+  claim if fails { load failed _ }
 
   match options.command {
     :build(drawing, quotes) => build(drawing, quotes, options.contract_size)
@@ -109,10 +131,23 @@ fn run(options: Options) -> Answer {
 }
 
 fn main() -> u8 {
-  // Unless the output is lost, it's the answer and nothing else.
-  claim every run(_) returned answer {
-    result == exit_output_lost or (result == answer.exit_code and io.printed() == answer.text.bytes)
+  // A command line that's accepted is run as it was given.
+  claim after cli.read returned _ { run called }
+  claim before run(options) {
+    last cli.read<Options> returned given and identical(given, options)
   }
+
+  // Unless a write fails, the output is the answer and nothing else.
+  claim every run(_) returned answer {
+    if io.with_stdout failed _ {
+      result == 3
+    } else {
+      result == answer.exit_code and io.printed() == answer.text.bytes
+    }
+  }
+
+  // Bad input gets no part of an answer.
+  claim if run failed _ { result == 2 and io.printed() == "".bytes }
 
   options = cli.read<Options>("payoff") catch e { return cli.report(e) }
   answer = run(options) catch e {
