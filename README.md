@@ -107,18 +107,19 @@ includes any fraction of a cent, and has no upper limit.
   strike.
 - What's printed is those answers: the lot, each trade and its cost, the total, the break-even
   prices and the worst loss, digit for digit, in the words that src/wording.stet sets out. Unless
-  output is lost, an answer's exit code is 1 for no match and otherwise 0.
+  a write fails, an answer's exit code is 1 for no match and otherwise 0.
+- The command that was asked for is run, and its readers are given the contract size that was asked
+  for. It's only refused if a file is, and then it exits with 2 and prints no part of an answer.
+- Everything that's priced has a quote, a drawing's prices rise, and no bid is above its ask.
+- No index or arithmetic in src/ goes out of range, apart from counters, which aren't covered.
 
 The proofs stop at these places, which are only tested:
 
 - Reading the command line and the files, and the messages for bad input.
 - Lining up a table's cells in columns, which a library does. The cells themselves are proved.
 - The choice between calls and puts, and the order of the trades and of the groups.
-- That a run finishes without crashing. The proofs are about the runs that do.
+- That a run finishes, has enough memory, and doesn't crash in a library or at one of the five
+  `panic` calls in src/. The proofs of the answers are about the runs that do finish.
 
 The tests also compare all that both commands print with a slow model in src/plain.tests, on small
 generated files. The scripts in test/ run the built program on files of up to 200,000 rows.
-
-Checked on every run, besides the readers' own checks: that a drawing's prices rise, that no bid is
-above its ask, and that whatever is priced has a quote. The program would stop before it printed an
-answer that broke one of those.

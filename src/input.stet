@@ -60,8 +60,16 @@ pub fn read_quotes(text: Str, contract_size: ContractSize) -> Quotes {
 
 // Rows with the same name make up one position. If there are quotes, they have to list every row.
 pub fn read_positions(text: Str, contract_size: ContractSize, quotes: Quotes?) -> List<Named> {
+  claim if succeeds and quotes is some(listed) {
+    every named in result { listed.lists_all(named.position) }
+  }
+
   var by_name = Map<Text, List<Holding>>(), first_lines = Map<Text, Int>()
   for row in read_rows(text, ["name", "quantity", "kind", "strike"]) {
+    invariant if quotes is some(listed) {
+      every _, position in by_name { listed.lists_all(position) }
+    }
+
     name = row.cell("name")
     if not by_name.has(name) { check_new_name(row, edit first_lines) }
     asset = read_asset(row, contract_size)

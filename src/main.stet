@@ -1,4 +1,6 @@
 // The command: it reads the files that are named, and prints one report.
+must only panic explicitly
+
 import cli
 import io
 import system

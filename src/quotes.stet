@@ -45,6 +45,10 @@ pub fn Quotes.lists(self, asset: Asset) -> Bool {
   @find(asset) is not none
 }
 
+pub spec fn Quotes.lists_all(self, position: [Holding]) -> Bool {
+  every holding in position { @lists(holding.asset) }
+}
+
 pub spec fn Quotes.charge(self, holding: Holding) -> Int {
   quote = @find(holding.asset) else return 0
   bought = max(holding.quantity.value(), 0)
@@ -55,7 +59,7 @@ pub spec fn Quotes.charge(self, holding: Holding) -> Int {
 
 // The cost is negative if the customer is paid to take the holding on.
 pub fn Quotes.cost_of(self, holding: Holding) -> Integer {
-  require @lists(holding.asset)
+  proved require @lists(holding.asset)
 
   claim result.value() == @charge(holding)
 
@@ -66,7 +70,7 @@ pub fn Quotes.cost_of(self, holding: Holding) -> Integer {
 }
 
 pub fn Quotes.total_cost(self, position: [Holding]) -> Integer {
-  require every holding in position { @lists(holding.asset) }
+  proved require @lists_all(position)
 
   claim result.value() == position.sum(holding => @charge(holding))
 

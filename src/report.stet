@@ -12,6 +12,8 @@ import ./twins { CashGap, Named, find_cash_gaps, group_twins, is_gap_of }
 import ./wording
 
 pub fn describe_match(found: Match, quotes: Quotes) -> Text {
+  proved require quotes.lists_all(found.position)
+
   claim wording.says_match(result, found, quotes)
 
   var text = "Smallest whole lot: {with_commas(found.lot)}\n"
@@ -33,6 +35,10 @@ pub fn describe_unlisted(prices: [Price]) -> Text {
 }
 
 pub fn describe_positions(positions: [Named], quotes: Quotes?) -> Text {
+  proved require if quotes is some(listed) {
+    every named in positions { listed.lists_all(named.position) }
+  }
+
   claim if group_twins(positions) returns groups {
     wording.says_groups(result, groups.values(), quotes)
   }
@@ -63,6 +69,8 @@ pub fn describe_positions(positions: [Named], quotes: Quotes?) -> Text {
 }
 
 fn each_cost_and_risk(group: [Named], quotes: Quotes) -> Text {
+  proved require every named in group { quotes.lists_all(named.position) }
+
   claim wording.says_risks(result, group, quotes)
 
   var parts = List<Text>()
@@ -91,7 +99,9 @@ fn verdict(group: [Named]) -> Text {
 }
 
 fn cash_gap_line(gap: CashGap?, positions: [Named], at: Int) -> Text {
-  claim if is_gap_of(gap, positions, at) { wording.says_cash_gap(result, positions, at) }
+  proved require is_gap_of(gap, positions, at)
+
+  claim wording.says_cash_gap(result, positions, at)
 
   CashGap { earlier, extra } = gap else return ""
   amount = "{dollars(extra.abs())} {if extra.sign() < 0 { "less" } else { "more" }}"
@@ -107,6 +117,8 @@ fn price_text(price: Price) -> Text {
 }
 
 fn trade_table(position: [Holding], quotes: Quotes) -> Text {
+  proved require quotes.lists_all(position)
+
   claim wording.says_trades(result, position, quotes)
 
   if position.is_empty() { return "There's nothing to trade.\n" }
@@ -204,6 +216,8 @@ fn slope_text(piece: Piece) -> Text {
 }
 
 fn cost_and_risk(position: [Holding], quotes: Quotes) -> Text {
+  proved require quotes.lists_all(position)
+
   claim wording.says_risk(result, position, quotes)
 
   cost = quotes.total_cost(position)
