@@ -85,7 +85,9 @@ pub fn read_positions(text: Str, contract_size: ContractSize, quotes: Quotes?) -
     fail BadInput { line: none, message: "there are no positions" }
   }
 
-  by_name.map((name, position) => Named(name, position))
+  var positions = List<Named>()
+  for (name, position) in take by_name.into_list() { positions.push(Named(name, position)) }
+  positions
 }
 
 // A report's reader can only tell positions apart by how their names look. `first_lines` has the
