@@ -79,7 +79,8 @@ in dollars. examples/positions.csv is:
 It also points out positions that differ only by a fixed amount of cash. Name a file of quotes after
 the positions to see each one's cost, break-even prices and worst loss.
 
-The exit code is 0 for an answer, 1 for no match, 2 for bad input and 3 if output was lost.
+The exit code is 0 for an answer, 1 for no match, 2 for bad input and 3 if the answer couldn't be
+written. If its reader closes the pipe, as `head` may, the command ends quietly with 141.
 
 ## What's proved, and what's tested
 
@@ -98,7 +99,8 @@ includes any fraction of a cent, and has no upper limit.
   slope. Its last row calls the loss unlimited exactly when it is, with or without quotes.
 - The break-even prices are all the prices where the payoff equals the cost, and no others. Each is
   a price that a share could have, and they come from the lowest up with none repeated. One is
-  marked "about" exactly when it's between two cents, and is then rounded to the nearest.
+  marked "about" exactly when it's between two cents, and is then rounded to the nearest. So two
+  that are less than a cent apart can be printed alike.
 - Two positions are grouped together exactly when they pay the same at every final price. Each is in
   just one group, no group is empty, and a group's table is the payoff of each of its members.
 - "Always pays exactly ... more than" (or less) is true at every final price. It's said of each
@@ -115,9 +117,11 @@ includes any fraction of a cent, and has no upper limit.
 
 The proofs stop at these places, which are only tested:
 
-- Reading the command line and the files, and the messages for bad input.
+- Reading the command line and the files, which files are refused, and the messages for bad input.
+  That includes which rows make up a position.
 - Lining up a table's cells in columns, which a library does. The cells themselves are proved.
-- The choice between calls and puts, and the order of the trades and of the groups.
+- The choice between calls and puts, that no trade is needless, and the order of the trades and of
+  the groups. Nothing says that a match is the cheapest.
 - That a run finishes, has enough memory, and doesn't crash in a library or at one of the five
   `panic` calls in src/. The proofs of the answers are about the runs that do finish.
 

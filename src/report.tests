@@ -10,6 +10,10 @@ test "only a break-even price that was rounded says about" {
   expect evens([shares(-3)], -100) == ["at about $0.33"]
 }
 
+test "two break-even prices that round to the same cent are both given" {
+  expect evens([puts(1, 40), calls(1, 40)], 5) == ["at about $0.40", "at about $0.40"]
+}
+
 test "a break-even span gives its ends" {
   expect evens([puts(1, 40), calls(1, 40)], 0) == ["at $0.40"]
   expect evens([puts(1, 40), calls(1, 60)], 0) == ["from $0.40 to $0.60"]

@@ -31,5 +31,11 @@ expect_text out 'bends at $45.00'
 expect_exit 2 "$PROGRAM" build missing quotes
 expect_text err 'no such file or folder'
 
+# An answer that can't be written isn't passed off as a success.
+if [ -c /dev/full ]; then
+  expect_exit 3 sh -c '"$PROGRAM" build floor quotes > /dev/full'
+  expect_text err 'the output is incomplete'
+fi
+
 expect_exit 0 "$PROGRAM" --help
 expect_text out usage
