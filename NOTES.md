@@ -5,12 +5,24 @@ The spec is a short brief. These are the readings that were chosen where it's si
 
 - **What does a drawing pay beyond its ends?** Its first segment carries on down to a price of 0,
   and its last carries on for ever. A payoff that levels off has to be drawn with a level segment.
+  So a tent of just three points has an unlimited loss.
 - **How many shares does a contract cover?** 100, unless the user says otherwise.
 - **Should a match be the cheapest one?** The spec only asks for the smallest lot. Where both a call
-  and a put are listed, the match is chosen to need few shares, and another may cost less.
+  and a put are listed, the match is chosen to need few shares, and another may cost less. At
+  examples/quotes.csv, a spread from $90 to $110 costs $1,020 in calls, and $1,010 in puts and cash.
+- **Can a contract with a bid of 0 be sold?** Yes, so a match may sell one for nothing, even where
+  the other kind has a real bid. It could count as unlisted for a sale.
 - **Does "pays" include what a position cost?** No. A payoff is what the position is worth at
   expiry, so two positions can pay the same and cost different amounts. The break-even prices and
   the worst loss do include the cost.
+- **With no match, should a drawing that falls for ever be called an unlimited loss?** It isn't.
+  There's no position, so only the unlisted bends are named. A line could be added to warn of it.
+- **Are "Covered call" and "covered call" one position?** No, so a slip of the shift key splits a
+  position in two. They could be joined, or refused as names that look alike are.
+- **May a name have a quotation mark?** Yes, and it's printed as typed, so the one name `a" and "b`
+  reads as two. Such names could be refused.
+- **What if two break-even prices round to the same cent?** Both are given, as in "at about $100.00
+  and at about $100.00". More digits would tell them apart.
 
 ## Rules that must always hold
 1. A match pays exactly what I drew, times the stated lot, at every final price.
@@ -25,15 +37,13 @@ The spec is a short brief. These are the readings that were chosen where it's si
 - The lot is a whole number, so a drawing that's twice some position has a lot of 1, and not a half.
 - Cash counts toward the cost at face value. There's no interest, dividend, fee, margin or early
   exercise, and shares can be sold short.
-- A bid of 0 is a price like any other, so a match may sell a contract for nothing.
 - A break-even price between two cents is rounded to the nearest, with a half going up, and marked
   "about".
 - If several prices reach the worst loss, the lowest is given.
 - An amount in a file is whole cents that fit in 64 bits. Anything else is refused, and never rounded.
 - A drawing with two payoffs at one price is bad input, and the message names that price. A point
   that's simply repeated counts once.
-- A file has just its own columns, in any order. Capitals in headers and kinds don't matter, but they
-  do in a position's name.
+- A file has just its own columns, in any order. Capitals in headers and kinds don't matter.
 - Two names are refused if they differ only in their spaces between words, in invisible characters
   or in how an accent was typed. Letters of two alphabets that look alike still make two names.
 - Quotes are refused if one is repeated, if a bid is above its ask, or if the share has none.
