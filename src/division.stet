@@ -151,6 +151,7 @@ proof fn factor_is_needed(lot: Int, top: Int, bottom: Int, product: Int, factor:
   }
 }
 
+// The gcd is taken of a product without its sign, which makes no difference to what divides it.
 proof fn ignores_sign(divisor: Int, a: Int, b: Int) {
   require a == b or a == -b
 

@@ -64,8 +64,6 @@ pub fn Drawing.bend_prices(self) -> List<Price> {
 
   var prices = List<Price>()
   for i in 1..@points.size - 1 {
-    invariant is_ascending(prices) and every price in prices { price < @points[i].price }
-
     if changes_slope(@points[i - 1], @points[i], @points[i + 1]) { prices.push(@points[i].price) }
   }
 

@@ -101,6 +101,7 @@ proof fn changes_by_contracts(position: [Holding], size: Int, low: Price, high: 
   }
 }
 
+// Between two prices, a holding's slope changes by the size of each contract that's struck there.
 proof fn holding_changes_by_contracts(holding: Holding, size: Int, low: Price, high: Price) {
   require low <= high, if holding.asset is :option(contract) { contract.size == size }
 
