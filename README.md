@@ -110,8 +110,8 @@ includes any fraction of a cent, and has no upper limit.
 - What's printed is those answers: the lot, each trade and its cost, the total, the break-even
   prices and the worst loss, digit for digit, in the words that src/wording.stet sets out. Unless
   a write fails, an answer's exit code is 1 for no match and otherwise 0.
-- The command that was asked for is run, and its readers are given the contract size that was asked
-  for. It's only refused if a file is, and then it exits with 2 and prints no part of an answer.
+- Once the command line is accepted, its command is run, and the readers are given its contract
+  size. It's then only refused if a file is, and exits with 2 and prints no part of an answer.
 - Everything that's priced has a quote, a drawing's prices rise, and no bid is above its ask.
 - No index or arithmetic in src/ goes out of range, apart from counters, which aren't covered.
 
