@@ -218,6 +218,37 @@ test "a no-break space doesn't split a covered call into shares and a naked call
   })
 }
 
+test "a slip of the shift key doesn't split a spread" with scenarios {
+  header = "name,quantity,kind,strike\n"
+  with_tool(() => {
+    write_file("slip", "{header}Call spread,1,call,100\ncall spread,-1,call,110\n")
+    expect run_command("compare slip")
+      == refused("slip, line 3: the name looks like the one on line 2, but is typed differently")
+
+    write_file(
+      "slip",
+      "{header}Été  spread,1,call,100\nshares,100,share,\nété SPREAD,-1,call,110\n",
+    )
+    expect run_command("compare slip")
+      == refused("slip, line 4: the name looks like the one on line 2, but is typed differently")
+  })
+}
+
+test "names that differ in an accent are two names, and are printed as typed" with scenarios {
+  expected = """
+    "Cote" and "côte" pay exactly the same at every final price.
+
+    Final price   Pays  From there up
+          $0.00  $0.00  stays level
+        $100.00  $0.00  rises $100.00 per $1
+
+    """
+  with_tool(() => {
+    write_file("two", "name,quantity,kind,strike\nCote,1,call,100.00\ncôte,1,call,100.00\n")
+    expect run_command("compare two") == CommandResult { stdout: expected }
+  })
+}
+
 // Reads a count such as "1,200", or the cents in an amount such as "-$1,234.50".
 fn figure(word: Str) -> Int {
   word.replace("$", "").replace(",", "").replace(".", "").to_int() else panic("not a figure")
