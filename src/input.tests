@@ -105,10 +105,14 @@ test "positions that are unclear are refused" {
 
 // Each of these reads as one name, however it's typed.
 table Reading | spellings: [Str] {
-  two_words   | ["a b", "a\u{a0}b", "a  b", "a\u{2009}b", "a \u{200b} b", "\u{200b} a b"]
-  one_word    | ["ab", "a\u{200b}b", "a\u{ad}b", "\u{feff}ab", "ab\u{2060}", "ab\u{fe0f}"]
-  accented    | ["\u{e1}b", "a\u{301}b", "a\u{200d}\u{301}b"]
-  capital     | ["Ab", "A\u{200c}b"]
+  two_words   | ["a b", "a\u{a0}b", "a  b", "a\u{2009}b", "a \u{200b} b", "\u{200b} a b", "A  B"]
+  one_word    | ["ab", "a\u{200b}b", "a\u{ad}b", "\u{feff}ab", "ab\u{2060}", "ab\u{fe0f}", "Ab", "A\u{200c}b"]
+  accented    | ["\u{e1}b", "a\u{301}b", "a\u{200d}\u{301}b", "\u{c1}B", "A\u{200d}\u{301}b"]
+  greek       | ["οδός", "ΟΔΌΣ", "Οδο\u{301}ς"]
+  german      | ["straße", "STRASSE", "STRAẞE"]
+  dotless     | ["ışık", "IŞIK", "Is\u{327}ık"]
+  dotted      | ["ipek", "İPEK", "I\u{307}pek", "I\u{200b}\u{307}PEK"]
+  circumflex  | ["ilmî", "İLMÎ", "İlmi\u{302}"]
 }
 
 test "no two positions have names that read the same" (
@@ -131,6 +135,39 @@ test "no two positions have names that read the same" (
     expect read.map(named => (copy named.name, copy named.position))
       == held.map((typed, position) => (copy typed, copy position))
   }
+}
+
+fn names_fault(first: Str, second: Str) -> Text {
+  positions_fault("{first},1,share,\n{second},1,share,")
+}
+
+test "a letter of any alphabet reads the same in each of its cases" {
+  for code in 0..=0x10ffff {
+    letter = Char.of(u32(code)) else continue
+    if not unicode.is_lower(letter) and unicode.lower_char(letter) == letter { continue }
+
+    // NFD puts the accent before any iota that's under the letter, so that `upper` doesn't move it.
+    (bare, accented) = ("{letter}", unicode.nfd("{letter}\u{301}"))
+    for (name, other) in [
+      (bare, unicode.upper(bare)),
+      (bare, unicode.lower(bare)),
+      (bare, "{unicode.title_char(letter)}"),
+      (bare, "{unicode.lower_char(letter)}"),
+      (accented, unicode.nfc(unicode.upper(accented))),
+      (accented, unicode.nfc(unicode.lower(accented))),
+    ] {
+      if other == name { continue }
+      expect names_fault(name, other)
+        == "3: the name looks like the one on line 2, but is typed differently"
+    }
+  }
+}
+
+test "the dot of an i counts as an accent, and I is the capital of both i and ı" {
+  expect names_fault("kir", "kır") == "accepted"
+  expect names_fault("KİR", "KIR") == "accepted"
+  expect names_fault("KİR", "kır") == "accepted"
+  expect names_fault("KIR", each("kir", "kır")).starts_with("3: the name looks like")
 }
 
 test "a name with nothing to see is missing" {
