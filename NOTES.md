@@ -17,8 +17,6 @@ The spec is a short brief. These are the readings that were chosen where it's si
   the worst loss do include the cost.
 - **With no match, should a drawing that falls for ever be called an unlimited loss?** It isn't.
   There's no position, so only the unlisted bends are named. A line could be added to warn of it.
-- **Are "Covered call" and "covered call" one position?** No, so a slip of the shift key splits a
-  position in two. They could be joined, or refused as names that look alike are.
 - **May a name have a quotation mark?** Yes, and it's printed as typed, so the one name `a" and "b`
   reads as two. Such names could be refused.
 - **What if two break-even prices round to the same cent?** Both are given, as in "at about $100.00
@@ -32,6 +30,7 @@ The spec is a short brief. These are the readings that were chosen where it's si
 5. I break even at the prices that I'm shown, and at no others.
 6. Two positions are called the same exactly when they pay the same at every final price.
 7. The cost is what I'd pay at the quotes: buying at the ask, and selling at the bid.
+8. No answer has two positions whose names differ only in capitals.
 
 ## Other rules
 - The lot is a whole number, so a drawing that's twice some position has a lot of 1, and not a half.
@@ -44,8 +43,12 @@ The spec is a short brief. These are the readings that were chosen where it's si
 - A drawing with two payoffs at one price is bad input, and the message names that price. A point
   that's simply repeated counts once.
 - A file has just its own columns, in any order. Capitals in headers and kinds don't matter.
-- Two names are refused if they differ only in their spaces between words, in invisible characters
-  or in how an accent was typed. Letters of two alphabets that look alike still make two names.
+- Two names are refused if they differ only in capitals, in their spaces between words, in invisible
+  characters, in how an accent was typed, or in any mix of those. A different accent still makes two
+  names, and so do letters of two alphabets that look alike.
+- Capitals are Unicode's, in any alphabet. So ß counts as ss and ﬁ as fi, and "Maße" clashes with
+  "Masse". A whole name is also read the Turkish way, so "KIR" clashes with "kir" and with "kır",
+  though those are two names.
 - Quotes are refused if one is repeated, if a bid is above its ask, or if the share has none.
 - When `compare` is given quotes, they have to list every contract that's held. Each row is priced
   as written, so buying and selling the same contract pays the spread.

@@ -64,7 +64,7 @@ pub fn read_positions(text: Str, contract_size: ContractSize, quotes: Quotes?) -
     every named in result { listed.lists_all(named.position) }
   }
 
-  var by_name = Map<Text, List<Holding>>(), first_lines = Map<Text, Int>()
+  var by_name = Map<Text, List<Holding>>(), first_lines = Map<NameKey, Int>()
   for row in read_rows(text, ["name", "quantity", "kind", "strike"]) {
     invariant if quotes is some(listed) {
       every _, position in by_name { listed.lists_all(position) }
@@ -90,9 +90,9 @@ pub fn read_positions(text: Str, contract_size: ContractSize, quotes: Quotes?) -
   positions
 }
 
-// A report's reader can only tell positions apart by how their names look. `first_lines` has the
-// line on which each look was first seen.
-fn check_new_name(row: Row, edit first_lines: Map<Text, Int>) {
+// A report's reader can only tell positions apart by how their names read. `first_lines` has the
+// line on which each key was first seen.
+fn check_new_name(row: Row, edit first_lines: Map<NameKey, Int>) {
   name = row.cell("name")
   if name.char_list().any(char => char.is_unsafe_to_print()) {
     fail row.fault("the name has a control character")
@@ -100,11 +100,24 @@ fn check_new_name(row: Row, edit first_lines: Map<Text, Int>) {
 
   look = look_of(name)
   if look.is_empty() { fail row.fault("the name is missing") }
-  if first_lines.get(look) is some(line) {
-    fail row.fault("the name looks like the one on line {line}, but is typed differently")
-  }
+  for key in keys_of(look) {
+    if first_lines.get(key) is some(line) {
+      fail row.fault("the name looks like the one on line {line}, but is typed differently")
+    }
 
-  first_lines[look] = row.line
+    first_lines[key] = row.line
+  }
+}
+
+// A name without its capitals. Turkish pairs I with ı and İ with i, where other languages pair I
+// with i. One key for both would join i and ı, which are different letters.
+type NameKey = usual(Text) | turkish(Text)
+
+fn keys_of(look: Str) -> [NameKey; 2] {
+  [
+    :usual(unicode.name_key(look)),
+    :turkish(unicode.name_key(look.replace("ı", "I").replace("i", "İ"))),
+  ]
 }
 
 // Leaves out what can't be seen: invisible characters, the kind and number of spaces between words,
