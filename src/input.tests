@@ -170,6 +170,25 @@ test "the dot of an i counts as an accent, and I is the capital of both i and ı
   expect names_fault("KIR", each("kir", "kır")).starts_with("3: the name looks like")
 }
 
+test "each i in a name has its own capital, whatever language the others are in" {
+  letters = ["i", "I", "ı", "İ"]
+  same_letter = ["ii", "II", "ıı", "İİ", "iI", "Ii", "ıI", "Iı", "iİ", "İi"]
+  (a, b, c, d) = (each(0..4), each(0..4), each(0..4), each(0..4))
+  (first, second) = ("{letters[a]}s {letters[b]}n", "{letters[c]}s {letters[d]}N")
+  is_same = same_letter.has(letters[a] + letters[c]) and same_letter.has(letters[b] + letters[d])
+  expect names_fault(first, second)
+    == if is_same {
+      "3: the name looks like the one on line 2, but is typed differently"
+    } else {
+      "accepted"
+    }
+}
+
+test "a name is checked against every earlier one that differs from it only in dots" {
+  expect positions_fault("kır iş,1,share,\nkir iş,1,share,\nKİR İŞ,1,share,")
+    == "4: the name looks like the one on line 3, but is typed differently"
+}
+
 test "a name with nothing to see is missing" {
   name = each("\u{200b}", "\u{ad} \u{2060}", "\u{a0}")
   expect positions_fault("{name},1,share,") == "2: the name is missing"
