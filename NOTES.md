@@ -47,8 +47,8 @@ The spec is a short brief. These are the readings that were chosen where it's si
   characters, in how an accent was typed, or in any mix of those. A different accent still makes two
   names, and so do letters of two alphabets that look alike.
 - Capitals are Unicode's, in any alphabet. So ß counts as ss and ﬁ as fi, and "Maße" clashes with
-  "Masse". A whole name is also read the Turkish way, so "KIR" clashes with "kir" and with "kır",
-  though those are two names.
+  "Masse". Turkish capitals count too, so "KIR" clashes with "kir" and with "kır", though those are
+  two names.
 - Quotes are refused if one is repeated, if a bid is above its ask, or if the share has none.
 - When `compare` is given quotes, they have to list every contract that's held. Each row is priced
   as written, so buying and selling the same contract pays the spread.

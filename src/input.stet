@@ -64,14 +64,14 @@ pub fn read_positions(text: Str, contract_size: ContractSize, quotes: Quotes?) -
     every named in result { listed.lists_all(named.position) }
   }
 
-  var by_name = Map<Text, List<Holding>>(), first_lines = Map<NameKey, Int>()
+  var by_name = Map<Text, List<Holding>>(), seen = Map<Text, List<SeenName>>()
   for row in read_rows(text, ["name", "quantity", "kind", "strike"]) {
     invariant if quotes is some(listed) {
       every _, position in by_name { listed.lists_all(position) }
     }
 
     name = row.cell("name")
-    if not by_name.has(name) { check_new_name(row, edit first_lines) }
+    if not by_name.has(name) { check_new_name(row, edit seen) }
     asset = read_asset(row, contract_size)
     if quotes is some(listed) and not listed.lists(asset) {
       fail row.fault("this contract isn't in the quotes")
@@ -90,9 +90,11 @@ pub fn read_positions(text: Str, contract_size: ContractSize, quotes: Quotes?) -
   positions
 }
 
-// A report's reader can only tell positions apart by how their names read. `first_lines` has the
-// line on which each key was first seen.
-fn check_new_name(row: Row, edit first_lines: Map<NameKey, Int>) {
+data SeenName { look: Text, line: Int }
+
+// A report's reader can only tell positions apart by how their names read. `seen` has the earlier
+// names, each under its key.
+fn check_new_name(row: Row, edit seen: Map<Text, List<SeenName>>) {
   name = row.cell("name")
   if name.char_list().any(char => char.is_unsafe_to_print()) {
     fail row.fault("the name has a control character")
@@ -100,24 +102,35 @@ fn check_new_name(row: Row, edit first_lines: Map<NameKey, Int>) {
 
   look = look_of(name)
   if look.is_empty() { fail row.fault("the name is missing") }
-  for key in keys_of(look) {
-    if first_lines.get(key) is some(line) {
-      fail row.fault("the name looks like the one on line {line}, but is typed differently")
-    }
-
-    first_lines[key] = row.line
+  edit alike = seen.get_or_insert(key_of(look), [])
+  if alike.first_where(other => not differ_in_a_dot(look, other.look)) is some(earlier) {
+    fail row.fault("the name looks like the one on line {earlier.line}, but is typed differently")
   }
+
+  alike.push(SeenName { look, line: row.line })
 }
 
-// A name without its capitals. Turkish pairs I with ı and İ with i, where other languages pair I
-// with i. One key for both would join i and ı, which are different letters.
-type NameKey = usual(Text) | turkish(Text)
+// Leaves out capitals, and the dot of each i. Turkish pairs I with ı and İ with i, and other
+// languages pair I with i, so any key that ignores capitals has to join all four.
+fn key_of(look: Str) -> Text {
+  unicode.name_key(look.replace("ı", "i").replace("İ", "i").replace("i\u{307}", "i"))
+}
 
-fn keys_of(look: Str) -> [NameKey; 2] {
-  [
-    :usual(unicode.name_key(look)),
-    :turkish(unicode.name_key(look.replace("ı", "I").replace("i", "İ"))),
-  ]
+// Whether two names with the same key have i's that aren't one letter in any language.
+fn differ_in_a_dot(a: Str, b: Str) -> Bool {
+  (in_a, in_b) = (letters_i(a), letters_i(b))
+  in_a.size == in_b.size and any at in 0..in_a.size { not is_one_letter(in_a[at], in_b[at]) }
+}
+
+fn letters_i(look: Str) -> List<Char> {
+  look.char_list().filter(char => char is 'i' | 'I' | 'ı' | 'İ')
+}
+
+table is_one_letter(a: Char, b: Char) -> Bool {
+  'i' or 'I' | 'i' or 'I' => true
+  'ı' or 'I' | 'ı' or 'I' => true
+  'i' or 'İ' | 'i' or 'İ' => true
+  _          | _          => false
 }
 
 // Leaves out what can't be seen: invisible characters, the kind and number of spaces between words,
