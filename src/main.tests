@@ -86,6 +86,47 @@ test "an unlisted bend is named, and no match is claimed" with scenarios {
   })
 }
 
+// Builds a drawing from quotes that only have strikes of $90, $100 and $110.
+fn check_no_match(points: Str, expected: Str) {
+  calls = "call,90,11.10,11.30\ncall,100,4.40,4.50\ncall,110,1.10,1.20\n"
+  with_tool(() => {
+    write_file("drawn", "price,payoff\n{points}")
+    write_file("few", "kind,strike,bid,ask\nshare,,99.95,100.05\n{calls}put,90,1.10,1.20\n")
+    expect run_command("build drawn few") == CommandResult { exit_code: 1, stdout: expected }
+  })
+}
+
+test "with no match, a tent of three points is still called an unlimited loss" with scenarios {
+  expected = """
+    No match.
+    The payoff bends at $102.00, where no contract is listed.
+    From $102.00 up the drawing keeps falling, an unlimited loss.
+
+    """
+  check_no_match("90,0\n102,10\n110,0\n", expected)
+}
+
+test "the fall starts at the last bend, even a listed one, and not at a later point"
+    with scenarios {
+  expected = """
+    No match.
+    The payoff bends at $93.00, where no contract is listed.
+    From $100.00 up the drawing keeps falling, an unlimited loss.
+
+    """
+  check_no_match("80,0\n93,0\n100,7\n105,2\n120,-13\n", expected)
+}
+
+test "a drawing that levels off isn't called unlimited, whatever it loses at $0" with scenarios {
+  expected = """
+    No match.
+    The payoff bends at $97.00, where no contract is listed.
+    The payoff bends at $103.00, where no contract is listed.
+
+    """
+  check_no_match("80,-20\n97,-3\n103,-9\n120,-9\n", expected)
+}
+
 test "positions that pay the same are shown together" with scenarios {
   expected = """
     "covered call" and "cash-secured put" pay exactly the same at every final price.
