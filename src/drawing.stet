@@ -1,4 +1,5 @@
 // The payoff that the user drew, and what it means to match it.
+import ./loss { Limit }
 import ./money { FinalPrice, Price }
 import ./position { Holding, pays }
 
@@ -40,6 +41,27 @@ pub spec fn Drawing.is_matched_by(self, position: [Holding], lot: Int) -> Bool {
   }
 }
 
+// Whether the line through `a` and `b` is more than `limit` below 0 at this price.
+spec fn is_past_limit(a: Point, b: Point, price: FinalPrice, limit: Limit) -> Bool {
+  opaque
+  width = b.price - a.price
+  past_a = price.cents - a.price * price.parts
+  (a.payoff + limit.cents) * price.parts * width + (b.payoff - a.payoff) * past_a < 0
+}
+
+pub spec fn Drawing.passes(self, limit: Limit) -> Bool {
+  any price: FinalPrice {
+    any end in 1..@points.size {
+      @covers(end, price) and is_past_limit(@points[end - 1], @points[end], price, limit)
+    }
+  }
+}
+
+pub spec fn Drawing.loses_without_limit(self) -> Bool {
+  opaque
+  every limit: Limit { @passes(limit) }
+}
+
 // Whether the slope from `a` to `b` differs from the slope from `b` to `c`.
 pub spec fn is_corner(a: Point, b: Point, c: Point) -> Bool {
   opaque
@@ -49,6 +71,12 @@ pub spec fn is_corner(a: Point, b: Point, c: Point) -> Bool {
 pub spec fn Drawing.bends_at(self, price: Int) -> Bool {
   any i in 1..@points.size - 1 {
     @points[i].price == price and is_corner(@points[i - 1], @points[i], @points[i + 1])
+  }
+}
+
+pub spec fn Drawing.bends_last_at(self, price: Price) -> Bool {
+  @bends_at(price) and every other: Price {
+    if @bends_at(other) { other <= price }
   }
 }
 

@@ -4,6 +4,7 @@ must only panic explicitly
 import cli
 import io
 import system
+import ./drawing { Drawing }
 import ./input
 import ./matching { Outcome }
 import ./position { ContractSize }
@@ -52,10 +53,10 @@ fn load_quotes(file: cli.File, contract_size: ContractSize) -> Quotes {
   load(file, text => input.read_quotes(text, contract_size))
 }
 
-spec fn Answer.tells(self, outcome: Outcome, quotes: Quotes) -> Bool {
+spec fn Answer.tells(self, outcome: Outcome, drawing: Drawing, quotes: Quotes) -> Bool {
   match outcome {
     :matched(found) => @exit_code == 0 and wording.says_match(@text, found, quotes)
-    :unlisted(prices) => @exit_code == 1 and @text == wording.unlisted_words(prices)
+    :unlisted(prices) => @exit_code == 1 and wording.says_no_match(@text, prices, drawing)
   }
 }
 
@@ -66,7 +67,7 @@ fn build(drawing_file: cli.File, quotes_file: cli.File, contract_size: ContractS
       any input.read_quotes(_, size) returned quotes {
         size == contract_size
           and if matching.find_match(drawing, quotes) returns outcome {
-            result.tells(outcome, quotes)
+            result.tells(outcome, drawing, quotes)
           }
       }
     }

@@ -317,13 +317,22 @@ fn read_trade(row: Str, size: Int) -> (Holding, Int) {
 fn check_build(run: CommandResult, drawing: Drawing, listed: [Asset], size: Int, market: Market) {
   top = drawing.points[drawing.points.size - 1].price
   (lot, payoffs) = plain_lot(drawing, size, top)
-  unlisted = slope_changes(payoffs).filter(
+  falls = payoffs[top + 2] < payoffs[top + 1]
+  expect run.stdout.contains("unlimited") == falls
+
+  bends = slope_changes(payoffs)
+  unlisted = bends.filter(
     ((price, _)) => not listed.any(asset => asset is :option(contract) and contract.strike == price)
   )
   if not unlisted.is_empty() {
-    lines = unlisted.map(
+    var lines = unlisted.map(
       ((price, _)) => "The payoff bends at {plain_dollars(price)}, where no contract is listed.\n"
     )
+    if falls {
+      from = plain_dollars(bends[bends.size - 1].0)
+      lines.push("From {from} up the drawing keeps falling, an unlimited loss.\n")
+    }
+
     expect run == CommandResult { exit_code: 1, stdout: "No match.\n{lines.join("")}" }
     return
   }

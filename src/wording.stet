@@ -6,6 +6,7 @@ import big { Integer }
 import unicode
 import ./break_even { BreakEven, is_among, is_rising }
 import ./curve { Piece, is_payoff_of }
+import ./drawing { Drawing }
 import ./loss { has_unlimited_loss, is_bottomless, is_first_at, loss }
 import ./matching { Match }
 import ./money { FinalPrice, Price, exactly, in_dollars }
@@ -209,6 +210,19 @@ pub spec fn trade_words(holding: Holding) -> [u8] {
 
 spec fn counted(count: Int, noun: [u8]) -> [u8] {
   decimal_with_commas(count) + " " + noun + if count == 1 { "" } else { "s" }
+}
+
+// All that build prints when there's no match.
+pub spec fn says_no_match(text: [u8], unlisted: [Price], drawing: Drawing) -> Bool {
+  opaque
+  if not drawing.loses_without_limit() { return text == unlisted_words(unlisted) }
+  any price: Price {
+    drawing.bends_last_at(price) and text == unlisted_words(unlisted) + falling_words(price)
+  }
+}
+
+pub spec fn falling_words(price: Price) -> [u8] {
+  "From " + in_dollars(price) + " up the drawing keeps falling, an unlimited loss.\n"
 }
 
 pub spec fn unlisted_words(prices: [Price]) -> [u8] {
