@@ -15,8 +15,6 @@ The spec is a short brief. These are the readings that were chosen where it's si
 - **Does "pays" include what a position cost?** No. A payoff is what the position is worth at
   expiry, so two positions can pay the same and cost different amounts. The break-even prices and
   the worst loss do include the cost.
-- **With no match, should a drawing that falls for ever be called an unlimited loss?** It isn't.
-  There's no position, so only the unlisted bends are named. A line could be added to warn of it.
 - **May a name have a quotation mark?** Yes, and it's printed as typed, so the one name `a" and "b`
   reads as two. Such names could be refused.
 - **What if two break-even prices round to the same cent?** Both are given, as in "at about $100.00
@@ -31,6 +29,8 @@ The spec is a short brief. These are the readings that were chosen where it's si
 6. Two positions are called the same exactly when they pay the same at every final price.
 7. The cost is what I'd pay at the quotes: buying at the ask, and selling at the bid.
 8. No answer has two positions whose names differ only in capitals.
+9. Whether or not there's a match, `build` says "unlimited" exactly when my drawing loses without
+   limit.
 
 ## Other rules
 - The lot is a whole number, so a drawing that's twice some position has a lot of 1, and not a half.

@@ -51,6 +51,13 @@ shares, unless you pass `--contract-size`. Where a bend has no contract, there's
     No match.
     The payoff bends at $108.00, where no contract is listed.
 
+If there's no match and the last segment falls, one more line gives the drawing's last bend, whether
+or not a contract is listed there. A tent of just the points (90, 0), (102, 10) and (110, 0) gets:
+
+    No match.
+    The payoff bends at $102.00, where no contract is listed.
+    From $102.00 up the drawing keeps falling, an unlimited loss.
+
 ## Compare positions
 
 Rows with the same name make up one position. A negative quantity is sold or borrowed, and cash is

@@ -1,4 +1,6 @@
 // The payoff that the user drew, and what it means to match it.
+part proofs/drawing
+
 import ./loss { Limit }
 import ./money { FinalPrice, Price }
 import ./position { Holding, pays }
@@ -96,6 +98,13 @@ pub fn Drawing.bend_prices(self) -> List<Price> {
   }
 
   prices
+}
+
+pub fn Drawing.keeps_falling(self) -> Bool {
+  claim result == @loses_without_limit()
+
+  proof last_segment_decides(self)
+  @points[@points.size - 1].payoff < @points[@points.size - 2].payoff
 }
 
 fn changes_slope(a: Point, b: Point, c: Point) -> Bool {

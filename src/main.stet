@@ -80,7 +80,10 @@ fn build(drawing_file: cli.File, quotes_file: cli.File, contract_size: ContractS
   quotes = load_quotes(quotes_file, contract_size)
   match matching.find_match(drawing, quotes) {
     :matched(found) => Answer { text: report.describe_match(found, quotes) }
-    :unlisted(prices) => Answer { text: report.describe_unlisted(prices), exit_code: exit_no_match }
+    :unlisted(prices) => Answer {
+      text: report.describe_no_match(prices, drawing),
+      exit_code: exit_no_match,
+    }
   }
 }
 

@@ -3,6 +3,7 @@ import big { Integer }
 import unicode
 import ./break_even { BreakEven, break_evens }
 import ./curve { Piece, is_payoff_of, trace_payoff }
+import ./drawing { Drawing }
 import ./loss { has_unlimited_loss, is_bottomless, last_piece_decides, worst_loss }
 import ./matching { Match }
 import ./money { Price, dollars, exactly, in_dollars, with_commas }
@@ -23,7 +24,20 @@ pub fn describe_match(found: Match, quotes: Quotes) -> Text {
   text + cost_and_risk(found.position, quotes)
 }
 
-pub fn describe_unlisted(prices: [Price]) -> Text {
+pub fn describe_no_match(unlisted: [Price], drawing: Drawing) -> Text {
+  proved require not unlisted.is_empty() and drawing.bends_at(unlisted[0])
+
+  claim wording.says_no_match(result, unlisted, drawing)
+
+  text = describe_unlisted(unlisted)
+  if not drawing.keeps_falling() { return text }
+  bends = drawing.bend_prices()
+  last_bend = bends[bends.size - 1]
+  prove drawing.bends_last_at(last_bend)
+  text + "From {price_text(last_bend)} up the drawing keeps falling, an unlimited loss.\n"
+}
+
+fn describe_unlisted(prices: [Price]) -> Text {
   claim result == wording.unlisted_words(prices)
 
   var text = "No match.\n"

@@ -14,4 +14,8 @@ timeout 15 "$PROGRAM" build uneven quotes > out || code=$?
 
 # Every inner point is named, once and in order.
 sed '1,2d; $d; s/,.*//' uneven > bends
-sed '1d; s/^The payoff bends at \$//; s/\.00, where no contract is listed\.$//; s/,//g' out | cmp - bends
+sed '1d; $d; s/^The payoff bends at \$//; s/\.00, where no contract is listed\.$//; s/,//g' out | cmp - bends
+
+# The last segment falls, from the last of those bends.
+[ "$(tail -n 1 bends)" = 200018999700001 ]
+[ "$(tail -n 1 out)" = 'From $200,018,999,700,001.00 up the drawing keeps falling, an unlimited loss.' ]
