@@ -99,6 +99,8 @@ includes any fraction of a cent, and has no upper limit.
 - No smaller lot can be matched, by any position that the quotes list.
 - A drawing gets no match exactly when it bends where no contract is listed, and the prices named
   are just those bends, from the lowest up and once each.
+- Whether or not there's a match, `build` calls the loss unlimited exactly when the drawing passes
+  every limit below $0. With no match, the price that it gives for that is the drawing's last bend.
 - The worst loss is called unlimited exactly when the loss passes every limit. Otherwise no final
   price loses more than the worst loss, and the price that's given is the lowest that loses that
   much.

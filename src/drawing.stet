@@ -1,7 +1,8 @@
 // The payoff that the user drew, and what it means to match it.
 part proofs/drawing
 
-import ./loss { Limit }
+import big { Integer }
+import ./loss { Limit, has_unlimited_loss, is_bottomless, loss }
 import ./money { FinalPrice, Price }
 import ./position { Holding, pays }
 

@@ -1,8 +1,9 @@
 // Builds a drawn payoff from cash, shares and listed contracts.
 import big { Integer }
 import ./division { divide_exactly, divides }
-import ./drawing { Drawing, is_ascending }
+import ./drawing { Drawing, is_ascending, match_loses_as_drawn }
 import ./line { Bend, Line, bends_pay }
+import ./loss { has_unlimited_loss, is_bottomless }
 import ./lot { scale, smallest_lot }
 import ./money { FinalPrice, Price }
 import ./position { Holding, Kind, pays }
@@ -19,6 +20,13 @@ pub fn find_match(drawing: Drawing, quotes: Quotes) -> Outcome {
     found.lot.value() >= 1
       and drawing.is_matched_by(found.position, found.lot.value())
       and every holding in found.position { quotes.lists(holding.asset) }
+  }
+
+  // Whatever a match costs, its loss is unlimited exactly when the drawing's is.
+  claim if result is :matched(found) {
+    has_unlimited_loss(found.position) == drawing.loses_without_limit() and every cost: Integer {
+      is_bottomless(found.position, cost) == drawing.loses_without_limit()
+    }
   }
 
   // No smaller lot can be matched, by any position at all that the quotes list.
@@ -50,7 +58,9 @@ pub fn find_match(drawing: Drawing, quotes: Quotes) -> Outcome {
 
   lot = smallest_lot(drawing, quotes.contract_size)
   (line, bends) = scale(drawing, lot, proof_only(quotes.contract_size))
-  :matched(Match { lot, position: choose_holdings(line, bends, quotes) })
+  position = choose_holdings(line, bends, quotes)
+  proof match_loses_as_drawn(drawing, position, lot)
+  :matched(Match { lot, position })
 }
 
 fn has_strike(quotes: Quotes, price: Price) -> Bool {

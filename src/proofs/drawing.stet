@@ -43,3 +43,88 @@ proof fn stays_within(a: Point, b: Point, price: FinalPrice, limit: Limit) {
 
   claim not is_past_limit(a, b, price, limit)
 }
+
+pub proof fn match_loses_as_drawn(drawing: Drawing, position: [Holding], lot: Integer) {
+  require lot.value() >= 1, drawing.is_matched_by(position, lot.value())
+
+  claim every cost: Integer {
+    is_bottomless(position, cost) == drawing.loses_without_limit()
+  }
+
+  claim has_unlimited_loss(position) == drawing.loses_without_limit()
+
+  prove every cost: Integer {
+    is_bottomless(position, cost) == drawing.loses_without_limit()
+  } by {
+    loses_as_drawn_at(drawing, position, lot.value(), cost)
+  }
+
+  prove is_bottomless(position, lot) == drawing.loses_without_limit()
+}
+
+proof fn loses_as_drawn_at(drawing: Drawing, position: [Holding], lot: Int, cost: Integer) {
+  require lot >= 1, drawing.is_matched_by(position, lot)
+
+  claim is_bottomless(position, cost) == drawing.loses_without_limit()
+
+  if drawing.loses_without_limit() {
+    prove every limit: Limit {
+      any price: FinalPrice { loss(position, cost, price) > limit.cents * price.parts }
+    } by {
+      spec drawn = Limit { cents: max(limit.cents - cost.value(), 0) }
+      prove drawing.passes(drawn)
+      passes_with_its_match(drawing, position, lot, drawn)
+      prove every price: FinalPrice {
+        (limit.cents - cost.value()) * price.parts <= lot * drawn.cents * price.parts
+      }
+    }
+  }
+
+  if is_bottomless(position, cost) {
+    prove every limit: Limit { drawing.passes(limit) } by {
+      spec scaled = Limit { cents: cost.value() + lot * limit.cents }
+      prove any price: FinalPrice { loss(position, cost, price) > scaled.cents * price.parts }
+      passes_with_its_match(drawing, position, lot, limit)
+    }
+  }
+}
+
+// A drawing passes a limit exactly when its match passes the lot times that limit.
+proof fn passes_with_its_match(drawing: Drawing, position: [Holding], lot: Int, limit: Limit) {
+  require lot >= 1, drawing.is_matched_by(position, lot)
+
+  claim drawing.passes(limit)
+    == any price: FinalPrice { -pays(position, price) > lot * limit.cents * price.parts }
+
+  spec points = drawing.points
+  prove every price: FinalPrice {
+    every end in 1..points.size {
+      if drawing.covers(end, price) {
+        is_past_limit(points[end - 1], points[end], price, limit)
+          == (-pays(position, price) > lot * limit.cents * price.parts)
+      }
+    }
+  } by {
+    prove drawing.is_met(end, lot, price, pays(position, price))
+    scales_past_limit(points[end - 1], points[end], lot, price, pays(position, price), limit)
+  }
+
+  prove every price: FinalPrice {
+    any end in 1..points.size { drawing.covers(end, price) }
+  } by {
+    every_price_is_drawn(drawing, price)
+  }
+}
+
+proof fn scales_past_limit(
+  a: Point,
+  b: Point,
+  lot: Int,
+  price: FinalPrice,
+  amount: Int,
+  limit: Limit,
+) {
+  require a.price < b.price, lot >= 1, is_on_line(a, b, lot, price, amount)
+
+  claim is_past_limit(a, b, price, limit) == (-amount > lot * limit.cents * price.parts)
+}
