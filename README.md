@@ -83,8 +83,11 @@ in dollars. examples/positions.csv is:
           $0.00  $0.00  stays level
         $100.00  $0.00  falls $100.00 per $1, an unlimited loss
 
-It also points out positions that differ only by a fixed amount of cash. Name a file of quotes after
-the positions to see each one's cost, break-even prices and worst loss.
+Two names that look alike, or differ only in capitals, are refused with both line numbers, since
+they could be one position or two. Names that differ in an accent are two names.
+
+`compare` also points out positions that differ only by a fixed amount of cash. Name a file of
+quotes after the positions to see each one's cost, break-even prices and worst loss.
 
 The exit code is 0 for an answer, 1 for no match, 2 for bad input and 3 if the answer couldn't be
 written. If its reader closes the pipe, as `head` may, the command ends quietly with 141.
@@ -127,7 +130,8 @@ includes any fraction of a cent, and has no upper limit.
 The proofs stop at these places, which are only tested:
 
 - Reading the command line and the files, which files are refused, and the messages for bad input.
-  That includes which rows make up a position.
+  That includes which rows make up a position, and refusing names that look alike or differ only in
+  capitals.
 - Lining up a table's cells in columns, which a library does. The cells themselves are proved.
 - The choice between calls and puts, that no trade is needless, and the order of the trades and of
   the groups. Nothing says that a match is the cheapest.
