@@ -1,24 +1,7 @@
 # Notes
 
 ## Open questions
-The spec is a short brief. These are the readings that were chosen where it's silent.
-
-- **What does a drawing pay beyond its ends?** Its first segment carries on down to a price of 0,
-  and its last carries on for ever. A payoff that levels off has to be drawn with a level segment.
-  So a tent of just three points has an unlimited loss.
-- **How many shares does a contract cover?** 100, unless the user says otherwise.
-- **Should a match be the cheapest one?** The spec only asks for the smallest lot. Where both a call
-  and a put are listed, the match is chosen to need few shares, and another may cost less. At
-  examples/quotes.csv, a spread from $90 to $110 costs $1,020 in calls, and $1,010 in puts and cash.
-- **Can a contract with a bid of 0 be sold?** Yes, so a match may sell one for nothing, even where
-  the other kind has a real bid. It could count as unlisted for a sale.
-- **Does "pays" include what a position cost?** No. A payoff is what the position is worth at
-  expiry, so two positions can pay the same and cost different amounts. The break-even prices and
-  the worst loss do include the cost.
-- **May a name have a quotation mark?** Yes, and it's printed as typed, so the one name `a" and "b`
-  reads as two. Such names could be refused.
-- **What if two break-even prices round to the same cent?** Both are given, as in "at about $100.00
-  and at about $100.00". More digits would tell them apart.
+None.
 
 ## Rules that must always hold
 1. A match pays exactly what I drew, times the stated lot, at every final price.
@@ -33,11 +16,19 @@ The spec is a short brief. These are the readings that were chosen where it's si
    limit.
 
 ## Other rules
+- A drawing's first segment carries on down to a price of 0, and its last carries on for ever. So a
+  tent of just three points has an unlimited loss.
+- A contract covers 100 shares unless the user says otherwise.
+- What a position "pays" leaves out its cost, so two can pay the same and cost different amounts.
+  The break-even prices and the worst loss do include the cost.
+- A match needn't be the cheapest. Where both a call and a put are listed, it's chosen to need few
+  shares.
+- A contract with a bid of 0 can be sold, for nothing.
 - The lot is a whole number, so a drawing that's twice some position has a lot of 1, and not a half.
 - Cash counts toward the cost at face value. There's no interest, dividend, fee, margin or early
   exercise, and shares can be sold short.
 - A break-even price between two cents is rounded to the nearest, with a half going up, and marked
-  "about".
+  "about". Two that round to the same cent are both given.
 - If several prices reach the worst loss, the lowest is given.
 - An amount in a file is whole cents that fit in 64 bits. Anything else is refused, and never rounded.
 - A drawing with two payoffs at one price is bad input, and the message names that price. A point
@@ -49,6 +40,7 @@ The spec is a short brief. These are the readings that were chosen where it's si
 - Capitals are Unicode's, in any alphabet. So ß counts as ss and ﬁ as fi, and "Maße" clashes with
   "Masse". Turkish capitals count too, so "KIR" clashes with "kir" and with "kır", though those are
   two names.
+- A name may have a quotation mark, and is printed as typed.
 - Quotes are refused if one is repeated, if a bid is above its ask, or if the share has none.
 - When `compare` is given quotes, they have to list every contract that's held. Each row is priced
   as written, so buying and selling the same contract pays the spread.

@@ -290,6 +290,23 @@ test "names that differ in an accent are two names, and are printed as typed" wi
   })
 }
 
+test "a name with a quotation mark is printed as typed" with scenarios {
+  with_tool(() => {
+    write_file("quoted", "name,quantity,kind,strike\n\"a\"\" and \"\"b\",1,share,\n")
+    expect run_command("compare quoted").stdout
+      .starts_with("No other position pays the same as \"a\" and \"b\".\n")
+  })
+}
+
+test "a contract with a bid of 0 is sold for nothing" with scenarios {
+  with_tool(() => {
+    write_file("cliff", "price,payoff\n0,0\n100,0\n101,-100\n")
+    write_file("no_bid", "kind,strike,bid,ask\nshare,,50,50\ncall,100,0,0.05\n")
+    run = run_command("build cliff no_bid")
+    expect run.exit_code == 0 and run.stdout.contains("\nsell 1 call at $100.00  $0.00\n")
+  })
+}
+
 // Reads a count such as "1,200", or the cents in an amount such as "-$1,234.50".
 fn figure(word: Str) -> Int {
   word.replace("$", "").replace(",", "").replace(".", "").to_int() else panic("not a figure")
