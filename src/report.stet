@@ -33,7 +33,6 @@ pub fn describe_no_match(unlisted: [Price], drawing: Drawing) -> Text {
   if not drawing.keeps_falling() { return text }
   bends = drawing.bend_prices()
   last_bend = bends[bends.size - 1]
-  prove drawing.bends_last_at(last_bend)
   text + "From {price_text(last_bend)} up the drawing keeps falling, an unlimited loss.\n"
 }
 

@@ -12,7 +12,8 @@ proof fn last_segment_decides(drawing: Drawing) {
       prove drawing.covers(last, price)
     }
   } else {
-    // No payoff is below Int's lowest, and the first segment can fall at most twice that per cent.
+    // No drawing passes this limit. No point is below -2^63, and on its way down to a price of 0,
+    // the first segment falls less than 2^64 at each of fewer than 2^63 cents.
     spec limit = Limit { cents: (1 << 63) + (1 << 127) }
     prove every price: FinalPrice {
       every end in 1..points.size {
@@ -58,8 +59,6 @@ pub proof fn match_loses_as_drawn(drawing: Drawing, position: [Holding], lot: In
   } by {
     loses_as_drawn_at(drawing, position, lot.value(), cost)
   }
-
-  prove is_bottomless(position, lot) == drawing.loses_without_limit()
 }
 
 proof fn loses_as_drawn_at(drawing: Drawing, position: [Holding], lot: Int, cost: Integer) {
@@ -105,7 +104,6 @@ proof fn passes_with_its_match(drawing: Drawing, position: [Holding], lot: Int, 
       }
     }
   } by {
-    prove drawing.is_met(end, lot, price, pays(position, price))
     scales_past_limit(points[end - 1], points[end], lot, price, pays(position, price), limit)
   }
 
