@@ -90,7 +90,8 @@ pub fn read_positions(text: Str, contract_size: ContractSize, quotes: Quotes?) -
   positions
 }
 
-data SeenName { look: Text, line: Int }
+// Names with the same key can only differ in their i's, so those are all that's kept.
+data SeenName { letters_i: List<Char>, line: Int }
 
 // A report's reader can only tell positions apart by how their names read. `seen` has the earlier
 // names, each under its key.
@@ -102,12 +103,13 @@ fn check_new_name(row: Row, edit seen: Map<Text, List<SeenName>>) {
 
   look = look_of(name)
   if look.is_empty() { fail row.fault("the name is missing") }
+  letters_i = look.char_list().filter(char => char is 'i' | 'I' | 'ı' | 'İ')
   edit alike = seen.get_or_insert(key_of(look), [])
-  if alike.first_where(other => not differ_in_a_dot(look, other.look)) is some(earlier) {
+  if alike.first_where(other => not differ_in_a_dot(letters_i, other.letters_i)) is some(earlier) {
     fail row.fault("the name looks like the one on line {earlier.line}, but is typed differently")
   }
 
-  alike.push(SeenName { look, line: row.line })
+  alike.push(SeenName { letters_i, line: row.line })
 }
 
 // Leaves out capitals, and the dot of each i. Turkish pairs I with ı and İ with i, and other
@@ -116,14 +118,8 @@ fn key_of(look: Str) -> Text {
   unicode.name_key(look.replace("ı", "i").replace("İ", "i").replace("i\u{307}", "i"))
 }
 
-// Whether two names with the same key have i's that aren't one letter in any language.
-fn differ_in_a_dot(a: Str, b: Str) -> Bool {
-  (in_a, in_b) = (letters_i(a), letters_i(b))
-  in_a.size == in_b.size and any at in 0..in_a.size { not is_one_letter(in_a[at], in_b[at]) }
-}
-
-fn letters_i(look: Str) -> List<Char> {
-  look.char_list().filter(char => char is 'i' | 'I' | 'ı' | 'İ')
+fn differ_in_a_dot(a: [Char], b: [Char]) -> Bool {
+  a.size == b.size and any at in 0..a.size { not is_one_letter(a[at], b[at]) }
 }
 
 table is_one_letter(a: Char, b: Char) -> Bool {
