@@ -5,7 +5,8 @@ None.
 
 ## Rules that must always hold
 1. A match pays exactly what I drew, times the stated lot, at every final price.
-2. A match is whole shares and whole contracts from my list of quotes, and no smaller lot would do.
+2. A match is whole shares and whole contracts from my list of quotes. It keeps my limit on shares,
+   if I gave one, and no smaller lot would do within that limit.
 3. If my payoff bends where no contract is listed, I'm told that price and I'm given no match.
 4. An unlimited loss is always called unlimited, and I can never lose more than a stated worst loss.
 5. I break even at the prices that I'm shown, and at no others.
@@ -14,6 +15,10 @@ None.
 8. No answer has two positions whose names differ only in capitals.
 9. Whether or not there's a match, `build` says "unlimited" exactly when my drawing loses without
    limit.
+10. If I ask for the cheapest match, or give a limit, no match for the same lot within my limit has
+    fewer contracts, or has as many and costs less.
+11. I'm told that there's no match within my limit only when no position that the quotes list would
+    do, at any lot.
 
 ## Other rules
 - A drawing's first segment carries on down to a price of 0, and its last carries on for ever. So a
@@ -21,12 +26,15 @@ None.
 - A contract covers 100 shares unless the user says otherwise.
 - What a position "pays" leaves out its cost, so two can pay the same and cost different amounts.
   The break-even prices and the worst loss do include the cost.
-- A match needn't be the cheapest. Where both a call and a put are listed, it's chosen to need few
-  shares.
+- The plain match needn't be the cheapest. Where both a call and a put are listed, it's chosen to
+  need few shares.
+- A call with a strike of $0 pays what its shares do. So where a limit needs it, it stands in for
+  them by itself, and is chosen over a call and a put, which are two contracts. Selling it isn't
+  selling shares short. Rules 10 and 11 call for this.
 - A contract with a bid of 0 can be sold, for nothing.
 - The lot is a whole number, so a drawing that's twice some position has a lot of 1, and not a half.
 - Cash counts toward the cost at face value. There's no interest, dividend, fee, margin or early
-  exercise, and shares can be sold short.
+  exercise, and shares can be sold short unless a limit rules that out.
 - A break-even price between two cents is rounded to the nearest, with a half going up, and marked
   "about". Two that round to the same cent are both given.
 - If several prices reach the worst loss, the lowest is given.
