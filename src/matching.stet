@@ -1,6 +1,7 @@
 // Builds a drawn payoff from cash, shares and listed contracts.
 import big { Integer }
 import ./division { divide_exactly, divides }
+import ./draft { Draft }
 import ./drawing { Drawing, is_ascending, match_loses_as_drawn }
 import ./line { Bend, Line, bends_pay }
 import ./loss { has_unlimited_loss, is_bottomless }
@@ -85,66 +86,37 @@ fn choose_holdings(first_line: Line, bends: [Bend], quotes: Quotes) -> List<Hold
 
   // Strikes with no call come first, so that the free choices can make up for the shares they add.
   ordered = bends.sorted_by(bend => is_listed(quotes, :call, bend.price))
-  var position = List<Holding>(), line = first_line
+  var draft = Draft { options: [], line: first_line }
   for at, bend in ordered {
     invariant every price: FinalPrice {
-      pays(position, price) + line.pays(price)
-        == first_line.pays(price) + bends_pay(ordered[..at], price)
+      draft.pays(price) == first_line.pays(price) + bends_pay(ordered[..at], price)
     }
 
-    invariant every holding in position { quotes.lists(holding.asset) }
+    invariant every holding in draft.options { quotes.lists(holding.asset) }
 
-    (calls, puts, offset) = make_bend(bend, line.shares, quotes)
-    hold(edit position, calls)
-    hold(edit position, puts)
-    line = line.plus(offset)
+    draft.add_bend(bend, count_puts(bend, draft.line.shares, quotes), quotes)
   }
 
-  (shares, cash) = as_holdings(line)
-  hold(edit position, shares)
-  hold(edit position, cash)
-  position.sort_by(holding => listing_order(holding))
-  position
+  draft.into_position()
 }
 
-// Returns calls and puts that make the bend, and the cash and shares that have to go with them. A
-// call pays the same as a put, plus the shares that it covers, less their price at the strike.
-fn make_bend(bend: Bend, shares_held: Integer, quotes: Quotes) -> (Holding, Holding, Line) {
+// Returns how many of the bend's contracts are to be puts.
+fn count_puts(bend: Bend, shares_held: Integer, quotes: Quotes) -> Integer {
   proved require has_strike(quotes, bend.price), divides(quotes.contract_size, bend.shares.value())
 
-  claim every price: FinalPrice {
-    result.0.pays(price) + result.1.pays(price) + result.2.pays(price) == bend.pays(price)
-  }
-
-  claim result.0.quantity.value() == 0 or quotes.lists(result.0.asset)
-  claim result.1.quantity.value() == 0 or quotes.lists(result.1.asset)
+  claim result.value() * quotes.contract_size == bend.shares.value()
+    or is_listed(quotes, :call, bend.price)
+  claim result.value() == 0 or is_listed(quotes, :put, bend.price)
 
   size = Integer.from_int(quotes.contract_size)
   contracts = divide_exactly(bend.shares, size)
-  puts = if not is_listed(quotes, :call, bend.price) {
+  if not is_listed(quotes, :call, bend.price) {
     contracts
   } else if not is_listed(quotes, :put, bend.price) {
     Integer.from_int(0)
   } else {
     puts_to_prefer(contracts, shares_held, size)
   }
-
-  shares = puts.mul(size)
-  in_calls = Holding { asset: quotes.contract(:call, bend.price), quantity: contracts.sub(puts) }
-  in_puts = Holding { asset: quotes.contract(:put, bend.price), quantity: puts }
-  offset = Line { cash: shares.mul_int(bend.price).neg(), shares }
-  prove every price: FinalPrice {
-    in_calls.pays(price) + in_puts.pays(price) + offset.pays(price) == bend.pays(price)
-  } by {
-    spec excess = price.cents - bend.price * price.parts
-    prove in_calls.pays(price) == (bend.shares.value() - offset.shares.value()) * max(excess, 0)
-    prove in_puts.pays(price) == offset.shares.value() * max(-excess, 0)
-
-    // The puts and the offset together pay what the calls that they replace would have.
-    prove offset.pays(price) == offset.shares.value() * excess
-  }
-
-  (in_calls, in_puts, offset)
 }
 
 // Any mix of calls and puts makes the same bend. Puts are used as far as they do away with shares,
@@ -153,28 +125,4 @@ fn puts_to_prefer(contracts: Integer, shares_held: Integer, size: Integer) -> In
   wanted = shares_held.neg().div_rounded(size, :down) else panic("a contract's size isn't 0")
   if wanted.sign() != contracts.sign() { return Integer.from_int(0) }
   if wanted.abs().compare(contracts.abs()) < 0 { wanted } else { contracts }
-}
-
-fn as_holdings(line: Line) -> (Holding, Holding) {
-  claim every price: FinalPrice {
-    result.0.pays(price) + result.1.pays(price) == line.pays(price)
-  }
-
-  (Holding { asset: :share, quantity: line.shares }, Holding { asset: :cash, quantity: line.cash })
-}
-
-fn hold(edit position: List<Holding>, holding: Holding) {
-  claim every price: FinalPrice {
-    pays(position, price) == pays(old position, price) + holding.pays(price)
-  }
-
-  if not holding.quantity.is_zero() { position.push(holding) }
-}
-
-fn listing_order(holding: Holding) -> (Int, Price) {
-  match holding.asset {
-    :option(contract) => (0, contract.strike)
-    :share => (1, 0)
-    :cash => (2, 0)
-  }
 }

@@ -1,0 +1,89 @@
+// Puts a match together a bend at a time, from any mix of calls and puts.
+import big { Integer }
+import ./division { divide_exactly, divides }
+import ./line { Bend, Line }
+import ./money { FinalPrice, Price }
+import ./position { Holding, pays }
+import ./quotes { Quotes }
+
+// `line` has the cash and the shares that have to go with the options so far.
+pub data Draft { options: List<Holding>, line: Line }
+
+pub spec fn Draft.pays(self, price: FinalPrice) -> Int { pays(@options, price) + @line.pays(price) }
+
+// Makes the bend from this many puts, and the rest of it from calls.
+pub fn Draft.add_bend(edit self, bend: Bend, puts: Integer, quotes: Quotes) {
+  proved require divides(quotes.contract_size, bend.shares.value())
+
+  claim every price: FinalPrice { @pays(price) == (old self).pays(price) + bend.pays(price) }
+
+  (in_calls, in_puts, offset) = make_bend(bend, puts, quotes)
+  hold(edit @options, in_calls)
+  hold(edit @options, in_puts)
+  @line = @line.plus(offset)
+}
+
+// Returns the trades in the order in which they're listed.
+pub fn Draft.into_position(take self) -> List<Holding> {
+  claim every price: FinalPrice { pays(result, price) == (old self).pays(price) }
+
+  (shares, cash) = as_holdings(@line)
+  var position = take @options
+  hold(edit position, shares)
+  hold(edit position, cash)
+  position.sort_by(holding => listing_order(holding))
+  position
+}
+
+// Returns calls and puts that make the bend, and the cash and shares that have to go with them. A
+// call pays the same as a put, plus the shares that it covers, less their price at the strike.
+fn make_bend(bend: Bend, puts: Integer, quotes: Quotes) -> (Holding, Holding, Line) {
+  proved require divides(quotes.contract_size, bend.shares.value())
+
+  claim every price: FinalPrice {
+    result.0.pays(price) + result.1.pays(price) + result.2.pays(price) == bend.pays(price)
+  }
+
+  size = Integer.from_int(quotes.contract_size)
+  contracts = divide_exactly(bend.shares, size)
+  shares = puts.mul(size)
+  in_calls = Holding { asset: quotes.contract(:call, bend.price), quantity: contracts.sub(puts) }
+  in_puts = Holding { asset: quotes.contract(:put, bend.price), quantity: puts }
+  offset = Line { cash: shares.mul_int(bend.price).neg(), shares }
+  prove every price: FinalPrice {
+    in_calls.pays(price) + in_puts.pays(price) + offset.pays(price) == bend.pays(price)
+  } by {
+    spec excess = price.cents - bend.price * price.parts
+    prove in_calls.pays(price) == (bend.shares.value() - offset.shares.value()) * max(excess, 0)
+    prove in_puts.pays(price) == offset.shares.value() * max(-excess, 0)
+
+    // The puts and the offset together pay what the calls that they replace would have.
+    prove offset.pays(price) == offset.shares.value() * excess
+  }
+
+  (in_calls, in_puts, offset)
+}
+
+fn as_holdings(line: Line) -> (Holding, Holding) {
+  claim every price: FinalPrice {
+    result.0.pays(price) + result.1.pays(price) == line.pays(price)
+  }
+
+  (Holding { asset: :share, quantity: line.shares }, Holding { asset: :cash, quantity: line.cash })
+}
+
+fn hold(edit position: List<Holding>, holding: Holding) {
+  claim every price: FinalPrice {
+    pays(position, price) == pays(old position, price) + holding.pays(price)
+  }
+
+  if not holding.quantity.is_zero() { position.push(holding) }
+}
+
+fn listing_order(holding: Holding) -> (Int, Price) {
+  match holding.asset {
+    :option(contract) => (0, contract.strike)
+    :share => (1, 0)
+    :cash => (2, 0)
+  }
+}
