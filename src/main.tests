@@ -7,6 +7,7 @@ import ./plain {
 }
 import ./position { Asset, Holding, Kind }
 import ./samples { Count, Sample, Sketch, cash, holdings, options, shares, small }
+import ./search { Listing }
 
 const quotes_csv: [u8] = embed "../examples/quotes.csv"
 const tent_csv: [u8] = embed "../examples/tent.csv"
@@ -369,9 +370,7 @@ fn check_build(run: CommandResult, drawing: Drawing, listed: [Asset], size: Int,
   }
 }
 
-// What the quotes list at each point of a drawing, in turn.
-type Listing = both | call | put | neither
-
+// The listings are for each point of the drawing, in turn.
 test "build prints what the plain model does" (
   sketch: Sketch,
   listings: List<Listing>,

@@ -12,6 +12,14 @@ pub fn Quotes.contract(self, kind: Kind, strike: Price) -> Asset {
   :option(Contract { kind, strike, size: @contract_size })
 }
 
+// Splits shares into blocks of a contract's size, and the odd shares left over. Those are never
+// negative, so the blocks are negative exactly when the shares are.
+pub fn Quotes.in_blocks(self, shares: Integer) -> (Integer, Int) {
+  division =
+    shares.div_rem_floor(Integer.from_int(@contract_size)) else panic("a contract's size isn't 0")
+  (division.quotient, division.remainder.to_int() else panic("it's less than a contract's size"))
+}
+
 // Returns none if the asset isn't listed. A cent always costs a cent.
 pub fn Quotes.find(self, asset: Asset) -> Quote? {
   claim if asset is :cash { result == Quote { bid: 1, ask: 1 } }

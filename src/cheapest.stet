@@ -1,0 +1,22 @@
+// Finds the match with the fewest contracts, and of those the one that costs least.
+import big { Integer }
+import ./drawing { Drawing }
+import ./lot { scale }
+import ./matching { Match, find_match }
+import ./money { Price }
+import ./quotes { Quotes }
+import ./swaps { cheapest_draft }
+
+// `plain_cost` is what the plain match costs for the chosen one's lot.
+pub type Choice = chosen(found: Match, plain_cost: Integer) | unlisted(List<Price>)
+
+pub fn find_cheapest(drawing: Drawing, quotes: Quotes) -> Choice {
+  plain = match find_match(drawing, quotes) {
+    :matched(found) => found
+    :unlisted(prices) => return :unlisted(prices)
+  }
+
+  (line, bends) = scale(drawing, plain.lot, proof_only(quotes.contract_size))
+  position = cheapest_draft(line, bends, quotes).into_position()
+  :chosen(Match { lot: plain.lot, position }, quotes.total_cost(plain.position))
+}

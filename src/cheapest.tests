@@ -1,0 +1,76 @@
+import ./position { Holding, Kind }
+import ./quotes { Quote }
+import ./samples { calls, cash, drawn, puts, shares, small }
+import ./search { Puzzle }
+
+// Each row is a kind, a strike, a bid and an ask.
+fn quoted(
+  share_bid: Int,
+  share_ask: Int,
+  rows: [(Kind, Int, Int, Int)],
+  size: Int = 100,
+) -> Quotes {
+  var options = Map<(Kind, Price), Quote>()
+  for (kind, strike, bid, ask) in rows { options[(kind, strike)] = Quote { bid, ask } }
+  Quotes { share: Quote { bid: share_bid, ask: share_ask }, options, contract_size: size }
+}
+
+// A call and a put with no spread, which cost just what they should if a share costs 50.
+fn fair(strike: Int) -> List<(Kind, Int, Int, Int)> {
+  [(:call, strike, 100, 100), (:put, strike, 50 + strike, 50 + strike)]
+}
+
+fn chosen(choice: Choice) -> (Int, List<Holding>)? {
+  :chosen(found, _) = choice else return none
+  (small(found.lot), found.position)
+}
+
+fn trades(points: [(Int, Int)], quotes: Quotes) -> List<Holding> {
+  (chosen(find_cheapest(drawn(points), quotes)) else panic("there's no match")).1
+}
+
+test "free money isn't collected by piling on contracts" {
+  quotes = quoted(50, 50, [(:call, 40, 90, 90), (:put, 40, 0, 0), (:call, 50, 1, 1)])
+  expect trades([(0, 0), (50, 0), (51, 100)], quotes) == [calls(1, 50)]
+}
+
+test "a tie in cost goes to fewer shares, and then to fewer calls at the lowest strike" {
+  quotes = quoted(50, 50, fair(40) + fair(60))
+  expect trades([(39, 100), (40, 0), (60, 0), (61, 100)], quotes) == [puts(1, 40), calls(1, 60)]
+  expect trades([(39, -100), (40, 0), (60, 0), (61, -100)], quotes) == [puts(-1, 40), calls(-1, 60)]
+  expect trades([(39, 0), (40, 0), (60, -2000), (61, -2000)], quotes)
+    == [puts(-1, 40), puts(1, 60), cash(-2000)]
+  expect trades([(39, 50), (40, 0), (41, 50)], quotes) == [puts(1, 40), shares(50), cash(-2000)]
+  expect trades([(39, -50), (40, 0), (41, -50)], quotes) == [puts(-1, 40), shares(-50), cash(2000)]
+}
+
+test "the swap that ends a short sale pays the bid for some shares, and the ask for the rest" {
+  vee: List<(Int, Int)> = [(49, 25), (50, 0), (51, 75)]
+  expect trades(vee, quoted(48, 56, [(:call, 50, 0, 9), (:put, 50, 0, 4)]))
+    == [puts(1, 50), shares(75), cash(-3750)]
+  expect trades(vee, quoted(48, 56, [(:call, 50, 0, 9), (:put, 50, 0, 5)]))
+    == [calls(1, 50), shares(-25), cash(1250)]
+}
+
+test "the largest quotes, strikes and contracts don't overflow" {
+  high = Int.max_value()
+  dear = each(Kind.all)
+  rows = Kind.all.map(kind => (kind, high - 1, 0, if kind == dear { high } else { 0 }))
+  position = trades([(0, 1), (high - 1, 1), (high, high)], quoted(0, high - 1, rows, high))
+  expect position[0].asset is :option(contract) and contract.kind != dear
+}
+
+fn quotes_for(puzzle: Puzzle) -> Quotes {
+  rows = puzzle.listed().map(asset => {
+    :option(contract) = asset else panic("only contracts are listed")
+    (bid, ask) = puzzle.market.bid_and_ask(asset)
+    (contract.kind, Int(contract.strike), bid, ask)
+  })
+
+  (bid, ask) = puzzle.market.bid_and_ask(:share)
+  quoted(bid, ask, rows, puzzle.size)
+}
+
+test "the cheapest match is the one that a search finds" (puzzle: Puzzle) {
+  expect chosen(find_cheapest(puzzle.drawing(), quotes_for(puzzle))) == puzzle.solve()
+}

@@ -1,0 +1,89 @@
+// Chooses how much of each bend to make from calls, and how much from puts.
+//
+// A bend takes the fewest contracts when its calls and puts are all bought or all sold. Among those
+// mixes, a swap is one more put and one less call, and it takes a block of shares with it: as many
+// as a contract covers. So every bend starts with its fewest puts, and the swaps that save the most
+// are made first, for as long as they save more than their shares cost.
+import big { Integer }
+import ./division { divide_exactly }
+import ./draft { Draft }
+import ./line { Bend, Line }
+import ./quotes { Quotes }
+
+// The bend has at least `fewest_puts`, and `room` for more. Each of those saves `saving` cents,
+// before its shares are paid for.
+data Swaps { bend: Bend, fewest_puts: Integer, room: Integer, saving: i128 }
+
+pub fn cheapest_draft(first_line: Line, bends: [Bend], quotes: Quotes) -> Draft {
+  ordered = bends.map(bend => swaps_at(bend, quotes)).sorted_by(swaps => swap_order(swaps))
+  (first_blocks, odd_shares) = quotes.in_blocks(first_line.shares)
+  var blocks = first_blocks
+  for swaps in ordered { blocks = blocks.add(swaps.fewest_puts) }
+
+  var draft = Draft { options: [], line: first_line }
+  for swaps in ordered {
+    count = count_swaps(swaps, blocks, odd_shares, quotes)
+    draft.add_bend(swaps.bend, swaps.fewest_puts.add(count), quotes)
+    blocks = blocks.add(count)
+  }
+
+  draft
+}
+
+fn swaps_at(bend: Bend, quotes: Quotes) -> Swaps {
+  contracts = divide_exactly(bend.shares, Integer.from_int(quotes.contract_size))
+  zero = Integer.from_int(0)
+  call = quotes.options.get((:call, bend.price))
+    else return Swaps { bend, fewest_puts: contracts, room: zero, saving: 0 }
+  put = quotes.options.get((:put, bend.price))
+    else return Swaps { bend, fewest_puts: zero, room: zero, saving: 0 }
+
+  is_sold = contracts.sign() < 0
+  premium = if is_sold { call.bid - put.bid } else { call.ask - put.ask }
+  Swaps {
+    bend,
+    fewest_puts: if is_sold { contracts } else { zero },
+    room: contracts.abs(),
+    saving: (i128(premium) + bend.price) * quotes.contract_size,
+  }
+}
+
+// Ties go to fewer calls at the lowest strike. So of swaps that save the same, those that drop a
+// call come first, from the lowest strike up, and then those that add one, from the highest down.
+fn swap_order(swaps: Swaps) -> (i128, Bool, Int) {
+  strike = swaps.bend.price
+  (-swaps.saving, swaps.adds_calls(), if swaps.adds_calls() { -strike } else { strike })
+}
+
+// A swap trades a sold put for a sold call, or else a bought call for a bought put.
+fn Swaps.adds_calls(self) -> Bool { @bend.shares.sign() < 0 }
+
+// Returns how many of the swaps to make, when the match has `blocks` of shares and `odd_shares`.
+fn count_swaps(swaps: Swaps, blocks: Integer, odd_shares: Int, quotes: Quotes) -> Integer {
+  size = i128(quotes.contract_size)
+
+  // This many would leave no shares short.
+  to_cover = blocks.neg()
+  wanted = if swaps.saving > size * quotes.share.ask {
+    swaps.room
+  } else if swaps.saving < size * quotes.share.bid {
+    Integer.from_int(0)
+  } else if covers_last_block(swaps, odd_shares, quotes) {
+    to_cover
+  } else {
+    to_cover.sub_int(1)
+  }
+
+  if wanted.sign() < 0 { return Integer.from_int(0) }
+  if wanted.compare(swaps.room) < 0 { wanted } else { swaps.room }
+}
+
+// Whether to make the swap that ends a short sale, and buys `odd_shares` with the rest of its
+// block. That goes by the cost, then by the number of shares, and then by the number of calls.
+fn covers_last_block(swaps: Swaps, odd_shares: Int, quotes: Quotes) -> Bool {
+  short = quotes.contract_size - odd_shares
+  cost = i128(short) * quotes.share.bid + i128(odd_shares) * quotes.share.ask
+  if cost != swaps.saving { return cost < swaps.saving }
+  if odd_shares != short { return odd_shares < short }
+  not swaps.adds_calls()
+}
