@@ -4,6 +4,7 @@ must only panic explicitly
 import cli
 import io
 import system
+import ./cheapest
 import ./drawing { Drawing }
 import ./input
 import ./matching { Outcome }
@@ -17,8 +18,9 @@ import ./wording
 // Builds and compares option payoffs. All files are CSV, with amounts in dollars.
 data Options {
   contract_size: ContractSize = 100,  // how many shares one contract covers
+  cheapest: Bool,  // build: choose the fewest contracts, and then the lowest cost
   command: Command,
-}
+} where command is :build(_, _) or not cheapest, "--cheapest is only for build"
 
 type Command =
   // match a drawing (price,payoff) from quotes (kind,strike,bid,ask)
@@ -87,6 +89,27 @@ fn build(drawing_file: cli.File, quotes_file: cli.File, contract_size: ContractS
   }
 }
 
+fn build_cheapest(
+  drawing_file: cli.File,
+  quotes_file: cli.File,
+  contract_size: ContractSize,
+) -> Answer {
+  // Files that could be read always get an answer.
+  claim if fails { load failed _ }
+
+  drawing = load(drawing_file, text => input.read_drawing(text))
+  quotes = load_quotes(quotes_file, contract_size)
+  match cheapest.find_cheapest(drawing, quotes) {
+    :chosen(found, plain_cost) => Answer {
+      text: report.describe_cheapest(found, plain_cost, quotes),
+    }
+    :unlisted(prices) => Answer {
+      text: report.describe_no_match(prices, drawing),
+      exit_code: exit_no_match,
+    }
+  }
+}
+
 fn compare(
   positions_file: cli.File,
   quotes_file: cli.File?,
@@ -119,6 +142,9 @@ fn run(options: Options) -> Answer {
   // The answer is that of the command that was asked for, at the contract size that was asked for.
   claim if succeeds {
     match options.command {
+      :build(_, _) if options.cheapest => any build_cheapest(_, _, size) returned answer {
+        size == options.contract_size and answer == result
+      }
       :build(_, _) => any build(_, _, size) returned answer {
         size == options.contract_size and answer == result
       }
@@ -131,6 +157,8 @@ fn run(options: Options) -> Answer {
   claim if fails { load failed _ }
 
   match options.command {
+    :build(drawing, quotes) if options.cheapest =>
+      build_cheapest(drawing, quotes, options.contract_size)
     :build(drawing, quotes) => build(drawing, quotes, options.contract_size)
     :compare(positions, quotes) => compare(positions, quotes, options.contract_size)
   }

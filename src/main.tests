@@ -13,6 +13,7 @@ const quotes_csv: [u8] = embed "../examples/quotes.csv"
 const tent_csv: [u8] = embed "../examples/tent.csv"
 const lopsided_csv: [u8] = embed "../examples/lopsided.csv"
 const positions_csv: [u8] = embed "../examples/positions.csv"
+const choosing_flags: List<Text> = ["--cheapest"]
 
 fn with_tool(scene: fn()) {
   scenarios.run(main, autostart: false, () => {
@@ -126,6 +127,178 @@ test "a drawing that levels off isn't called unlimited, whatever it loses at $0"
 
     """
   check_no_match("80,-20\n97,-3\n103,-9\n120,-9\n", expected)
+}
+
+fn check_answer(flags: Str, points: Str, quotes: [u8], expected: CommandResult) {
+  with_tool(() => {
+    write_file("drawn", "price,payoff\n{points}")
+    write_file("market", quotes)
+    expect run_command("build {flags} drawn market") == expected
+  })
+}
+
+test "the cheapest butterfly may be of puts" with scenarios {
+  quotes = """
+    kind,strike,bid,ask
+    share,,99.99,100.01
+    call,80.00,19.99,20.81
+    call,85.00,15.67,16.31
+    call,90.00,11.78,12.28
+    put,80.00,0.38,0.42
+    put,85.00,0.97,1.01
+    put,90.00,1.98,2.08
+    """
+  expected = """
+    Smallest whole lot: 100
+    Shares per contract: 100
+
+    Trade                      Cost
+    buy 1 put at $80.00      $42.00
+    sell 2 puts at $85.00  -$194.00
+    buy 1 put at $90.00     $208.00
+
+    Final price     Pays  From there up
+          $0.00    $0.00  stays level
+         $80.00    $0.00  rises $100.00 per $1
+         $85.00  $500.00  falls $100.00 per $1
+         $90.00    $0.00  stays level
+
+    Cost: $56.00
+    Breaks even: at $80.56 and at $89.44
+    Worst loss: $56.00, reached at $0.00
+    The plain match costs $175.00 for this lot.
+
+    """
+  check_answer("--cheapest", "70,0\n80,0\n85,5\n90,0\n130,0\n", quotes, CommandResult {
+    stdout: expected,
+  })
+}
+
+test "the cheapest match may hold shares" with scenarios {
+  quotes = """
+    kind,strike,bid,ask
+    share,,99.99,100.01
+    call,100.00,6.40,6.50
+    put,100.00,5.40,5.50
+    call,110.00,2.70,2.80
+    put,110.00,11.45,11.90
+    """
+  expected = """
+    Smallest whole lot: 100
+    Shares per contract: 100
+
+    Trade                         Cost
+    sell 1 call at $110.00    -$270.00
+    buy 100 shares          $10,001.00
+
+    Final price        Pays  From there up
+          $0.00       $0.00  rises $100.00 per $1
+        $110.00  $11,000.00  stays level
+
+    Cost: $9,731.00
+    Breaks even: at $97.31
+    Worst loss: $9,731.00, reached at $0.00
+    The plain match costs $9,855.00 for this lot.
+
+    """
+  check_answer("--cheapest", "70,70\n110,110\n130,110\n", quotes, CommandResult {
+    stdout: expected,
+  })
+}
+
+test "billions of contracts are split between calls and puts" with scenarios {
+  expected = """
+    Smallest whole lot: 1
+    Shares per contract: 100
+
+    Trade                                                   Cost
+    buy 10,000,000,000 puts at $90.00      $1,200,000,000,000.00
+    sell 10,000,000,000 calls at $100.00  -$4,400,000,000,000.00
+    sell 10,000,000,000 puts at $100.00   -$4,400,000,000,000.00
+    buy 10,000,000,000 calls at $110.00    $1,200,000,000,000.00
+    hold $10,000,000,000,000.00 in cash   $10,000,000,000,000.00
+
+    Final price                    Pays  From there up
+          $0.00                   $0.00  stays level
+         $90.00                   $0.00  rises $1,000,000,000,000.00 per $1
+        $100.00  $10,000,000,000,000.00  falls $1,000,000,000,000.00 per $1
+        $110.00                   $0.00  stays level
+
+    Cost: $3,600,000,000,000.00
+    Breaks even: at $93.60 and at $106.40
+    Worst loss: $3,600,000,000,000.00, reached at $0.00
+    The plain match costs $3,700,000,000,000.00 for this lot.
+
+    """
+  check_answer(
+    "--cheapest",
+    "80,0\n90,0\n100,10000000000000\n110,0\n120,0\n",
+    quotes_csv,
+    CommandResult { stdout: expected },
+  )
+}
+
+test "the plain match's cost is given even if it's the same" with scenarios {
+  quotes = """
+    kind,strike,bid,ask
+    share,,100.00,100.00
+    call,90.00,12.00,12.00
+    put,90.00,2.00,2.00
+    call,110.00,2.00,2.00
+    put,110.00,12.00,12.00
+    """
+  expected = """
+    Smallest whole lot: 10
+    Shares per contract: 10
+
+    Trade                      Cost
+    buy 1 put at $90.00      $20.00
+    sell 1 put at $110.00  -$120.00
+    hold $200.00 in cash    $200.00
+
+    Final price     Pays  From there up
+          $0.00    $0.00  stays level
+         $90.00    $0.00  rises $10.00 per $1
+        $110.00  $200.00  stays level
+
+    Cost: $100.00
+    Breaks even: at $100.00
+    Worst loss: $100.00, reached at $0.00
+    The plain match costs $100.00 for this lot.
+
+    """
+  check_answer(
+    "--cheapest --contract-size 10",
+    "80,0\n90,0\n110,20\n120,20\n",
+    quotes,
+    CommandResult { stdout: expected },
+  )
+}
+
+test "a plain match that pays the customer has a negative cost, and no more words" with scenarios {
+  with_tool(() => {
+    write_file("cliff", "price,payoff\n0,0\n100,0\n101,-1\n")
+    expect run_command("build --cheapest cliff quotes").stdout
+      .ends_with("Worst loss: unlimited\nThe plain match costs -$440.00 for this lot.\n")
+  })
+}
+
+test "an unlisted bend gets the same answer with any option" with scenarios {
+  flag = each(choosing_flags)
+  with_tool(() => {
+    write_file("peak", "price,payoff\n90,0\n102,10\n110,0\n")
+    expect run_command("build {flag} lopsided quotes") == run_command("build lopsided quotes")
+    expect run_command("build {flag} peak quotes") == run_command("build peak quotes")
+  })
+}
+
+test "the help has each of build's options, and compare refuses it by name" with scenarios {
+  flag = each(choosing_flags)
+  with_tool(() => {
+    expect run_command("--help").stdout.contains("  {flag}  ")
+    expect run_command("compare {flag} positions")
+      == refused("{flag} is only for build (see --help)")
+  })
 }
 
 test "positions that pay the same are shown together" with scenarios {

@@ -24,6 +24,14 @@ pub fn describe_match(found: Match, quotes: Quotes) -> Text {
   text + cost_and_risk(found.position, quotes)
 }
 
+pub fn describe_cheapest(found: Match, plain_cost: Integer, quotes: Quotes) -> Text {
+  proved require quotes.lists_all(found.position)
+
+  claim wording.says_cheapest(result, found, plain_cost, quotes)
+
+  describe_match(found, quotes) + "The plain match costs {dollars(plain_cost)} for this lot.\n"
+}
+
 pub fn describe_no_match(unlisted: [Price], drawing: Drawing) -> Text {
   proved require not unlisted.is_empty() and drawing.bends_at(unlisted[0])
 

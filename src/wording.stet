@@ -166,6 +166,16 @@ pub spec fn says_match(text: [u8], found: Match, quotes: Quotes) -> Bool {
   }
 }
 
+// All that build prints for the cheapest match.
+pub spec fn says_cheapest(text: [u8], found: Match, plain_cost: Integer, quotes: Quotes) -> Bool {
+  opaque
+  any answer: Text {
+    says_match(answer, found, quotes)
+      and text
+        == answer + "The plain match costs " + in_dollars(plain_cost.value()) + " for this lot.\n"
+  }
+}
+
 pub spec fn lot_lines(lot: Int, contract_size: Int) -> [u8] {
   "Smallest whole lot: "
     + decimal_with_commas(lot)
