@@ -5,18 +5,22 @@ import ./lot { scale }
 import ./matching { Match, find_match }
 import ./money { Price }
 import ./quotes { Quotes }
+import ./share_limit { ShareLimit }
+import ./stand_in { keep_limit }
 import ./swaps { cheapest_draft }
 
 // `plain_cost` is what the plain match costs for the chosen one's lot.
-pub type Choice = chosen(found: Match, plain_cost: Integer) | unlisted(List<Price>)
+pub type Choice = chosen(found: Match, plain_cost: Integer) | unlisted(List<Price>) | beyond_limit
 
-pub fn find_cheapest(drawing: Drawing, quotes: Quotes) -> Choice {
+pub fn find_cheapest(drawing: Drawing, quotes: Quotes, limit: ShareLimit) -> Choice {
   plain = match find_match(drawing, quotes) {
     :matched(found) => found
     :unlisted(prices) => return :unlisted(prices)
   }
 
   (line, bends) = scale(drawing, plain.lot, proof_only(quotes.contract_size))
-  position = cheapest_draft(line, bends, quotes).into_position()
+  draft =
+    keep_limit(cheapest_draft(line, bends, limit, quotes), limit, quotes) else return :beyond_limit
+  position = draft.into_position()
   :chosen(Match { lot: plain.lot, position }, quotes.total_cost(plain.position))
 }

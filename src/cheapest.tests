@@ -25,8 +25,8 @@ fn chosen(choice: Choice) -> (Int, List<Holding>)? {
   (small(found.lot), found.position)
 }
 
-fn trades(points: [(Int, Int)], quotes: Quotes) -> List<Holding> {
-  (chosen(find_cheapest(drawn(points), quotes)) else panic("there's no match")).1
+fn trades(points: [(Int, Int)], quotes: Quotes, limit: ShareLimit = :any_shares) -> List<Holding> {
+  (chosen(find_cheapest(drawn(points), quotes, limit)) else panic("there's no match")).1
 }
 
 test "free money isn't collected by piling on contracts" {
@@ -52,6 +52,29 @@ test "the swap that ends a short sale pays the bid for some shares, and the ask 
     == [calls(1, 50), shares(-25), cash(1250)]
 }
 
+const falling: List<(Int, Int)> = [(0, 0), (1, -100)]
+
+test "a tie between stand-ins goes to the highest strike" {
+  expect trades(falling, quoted(50, 50, fair(40) + fair(60) + fair(50)), :no_short_shares)
+    == [calls(-1, 60), puts(1, 60), cash(-6000)]
+}
+
+test "a stand-in at a bend is one trade with the bend's own contracts" {
+  expect trades([(39, 300), (40, 0), (41, -200)], quoted(50, 50, fair(40)), :no_short_shares)
+    == [calls(-2, 40), puts(3, 40)]
+}
+
+test "a call with a strike of 0 stands in for shares by itself, even at a poor price" {
+  others = each([], fair(40), [(Kind.put, 0, 9, 9)])
+  expect trades(falling, quoted(50, 50, [(Kind.call, 0, 1, 99)] + others), :no_short_shares)
+    == [calls(-1, 0)]
+}
+
+test "a call and a put at different strikes don't stand in for shares" {
+  quotes = quoted(50, 50, [(:put, 0, 0, 0), (:call, 40, 11, 12), (:put, 41, 1, 2)])
+  expect find_cheapest(drawn(falling), quotes, :no_short_shares) == :beyond_limit
+}
+
 test "the largest quotes, strikes and contracts don't overflow" {
   high = Int.max_value()
   dear = each(Kind.all)
@@ -72,5 +95,6 @@ fn quotes_for(puzzle: Puzzle) -> Quotes {
 }
 
 test "the cheapest match is the one that a search finds" (puzzle: Puzzle) {
-  expect chosen(find_cheapest(puzzle.drawing(), quotes_for(puzzle))) == puzzle.solve()
+  limit = each(ShareLimit.all)
+  expect chosen(find_cheapest(puzzle.drawing(), quotes_for(puzzle), limit)) == puzzle.solve(limit)
 }

@@ -23,6 +23,17 @@ pub fn Draft.add_bend(edit self, bend: Bend, puts: Integer, quotes: Quotes) {
   @line = @line.plus(offset)
 }
 
+// Trades calls and puts at the strike in place of that many blocks of shares.
+pub fn Draft.replace_shares(edit self, blocks: Integer, strike: Price, quotes: Quotes) {
+  claim every price: FinalPrice { @pays(price) == (old self).pays(price) }
+
+  no_bend = Bend { price: strike, shares: Integer.from_int(0) }
+  (in_calls, in_puts, offset) = make_bend(no_bend, blocks.neg(), quotes)
+  hold_more(edit @options, in_calls)
+  if strike > 0 { hold_more(edit @options, in_puts) }
+  @line = @line.plus(offset)
+}
+
 // Returns the trades in the order in which they're listed.
 pub fn Draft.into_position(take self) -> List<Holding> {
   claim every price: FinalPrice { pays(result, price) == (old self).pays(price) }
@@ -80,10 +91,23 @@ fn hold(edit position: List<Holding>, holding: Holding) {
   if not holding.quantity.is_zero() { position.push(holding) }
 }
 
-fn listing_order(holding: Holding) -> (Int, Price) {
+// Adds to the holding of the same asset, if there is one, so that it's listed as one trade.
+fn hold_more(edit position: List<Holding>, more: Holding) {
+  claim every price: FinalPrice {
+    pays(position, price) == pays(old position, price) + more.pays(price)
+  }
+
+  if position.find_where(holding => holding.asset == more.asset) is some(at) {
+    position[at] = Holding { asset: more.asset, quantity: position[at].quantity.add(more.quantity) }
+  } else {
+    hold(edit position, more)
+  }
+}
+
+fn listing_order(holding: Holding) -> (Int, Price, Int) {
   match holding.asset {
-    :option(contract) => (0, contract.strike)
-    :share => (1, 0)
-    :cash => (2, 0)
+    :option(contract) => (0, contract.strike, if contract.kind is :call { 0 } else { 1 })
+    :share => (1, 0, 0)
+    :cash => (2, 0, 0)
   }
 }

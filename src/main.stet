@@ -99,7 +99,7 @@ fn build_cheapest(
 
   drawing = load(drawing_file, text => input.read_drawing(text))
   quotes = load_quotes(quotes_file, contract_size)
-  match cheapest.find_cheapest(drawing, quotes) {
+  match cheapest.find_cheapest(drawing, quotes, :any_shares) {
     :chosen(found, plain_cost) => Answer {
       text: report.describe_cheapest(found, plain_cost, quotes),
     }
@@ -107,6 +107,7 @@ fn build_cheapest(
       text: report.describe_no_match(prices, drawing),
       exit_code: exit_no_match,
     }
+    :beyond_limit => panic("there's no limit")
   }
 }
 

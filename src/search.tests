@@ -4,6 +4,7 @@ import ./drawing { Drawing }
 import ./plain { Market, plain_lot }
 import ./position { Asset, Holding, Kind }
 import ./samples { Count, cash, drawn, options, plain_payoff, shares }
+import ./share_limit { ShareLimit }
 
 // What the quotes list at a strike.
 pub type Listing = both | call | put | neither
@@ -121,10 +122,16 @@ fn Puzzle.best_mixes(self, payoffs: [Int]) -> Map<Int, Mix> {
   best
 }
 
+table is_allowed(share_count: Int, limit: ShareLimit) -> Bool {
+  _   | :any_shares      => true
+  0.. | :no_short_shares => true
+  _   | _                => false
+}
+
 // Returns the lot and the trades in the order that they're listed, or none if there's no match.
-pub fn Puzzle.solve(self) -> (Int, List<Holding>)? {
+pub fn Puzzle.solve(self, limit: ShareLimit) -> (Int, List<Holding>)? {
   (lot, payoffs) = plain_lot(@drawing(), @size, @top())
-  mixes = @best_mixes(payoffs).entry_list()
+  mixes = @best_mixes(payoffs).entry_list().filter(entry => is_allowed(entry.key, limit))
   best = try mixes.min_by(entry => entry.value.rank(entry.key, @market))
   var position = List<Holding>()
   for strike in 0..@top() {

@@ -3,18 +3,20 @@
 // A bend takes the fewest contracts when its calls and puts are all bought or all sold. Among those
 // mixes, a swap is one more put and one less call, and it takes a block of shares with it: as many
 // as a contract covers. So every bend starts with its fewest puts, and the swaps that save the most
-// are made first, for as long as they save more than their shares cost.
+// are made first, for as long as they save more than their shares cost, or a limit needs them.
 import big { Integer }
 import ./division { divide_exactly }
 import ./draft { Draft }
 import ./line { Bend, Line }
 import ./quotes { Quotes }
+import ./share_limit { ShareLimit }
 
 // The bend has at least `fewest_puts`, and `room` for more. Each of those saves `saving` cents,
 // before its shares are paid for.
 data Swaps { bend: Bend, fewest_puts: Integer, room: Integer, saving: i128 }
 
-pub fn cheapest_draft(first_line: Line, bends: [Bend], quotes: Quotes) -> Draft {
+// If no mix keeps the limit, this returns the one that comes closest.
+pub fn cheapest_draft(first_line: Line, bends: [Bend], limit: ShareLimit, quotes: Quotes) -> Draft {
   ordered = bends.map(bend => swaps_at(bend, quotes)).sorted_by(swaps => swap_order(swaps))
   (first_blocks, odd_shares) = quotes.in_blocks(first_line.shares)
   var blocks = first_blocks
@@ -22,7 +24,7 @@ pub fn cheapest_draft(first_line: Line, bends: [Bend], quotes: Quotes) -> Draft 
 
   var draft = Draft { options: [], line: first_line }
   for swaps in ordered {
-    count = count_swaps(swaps, blocks, odd_shares, quotes)
+    count = count_swaps(swaps, blocks, odd_shares, limit, quotes)
     draft.add_bend(swaps.bend, swaps.fewest_puts.add(count), quotes)
     blocks = blocks.add(count)
   }
@@ -59,13 +61,21 @@ fn swap_order(swaps: Swaps) -> (i128, Bool, Int) {
 fn Swaps.adds_calls(self) -> Bool { @bend.shares.sign() < 0 }
 
 // Returns how many of the swaps to make, when the match has `blocks` of shares and `odd_shares`.
-fn count_swaps(swaps: Swaps, blocks: Integer, odd_shares: Int, quotes: Quotes) -> Integer {
+fn count_swaps(
+  swaps: Swaps,
+  blocks: Integer,
+  odd_shares: Int,
+  limit: ShareLimit,
+  quotes: Quotes,
+) -> Integer {
   size = i128(quotes.contract_size)
 
   // This many would leave no shares short.
   to_cover = blocks.neg()
   wanted = if swaps.saving > size * quotes.share.ask {
     swaps.room
+  } else if limit is :no_short_shares {
+    to_cover
   } else if swaps.saving < size * quotes.share.bid {
     Integer.from_int(0)
   } else if covers_last_block(swaps, odd_shares, quotes) {
