@@ -11,6 +11,7 @@ import ./matching { Outcome }
 import ./position { ContractSize }
 import ./quotes { Quotes }
 import ./report
+import ./share_limit { ShareLimit }
 import ./sheet { BadInput }
 import ./twins
 import ./wording
@@ -19,8 +20,11 @@ import ./wording
 data Options {
   contract_size: ContractSize = 100,  // how many shares one contract covers
   cheapest: Bool,  // build: choose the fewest contracts, and then the lowest cost
+  no_short_shares: Bool,  // build: the same, among the matches that sell no shares short
   command: Command,
-} where command is :build(_, _) or not cheapest, "--cheapest is only for build"
+}
+  where command is :build(_, _) or not cheapest, "--cheapest is only for build",
+    command is :build(_, _) or not no_short_shares, "--no-short-shares is only for build"
 
 type Command =
   // match a drawing (price,payoff) from quotes (kind,strike,bid,ask)
@@ -30,6 +34,12 @@ type Command =
 
 Options is cli.Cli {
   contract_size as "--contract-size SHARES", command as "COMMAND"
+}
+
+// Returns the strictest limit that was given, or none for the plain match.
+fn Options.limit(self) -> ShareLimit? {
+  if @no_short_shares { return :no_short_shares }
+  if @cheapest { :any_shares } else { none }
 }
 
 const exit_no_match: u8 = 1
@@ -93,13 +103,14 @@ fn build_cheapest(
   drawing_file: cli.File,
   quotes_file: cli.File,
   contract_size: ContractSize,
+  limit: ShareLimit,
 ) -> Answer {
   // Files that could be read always get an answer.
   claim if fails { load failed _ }
 
   drawing = load(drawing_file, text => input.read_drawing(text))
   quotes = load_quotes(quotes_file, contract_size)
-  match cheapest.find_cheapest(drawing, quotes, :any_shares) {
+  match cheapest.find_cheapest(drawing, quotes, limit) {
     :chosen(found, plain_cost) => Answer {
       text: report.describe_cheapest(found, plain_cost, quotes),
     }
@@ -107,7 +118,10 @@ fn build_cheapest(
       text: report.describe_no_match(prices, drawing),
       exit_code: exit_no_match,
     }
-    :beyond_limit => panic("there's no limit")
+    :beyond_limit => Answer {
+      text: report.describe_beyond_limit(drawing),
+      exit_code: exit_no_match,
+    }
   }
 }
 
@@ -143,8 +157,10 @@ fn run(options: Options) -> Answer {
   // The answer is that of the command that was asked for, at the contract size that was asked for.
   claim if succeeds {
     match options.command {
-      :build(_, _) if options.cheapest => any build_cheapest(_, _, size) returned answer {
-        size == options.contract_size and answer == result
+      :build(_, _) if options.limit() is some(asked) => any build_cheapest(
+        _, _, size, limit,
+      ) returned answer {
+        size == options.contract_size and limit == asked and answer == result
       }
       :build(_, _) => any build(_, _, size) returned answer {
         size == options.contract_size and answer == result
@@ -158,8 +174,8 @@ fn run(options: Options) -> Answer {
   claim if fails { load failed _ }
 
   match options.command {
-    :build(drawing, quotes) if options.cheapest =>
-      build_cheapest(drawing, quotes, options.contract_size)
+    :build(drawing, quotes) if options.limit() is some(limit) =>
+      build_cheapest(drawing, quotes, options.contract_size, limit)
     :build(drawing, quotes) => build(drawing, quotes, options.contract_size)
     :compare(positions, quotes) => compare(positions, quotes, options.contract_size)
   }

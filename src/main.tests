@@ -13,7 +13,7 @@ const quotes_csv: [u8] = embed "../examples/quotes.csv"
 const tent_csv: [u8] = embed "../examples/tent.csv"
 const lopsided_csv: [u8] = embed "../examples/lopsided.csv"
 const positions_csv: [u8] = embed "../examples/positions.csv"
-const choosing_flags: List<Text> = ["--cheapest"]
+const choosing_flags: List<Text> = ["--cheapest", "--no-short-shares"]
 
 fn with_tool(scene: fn()) {
   scenarios.run(main, autostart: false, () => {
@@ -298,6 +298,57 @@ test "the help has each of build's options, and compare refuses it by name" with
     expect run_command("--help").stdout.contains("  {flag}  ")
     expect run_command("compare {flag} positions")
       == refused("{flag} is only for build (see --help)")
+  })
+}
+
+test "a sold call and a bought put stand in for a short sale, even where there's no bend"
+    with scenarios {
+  quotes = """
+    kind,strike,bid,ask
+    share,,99.95,100.05
+    call,95.00,7.35,7.50
+    put,95.00,2.35,2.45
+    call,100.00,4.40,4.50
+    put,100.00,4.40,4.50
+    call,105.00,2.35,2.45
+    """
+  expected = """
+    Smallest whole lot: 2
+    Shares per contract: 100
+
+    Trade                           Cost
+    sell 1 call at $100.00      -$440.00
+    buy 1 put at $100.00         $450.00
+    buy 99 shares              $9,904.95
+    borrow $9,900.00 in cash  -$9,900.00
+
+    Final price     Pays  From there up
+          $0.00  $100.00  falls $1.00 per $1, an unlimited loss
+
+    Cost: $14.95
+    Breaks even: at $85.05
+    Worst loss: unlimited
+    The plain match costs $0.05 for this lot.
+
+    """
+  check_answer("--cheapest --no-short-shares", "0,50\n100,0\n", quotes, CommandResult {
+    stdout: expected,
+  })
+}
+
+test "a fall that needs a short sale has no match, and is told from its last bend" with scenarios {
+  quotes = "kind,strike,bid,ask\nshare,,99.95,100.05\ncall,100,4.40,4.50\n"
+  refusal =
+    "No match.\nThe listed contracts can't match this payoff without selling shares short.\n"
+  fall = "From $100.00 up the drawing keeps falling, an unlimited loss.\n"
+  check_answer("--no-short-shares", "90,10\n100,0\n110,0\n", quotes, CommandResult {
+    exit_code: 1,
+    stdout: refusal,
+  })
+
+  check_answer("--no-short-shares", "90,10\n100,0\n110,-20\n", quotes, CommandResult {
+    exit_code: 1,
+    stdout: refusal + fall,
   })
 }
 

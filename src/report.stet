@@ -37,11 +37,23 @@ pub fn describe_no_match(unlisted: [Price], drawing: Drawing) -> Text {
 
   claim wording.says_no_match(result, unlisted, drawing)
 
-  text = describe_unlisted(unlisted)
-  if not drawing.keeps_falling() { return text }
-  bends = drawing.bend_prices()
-  last_bend = bends[bends.size - 1]
-  text + "From {price_text(last_bend)} up the drawing keeps falling, an unlimited loss.\n"
+  describe_unlisted(unlisted) + falling_line(drawing)
+}
+
+pub fn describe_beyond_limit(drawing: Drawing) -> Text {
+  claim wording.says_beyond_limit(result, drawing)
+
+  ruled_out = "selling shares short"
+  text = "No match.\nThe listed contracts can't match this payoff without {ruled_out}.\n"
+  text + falling_line(drawing)
+}
+
+fn falling_line(drawing: Drawing) -> Text {
+  claim wording.says_any_fall(result, drawing)
+
+  if not drawing.keeps_falling() { return "" }
+  from = drawing.bend_prices().last() else 0
+  "From {price_text(from)} up the drawing keeps falling, an unlimited loss.\n"
 }
 
 fn describe_unlisted(prices: [Price]) -> Text {

@@ -231,6 +231,28 @@ pub spec fn says_no_match(text: [u8], unlisted: [Price], drawing: Drawing) -> Bo
   }
 }
 
+// All that build prints when no match keeps the limit.
+pub spec fn says_beyond_limit(text: [u8], drawing: Drawing) -> Bool {
+  opaque
+  any fall: Text {
+    says_any_fall(fall, drawing)
+      and text
+        == "No match.\nThe listed contracts can't match this payoff without "
+          + "selling shares short"
+          + ".\n"
+          + fall
+  }
+}
+
+// An unlimited loss is told from the drawing's last bend, or from 0 if it has none.
+pub spec fn says_any_fall(text: [u8], drawing: Drawing) -> Bool {
+  if not drawing.loses_without_limit() { return text == "" }
+  if every price: Price { not drawing.bends_at(price) } { return text == falling_words(0) }
+  any price: Price {
+    drawing.bends_last_at(price) and text == falling_words(price)
+  }
+}
+
 pub spec fn falling_words(price: Price) -> [u8] {
   "From " + in_dollars(price) + " up the drawing keeps falling, an unlimited loss.\n"
 }
