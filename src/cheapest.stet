@@ -1,7 +1,8 @@
 // Finds the match with the fewest contracts, and of those the one that costs least.
 import big { Integer }
+import ./division { divide_exactly }
 import ./drawing { Drawing }
-import ./lot { scale }
+import ./lot { lot_without_shares, scale }
 import ./matching { Match, find_match }
 import ./money { Price }
 import ./quotes { Quotes }
@@ -18,9 +19,15 @@ pub fn find_cheapest(drawing: Drawing, quotes: Quotes, limit: ShareLimit) -> Cho
     :unlisted(prices) => return :unlisted(prices)
   }
 
-  (line, bends) = scale(drawing, plain.lot, proof_only(quotes.contract_size))
+  lot = if limit is :no_shares {
+    lot_without_shares(drawing, plain.lot, quotes.contract_size)
+  } else {
+    plain.lot
+  }
+
+  (line, bends) = scale(drawing, lot, proof_only(quotes.contract_size))
   draft =
     keep_limit(cheapest_draft(line, bends, limit, quotes), limit, quotes) else return :beyond_limit
-  position = draft.into_position()
-  :chosen(Match { lot: plain.lot, position }, quotes.total_cost(plain.position))
+  plain_cost = quotes.total_cost(plain.position).mul(divide_exactly(lot, plain.lot))
+  :chosen(Match { lot, position: draft.into_position() }, plain_cost)
 }

@@ -59,6 +59,12 @@ test "a tie between stand-ins goes to the highest strike" {
     == [calls(-1, 60), puts(1, 60), cash(-6000)]
 }
 
+test "without shares, the cheapest stand-in is bought, with its cash counted" {
+  quotes =
+    quoted(50, 50, [(:call, 40, 0, 12), (:put, 40, 1, 9), (:call, 60, 0, 2), (:put, 60, 10, 10)])
+  expect trades([(0, 0), (1, 100)], quotes, :no_shares) == [calls(1, 40), puts(-1, 40), cash(4000)]
+}
+
 test "a stand-in at a bend is one trade with the bend's own contracts" {
   expect trades([(39, 300), (40, 0), (41, -200)], quoted(50, 50, fair(40)), :no_short_shares)
     == [calls(-2, 40), puts(3, 40)]

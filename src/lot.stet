@@ -105,6 +105,15 @@ pub fn smallest_lot(drawing: Drawing, contract_size: ContractSize) -> Integer {
   lot
 }
 
+// Without shares, the first slope has to be whole contracts too. Returns the smallest multiple of
+// `lot` that makes it so.
+pub fn lot_without_shares(drawing: Drawing, lot: Integer, size: ContractSize) -> Integer {
+  proved require lot.value() >= 1
+
+  first = slope(drawing.points[0], drawing.points[1])
+  make_whole(lot, first.rise, first.width.mul_int(size))
+}
+
 // Returns the change of slope at `b`, in contracts, as the top and the bottom of a fraction.
 fn contracts_at(a: Point, b: Point, c: Point, size: ContractSize) -> (Integer, Integer) {
   proved require a.price < b.price < c.price

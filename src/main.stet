@@ -21,10 +21,12 @@ data Options {
   contract_size: ContractSize = 100,  // how many shares one contract covers
   cheapest: Bool,  // build: choose the fewest contracts, and then the lowest cost
   no_short_shares: Bool,  // build: the same, among the matches that sell no shares short
+  no_shares: Bool,  // build: the same, among the matches that neither buy nor sell shares
   command: Command,
 }
   where command is :build(_, _) or not cheapest, "--cheapest is only for build",
-    command is :build(_, _) or not no_short_shares, "--no-short-shares is only for build"
+    command is :build(_, _) or not no_short_shares, "--no-short-shares is only for build",
+    command is :build(_, _) or not no_shares, "--no-shares is only for build"
 
 type Command =
   // match a drawing (price,payoff) from quotes (kind,strike,bid,ask)
@@ -38,6 +40,7 @@ Options is cli.Cli {
 
 // Returns the strictest limit that was given, or none for the plain match.
 fn Options.limit(self) -> ShareLimit? {
+  if @no_shares { return :no_shares }
   if @no_short_shares { return :no_short_shares }
   if @cheapest { :any_shares } else { none }
 }
@@ -119,7 +122,7 @@ fn build_cheapest(
       exit_code: exit_no_match,
     }
     :beyond_limit => Answer {
-      text: report.describe_beyond_limit(drawing),
+      text: report.describe_beyond_limit(limit, drawing),
       exit_code: exit_no_match,
     }
   }

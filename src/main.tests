@@ -13,7 +13,7 @@ const quotes_csv: [u8] = embed "../examples/quotes.csv"
 const tent_csv: [u8] = embed "../examples/tent.csv"
 const lopsided_csv: [u8] = embed "../examples/lopsided.csv"
 const positions_csv: [u8] = embed "../examples/positions.csv"
-const choosing_flags: List<Text> = ["--cheapest", "--no-short-shares"]
+const choosing_flags: List<Text> = ["--cheapest", "--no-short-shares", "--no-shares"]
 
 fn with_tool(scene: fn()) {
   scenarios.run(main, autostart: false, () => {
@@ -349,6 +349,52 @@ test "a fall that needs a short sale has no match, and is told from its last ben
   check_answer("--no-short-shares", "90,10\n100,0\n110,-20\n", quotes, CommandResult {
     exit_code: 1,
     stdout: refusal + fall,
+  })
+}
+
+test "the strictest limit counts, and may need a larger lot" with scenarios {
+  expected = """
+    Smallest whole lot: 200
+    Shares per contract: 100
+
+    Trade                     Cost
+    buy 1 call at $100.00  $450.00
+    buy 1 put at $100.00   $450.00
+
+    Final price        Pays  From there up
+          $0.00  $10,000.00  falls $100.00 per $1
+        $100.00       $0.00  rises $100.00 per $1
+
+    Cost: $900.00
+    Breaks even: at $91.00 and at $109.00
+    Worst loss: $900.00, reached at $100.00
+    The plain match costs $905.00 for this lot.
+
+    """
+  check_answer(
+    "--no-short-shares --no-shares",
+    "80,10\n100,0\n120,10\n",
+    quotes_csv,
+    CommandResult { stdout: expected },
+  )
+}
+
+test "with no bend and no match within the limit, the fall starts at $0" with scenarios {
+  quotes = """
+    kind,strike,bid,ask
+    share,,99.95,100.05
+    call,100.00,4.40,4.50
+    put,95.00,2.35,2.45
+    """
+  expected = """
+    No match.
+    The listed contracts can't match this payoff without shares.
+    From $0.00 up the drawing keeps falling, an unlimited loss.
+
+    """
+  check_answer("--no-shares", "0,100\n100,0\n", quotes, CommandResult {
+    exit_code: 1,
+    stdout: expected,
   })
 }
 

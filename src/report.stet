@@ -9,6 +9,7 @@ import ./matching { Match }
 import ./money { Price, dollars, exactly, in_dollars, with_commas }
 import ./position { Holding, pays }
 import ./quotes { Quotes }
+import ./share_limit { ShareLimit }
 import ./twins { CashGap, Named, find_cash_gaps, group_twins, is_gap_of }
 import ./wording
 
@@ -40,10 +41,10 @@ pub fn describe_no_match(unlisted: [Price], drawing: Drawing) -> Text {
   describe_unlisted(unlisted) + falling_line(drawing)
 }
 
-pub fn describe_beyond_limit(drawing: Drawing) -> Text {
-  claim wording.says_beyond_limit(result, drawing)
+pub fn describe_beyond_limit(limit: ShareLimit, drawing: Drawing) -> Text {
+  claim wording.says_beyond_limit(result, limit, drawing)
 
-  ruled_out = "selling shares short"
+  ruled_out = if limit is :no_shares { "shares" } else { "selling shares short" }
   text = "No match.\nThe listed contracts can't match this payoff without {ruled_out}.\n"
   text + falling_line(drawing)
 }

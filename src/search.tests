@@ -1,7 +1,7 @@
 // A slow model of the cheapest match, which tries each mix of calls and puts at each strike. It
 // shares no code with the program.
 import ./drawing { Drawing }
-import ./plain { Market, plain_lot }
+import ./plain { Market, scaled_payoffs, slope_changes }
 import ./position { Asset, Holding, Kind }
 import ./samples { Count, cash, drawn, options, plain_payoff, shares }
 import ./share_limit { ShareLimit }
@@ -125,12 +125,12 @@ fn Puzzle.best_mixes(self, payoffs: [Int]) -> Map<Int, Mix> {
 table is_allowed(share_count: Int, limit: ShareLimit) -> Bool {
   _   | :any_shares      => true
   0.. | :no_short_shares => true
+  0   | :no_shares       => true
   _   | _                => false
 }
 
-// Returns the lot and the trades in the order that they're listed, or none if there's no match.
-pub fn Puzzle.solve(self, limit: ShareLimit) -> (Int, List<Holding>)? {
-  (lot, payoffs) = plain_lot(@drawing(), @size, @top())
+// Returns the trades in the order that they're listed, or none if none keep the limit.
+fn Puzzle.best_trades(self, payoffs: [Int], limit: ShareLimit) -> List<Holding>? {
   mixes = @best_mixes(payoffs).entry_list().filter(entry => is_allowed(entry.key, limit))
   best = try mixes.min_by(entry => entry.value.rank(entry.key, @market))
   var position = List<Holding>()
@@ -140,5 +140,17 @@ pub fn Puzzle.solve(self, limit: ShareLimit) -> (Int, List<Holding>)? {
   }
 
   position += [shares(best.key), cash(payoffs[0] - plain_payoff(position, 0))]
-  (lot, position.filter(holding => not holding.quantity.is_zero()))
+  position.filter(holding => not holding.quantity.is_zero())
+}
+
+// Counts up to the first lot that has a match within the limit. Every slope is whole contracts well
+// before it gives up.
+pub fn Puzzle.solve(self, limit: ShareLimit) -> (Int, List<Holding>)? {
+  for lot in 1..=4 * @size {
+    payoffs = scaled_payoffs(@drawing(), lot, @top()) else continue
+    if slope_changes(payoffs).any(((_, change)) => change % @size != 0) { continue }
+    if @best_trades(payoffs, limit) is some(trades) { return (lot, trades) }
+  }
+
+  none
 }

@@ -72,7 +72,9 @@ fn count_swaps(
 
   // This many would leave no shares short.
   to_cover = blocks.neg()
-  wanted = if swaps.saving > size * quotes.share.ask {
+  wanted = if limit is :no_shares {
+    to_cover
+  } else if swaps.saving > size * quotes.share.ask {
     swaps.room
   } else if limit is :no_short_shares {
     to_cover

@@ -12,6 +12,7 @@ import ./matching { Match }
 import ./money { FinalPrice, Price, exactly, in_dollars }
 import ./position { Holding, pays }
 import ./quotes { Quotes }
+import ./share_limit { ShareLimit }
 import ./twins { CashGap, Named, is_gap_of }
 
 // The lines "Cost", "Breaks even" and "Worst loss", which all go by the same cost.
@@ -232,13 +233,13 @@ pub spec fn says_no_match(text: [u8], unlisted: [Price], drawing: Drawing) -> Bo
 }
 
 // All that build prints when no match keeps the limit.
-pub spec fn says_beyond_limit(text: [u8], drawing: Drawing) -> Bool {
+pub spec fn says_beyond_limit(text: [u8], limit: ShareLimit, drawing: Drawing) -> Bool {
   opaque
   any fall: Text {
     says_any_fall(fall, drawing)
       and text
         == "No match.\nThe listed contracts can't match this payoff without "
-          + "selling shares short"
+          + (if limit is :no_shares { "shares" } else { "selling shares short" })
           + ".\n"
           + fall
   }
