@@ -7,7 +7,7 @@ import ./plain {
 }
 import ./position { Asset, Holding, Kind }
 import ./samples { Count, Sample, Sketch, cash, holdings, options, shares, small }
-import ./search { Listing }
+import ./search { Listing, Puzzle }
 
 const quotes_csv: [u8] = embed "../examples/quotes.csv"
 const tent_csv: [u8] = embed "../examples/tent.csv"
@@ -462,6 +462,11 @@ fn quotes_file(market: Market, contracts: [Asset]) -> Text {
   text
 }
 
+fn drawing_file(drawing: Drawing) -> Text {
+  rows = drawing.points.map(point => "{in_dollars(point.price)},{in_dollars(point.payoff)}\n")
+  "price,payoff\n{rows.join("")}"
+}
+
 fn positions_file(positions: [List<Holding>]) -> Text {
   var text = "name,quantity,kind,strike\n"
   for number, position in positions {
@@ -648,19 +653,69 @@ test "build prints what the plain model does" (
 ) with scenarios {
   size = each(1, 6, 100)
   drawing = sketch.drawing()
-  var drawn = "price,payoff\n", listed = List<Asset>()
+  var listed = List<Asset>()
   for at, point in drawing.points {
-    drawn += "{in_dollars(point.price)},{in_dollars(point.payoff)}\n"
     listing = listings.get(at) else Listing.both
     if listing is :both | :call { listed.push(options(:call, 1, point.price, size).asset) }
     if listing is :both | :put { listed.push(options(:put, 1, point.price, size).asset) }
   }
 
   with_tool(() => {
-    write_file("drawn", drawn)
+    write_file("drawn", drawing_file(drawing))
     write_file("market", quotes_file(market, listed))
     run = run_command("build drawn market --contract-size {size}")
     check_build(run, drawing, listed, size, market)
+  })
+}
+
+// The cost of the plain match that build printed, for a lot of `lot`.
+fn plain_cost(run: CommandResult, lot: Int) -> Int {
+  lines = run.stdout.lines()
+  cost = lines[lines.size - 3].words().get(1) else panic("there's no cost")
+  figure(cost) * lot / figure(lines[0].trim_prefix("Smallest whole lot: "))
+}
+
+fn check_cheapest(run: CommandResult, plain_run: CommandResult, puzzle: Puzzle, limit: ShareLimit) {
+  (drawing, top) = (puzzle.drawing(), puzzle.top())
+  (lot, best) = puzzle.solve(limit) else {
+    (_, payoffs) = plain_lot(drawing, puzzle.size, top)
+    ruled_out = if limit is :no_shares { "shares" } else { "selling shares short" }
+    var stdout = "No match.\nThe listed contracts can't match this payoff without {ruled_out}.\n"
+    if payoffs[top + 2] < payoffs[top + 1] {
+      from = plain_dollars(slope_changes(payoffs).last().map(bend => bend.0) else 0)
+      stdout += "From {from} up the drawing keeps falling, an unlimited loss.\n"
+    }
+
+    expect run
+      == if plain_run.exit_code == 0 { CommandResult { exit_code: 1, stdout } } else { plain_run }
+    return
+  }
+
+  trade_table = run.stdout.split_text("\n\n").get(1) else panic("there are no trades")
+  trades = trade_table.lines()[1..].map(row => read_trade(row, puzzle.size))
+  expect trades == best.map(holding => (holding, puzzle.market.cost(holding)))
+
+  payoffs = payoffs_to(best, top)
+  expect run == CommandResult {
+    stdout: "Smallest whole lot: {lot}\nShares per contract: {puzzle.size}\n\n"
+      + "{trade_table}\n\n{plain_table(payoffs)}\n"
+      + plain_risk(payoffs, trades.sum(trade => trade.1))
+      + "The plain match costs {plain_dollars(plain_cost(plain_run, lot))} for this lot.\n",
+  }
+}
+
+test "build with any of its options prints what a search finds" (puzzle: Puzzle) with scenarios {
+  (flags, limit) = each(
+    ("--cheapest", ShareLimit.any_shares),
+    ("--no-short-shares", :no_short_shares),
+    ("--no-shares", :no_shares),
+    ("--no-shares --no-short-shares --cheapest", :no_shares),
+  )
+  with_tool(() => {
+    write_file("drawn", drawing_file(puzzle.drawing()))
+    write_file("market", quotes_file(puzzle.market, puzzle.listed()))
+    command = "build drawn market --contract-size {puzzle.size}"
+    check_cheapest(run_command("{command} {flags}"), run_command(command), puzzle, limit)
   })
 }
 
