@@ -18,15 +18,18 @@ data Swaps { bend: Bend, fewest_puts: Integer, room: Integer, saving: i128 }
 // If no mix keeps the limit, this returns the one that comes closest.
 pub fn cheapest_draft(first_line: Line, bends: [Bend], limit: ShareLimit, quotes: Quotes) -> Draft {
   ordered = bends.map(bend => swaps_at(bend, quotes)).sorted_by(swaps => swap_order(swaps))
-  (first_blocks, odd_shares) = quotes.in_blocks(first_line.shares)
-  var blocks = first_blocks
-  for swaps in ordered { blocks = blocks.add(swaps.fewest_puts) }
+
+  // These are the shares that the match would have if no more swaps were made.
+  var shares = first_line.shares
+  for swaps in ordered {
+    shares = shares.add(swaps.fewest_puts.mul_int(quotes.contract_size))
+  }
 
   var draft = Draft { options: [], line: first_line }
   for swaps in ordered {
-    count = count_swaps(swaps, blocks, odd_shares, limit, quotes)
+    count = count_swaps(swaps, shares, limit, quotes)
     draft.add_bend(swaps.bend, swaps.fewest_puts.add(count), quotes)
-    blocks = blocks.add(count)
+    shares = shares.add(count.mul_int(quotes.contract_size))
   }
 
   draft
@@ -60,15 +63,10 @@ fn swap_order(swaps: Swaps) -> (i128, Bool, Int) {
 // A swap trades a sold put for a sold call, or else a bought call for a bought put.
 fn Swaps.adds_calls(self) -> Bool { @bend.shares.sign() < 0 }
 
-// Returns how many of the swaps to make, when the match has `blocks` of shares and `odd_shares`.
-fn count_swaps(
-  swaps: Swaps,
-  blocks: Integer,
-  odd_shares: Int,
-  limit: ShareLimit,
-  quotes: Quotes,
-) -> Integer {
+// Returns how many of the swaps to make, if the match would have `shares` without them.
+fn count_swaps(swaps: Swaps, shares: Integer, limit: ShareLimit, quotes: Quotes) -> Integer {
   size = i128(quotes.contract_size)
+  (blocks, odd_shares) = quotes.in_blocks(shares)
 
   // This many would leave no shares short.
   to_cover = blocks.neg()
