@@ -11,11 +11,30 @@ pub data Draft { options: List<Holding>, line: Line }
 
 pub spec fn Draft.pays(self, price: FinalPrice) -> Int { pays(@options, price) + @line.pays(price) }
 
+// Whether the holding is the bend's puts or its calls, when it's made with this many puts.
+pub spec fn is_part_of(holding: Holding, bend: Bend, puts: Int, quotes: Quotes) -> Bool {
+  quantity = holding.quantity.value()
+  :option(contract) = holding.asset else return false
+  quantity != 0
+    and contract.strike == bend.price
+    and contract.size == quotes.contract_size
+    and if contract.kind is :put {
+      quantity == puts
+    } else {
+      (quantity + puts) * contract.size == bend.shares.value()
+    }
+}
+
 // Makes the bend from this many puts, and the rest of it from calls.
 pub fn Draft.add_bend(edit self, bend: Bend, puts: Integer, quotes: Quotes) {
   proved require divides(quotes.contract_size, bend.shares.value())
 
   claim every price: FinalPrice { @pays(price) == (old self).pays(price) + bend.pays(price) }
+  claim every holding in @options {
+    (old self).options.has(holding) or is_part_of(holding, bend, puts.value(), quotes)
+  }
+
+  claim @line.shares.value() == (old self).line.shares.value() + puts.value() * quotes.contract_size
 
   (in_calls, in_puts, offset) = make_bend(bend, puts, quotes)
   hold(edit @options, in_calls)
@@ -26,6 +45,8 @@ pub fn Draft.add_bend(edit self, bend: Bend, puts: Integer, quotes: Quotes) {
 // Trades calls and puts at the strike in place of that many blocks of shares.
 pub fn Draft.replace_shares(edit self, blocks: Integer, strike: Price, quotes: Quotes) {
   claim every price: FinalPrice { @pays(price) == (old self).pays(price) }
+  claim @line.shares.value()
+    == (old self).line.shares.value() - blocks.value() * quotes.contract_size
 
   no_bend = Bend { price: strike, shares: Integer.from_int(0) }
   (in_calls, in_puts, offset) = make_bend(no_bend, blocks.neg(), quotes)
@@ -37,6 +58,11 @@ pub fn Draft.replace_shares(edit self, blocks: Integer, strike: Price, quotes: Q
 // Returns the trades in the order in which they're listed.
 pub fn Draft.into_position(take self) -> List<Holding> {
   claim every price: FinalPrice { pays(result, price) == (old self).pays(price) }
+  claim every holding in result {
+    (old self).options.has(holding)
+      or holding.asset is :cash
+      or (holding.asset is :share and holding.quantity.value() == (old self).line.shares.value())
+  }
 
   (shares, cash) = as_holdings(@line)
   var position = take @options

@@ -45,6 +45,12 @@ pub spec fn is_whole_lot(drawing: Drawing, lot: Int, size: Int) -> Bool {
   }
 }
 
+// Whether `lot` times the first slope is a whole number of contracts.
+pub spec fn starts_whole(drawing: Drawing, lot: Int, size: Int) -> Bool {
+  (a, b) = (drawing.points[0], drawing.points[1])
+  divides((b.price - a.price) * size, lot * (b.payoff - a.payoff))
+}
+
 pub spec fn has_one_size(position: [Holding], size: Int) -> Bool {
   every holding in position {
     if holding.asset is :option(contract) { contract.size == size }
@@ -110,6 +116,12 @@ pub fn smallest_lot(drawing: Drawing, contract_size: ContractSize) -> Integer {
 pub fn lot_without_shares(drawing: Drawing, lot: Integer, size: ContractSize) -> Integer {
   proved require lot.value() >= 1
 
+  claim result.value() >= 1
+  claim every other: Integer {
+    divides(result.value(), other.value())
+      == (divides(lot.value(), other.value()) and starts_whole(drawing, other.value(), size))
+  }
+
   first = slope(drawing.points[0], drawing.points[1])
   make_whole(lot, first.rise, first.width.mul_int(size))
 }
@@ -142,6 +154,7 @@ pub fn scale(drawing: Drawing, lot: Integer, size: ProofOnly<ContractSize>) -> (
     }
   }
 
+  claim divides(size, result.0.shares.value()) == starts_whole(drawing, lot.value(), size)
   claim every bend in result.1 { divides(size, bend.shares.value()) }
   claim every bend in result.1 { drawing.bends_at(bend.price) }
   claim every price: Price {
@@ -152,6 +165,7 @@ pub fn scale(drawing: Drawing, lot: Integer, size: ProofOnly<ContractSize>) -> (
 
   points = drawing.points
   first = line_through(points[0], points[1], lot)
+  proof start_is_whole(drawing, lot.value(), size, first.shares.value())
   var line = first, bends = List<Bend>()
   for i in 1..points.size - 1 {
     invariant is_slope(line.shares.value(), points[i - 1], points[i], lot.value())

@@ -1,10 +1,11 @@
 // The command: it reads the files that are named, and prints one report.
 must only panic explicitly
 
+import big { Integer }
 import cli
 import io
 import system
-import ./cheapest
+import ./cheapest { Choice }
 import ./drawing { Drawing }
 import ./input
 import ./matching { Outcome }
@@ -40,6 +41,16 @@ Options is cli.Cli {
 
 // Returns the strictest limit that was given, or none for the plain match.
 fn Options.limit(self) -> ShareLimit? {
+  claim (result is none) == not (@cheapest or @no_short_shares or @no_shares)
+
+  // It rules out just what the options do.
+  claim if result is some(limit) {
+    every shares: Integer {
+      limit.permits(shares.value())
+        == not ((@no_short_shares and shares.value() < 0) or (@no_shares and shares.value() != 0))
+    }
+  }
+
   if @no_shares { return :no_shares }
   if @no_short_shares { return :no_short_shares }
   if @cheapest { :any_shares } else { none }
@@ -102,12 +113,39 @@ fn build(drawing_file: cli.File, quotes_file: cli.File, contract_size: ContractS
   }
 }
 
+spec fn Answer.tells_choice(
+  self,
+  choice: Choice,
+  limit: ShareLimit,
+  drawing: Drawing,
+  quotes: Quotes,
+) -> Bool {
+  match choice {
+    :chosen(found, plain_cost) =>
+      @exit_code == 0 and wording.says_cheapest(@text, found, plain_cost, quotes)
+    :unlisted(prices) => @exit_code == 1 and wording.says_no_match(@text, prices, drawing)
+    :beyond_limit => @exit_code == 1 and wording.says_beyond_limit(@text, limit, drawing)
+  }
+}
+
 fn build_cheapest(
   drawing_file: cli.File,
   quotes_file: cli.File,
   contract_size: ContractSize,
   limit: ShareLimit,
 ) -> Answer {
+  // The answer tells what was chosen for the drawing and the quotes that were read.
+  claim if succeeds {
+    any input.read_drawing(_) returned drawing {
+      any input.read_quotes(_, size) returned quotes {
+        size == contract_size
+          and if cheapest.find_cheapest(drawing, quotes, limit) returns choice {
+            result.tells_choice(choice, limit, drawing, quotes)
+          }
+      }
+    }
+  }
+
   // Files that could be read always get an answer.
   claim if fails { load failed _ }
 

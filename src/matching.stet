@@ -5,7 +5,7 @@ import ./draft { Draft }
 import ./drawing { Drawing, is_ascending, match_loses_as_drawn }
 import ./line { Bend, Line, bends_pay }
 import ./loss { has_unlimited_loss, is_bottomless }
-import ./lot { scale, smallest_lot }
+import ./lot { is_whole_lot, scale, smallest_lot }
 import ./money { FinalPrice, Price }
 import ./position { Holding, Kind, pays }
 import ./quotes { Quotes }
@@ -42,6 +42,14 @@ pub fn find_match(drawing: Drawing, quotes: Quotes) -> Outcome {
     }
   }
 
+  // The lots that need only whole shares and contracts are just the multiples of this one.
+  claim if result is :matched(found) {
+    every lot: Integer {
+      is_whole_lot(drawing, lot.value(), quotes.contract_size)
+        == divides(found.lot.value(), lot.value())
+    }
+  }
+
   // Every bend that has no contract is named, and there's no other reason to refuse.
   claim every price: Price {
     (drawing.bends_at(price) and not has_strike(quotes, price))
@@ -64,7 +72,7 @@ pub fn find_match(drawing: Drawing, quotes: Quotes) -> Outcome {
   :matched(Match { lot, position })
 }
 
-fn has_strike(quotes: Quotes, price: Price) -> Bool {
+pub fn has_strike(quotes: Quotes, price: Price) -> Bool {
   claim result == (quotes.options.has((:call, price)) or quotes.options.has((:put, price)))
 
   is_listed(quotes, :call, price) or is_listed(quotes, :put, price)

@@ -15,6 +15,9 @@ pub fn Quotes.contract(self, kind: Kind, strike: Price) -> Asset {
 // Splits shares into blocks of a contract's size, and the odd shares left over. Those are never
 // negative, so the blocks are negative exactly when the shares are.
 pub fn Quotes.in_blocks(self, shares: Integer) -> (Integer, Int) {
+  claim shares.value() == result.0.value() * @contract_size + result.1
+  claim 0 <= result.1 < @contract_size and (result.0.value() < 0) == (shares.value() < 0)
+
   division =
     shares.div_rem_floor(Integer.from_int(@contract_size)) else panic("a contract's size isn't 0")
   (division.quotient, division.remainder.to_int() else panic("it's less than a contract's size"))
@@ -53,6 +56,10 @@ pub fn Quotes.lists(self, asset: Asset) -> Bool {
   @find(asset) is not none
 }
 
+pub spec fn Quotes.lists_options(self, position: [Holding]) -> Bool {
+  every holding in position { holding.asset is :option(_) and @lists(holding.asset) }
+}
+
 pub spec fn Quotes.lists_all(self, position: [Holding]) -> Bool {
   every holding in position { @lists(holding.asset) }
 }
@@ -63,6 +70,10 @@ pub spec fn Quotes.charge(self, holding: Holding) -> Int {
   sold = max(-holding.quantity.value(), 0)
   size = if holding.asset is :option(contract) { Int(contract.size) } else { 1 }
   (bought * quote.ask - sold * quote.bid) * size
+}
+
+pub spec fn Quotes.charge_all(self, position: [Holding]) -> Int {
+  position.sum(holding => @charge(holding))
 }
 
 // The cost is negative if the customer is paid to take the holding on.

@@ -36,6 +36,14 @@ proof fn bend_is_whole(a: Point, b: Point, c: Point, lot: Int, size: Int, left: 
   division.cancels(size, right - left, left_width * right_width)
 }
 
+proof fn start_is_whole(drawing: Drawing, lot: Int, size: Int, shares: Int) {
+  require size >= 1, is_slope(shares, drawing.points[0], drawing.points[1], lot)
+
+  claim divides(size, shares) == starts_whole(drawing, lot, size)
+
+  division.cancels(size, shares, drawing.points[1].price - drawing.points[0].price)
+}
+
 // How much more the position pays at one cent above `price` than at `price`.
 spec fn rise_at(position: [Holding], price: Price) -> Int {
   pays(position, exactly(price + 1)) - pays(position, exactly(price))
