@@ -1,27 +1,64 @@
 // Finds the match with the fewest contracts, and of those the one that costs least.
+part proofs/cheapest
+
 import big { Integer }
-import ./division { divide_exactly, is_multiple }
+import ./division { divide_exactly, divides, is_multiple }
+import ./draft { Draft }
 import ./drawing { Drawing, match_loses_as_drawn }
 import ./loss { has_unlimited_loss, is_bottomless }
-import ./lot { lot_without_shares, scale }
+import ./lot {
+  a_match_is_whole, is_whole_lot, lot_without_shares, scale, starts_whole, starts_with_blocks,
+}
 import ./matching { Match, find_match }
 import ./money { Price }
+import ./position { Holding }
+import ./proofs/alike {
+  are_alike, blocks_in, first_slope, matches_are_alike, net_blocks, net_shares, total_weight,
+  weigh_alike, weighed,
+}
 import ./quotes { Quotes }
 import ./share_limit { ShareLimit }
-import ./stand_in { keep_limit }
+import ./stand_in { can_stand_in, keep_limit }
 import ./swaps { cheapest_draft }
 
 // `plain_cost` is what the plain match costs for the chosen one's lot.
 pub type Choice = chosen(found: Match, plain_cost: Integer) | unlisted(List<Price>) | beyond_limit
 
+// Whether the position pays the lot times the drawing at every final price, can be traded, and
+// keeps the limit.
+pub spec fn is_match(
+  position: [Holding],
+  drawing: Drawing,
+  lot: Int,
+  limit: ShareLimit,
+  quotes: Quotes,
+) -> Bool {
+  opaque
+  lot >= 1
+    and drawing.is_matched_by(position, lot)
+    and quotes.lists_all(position)
+    and limit.is_kept_by(position)
+}
+
 pub fn find_cheapest(drawing: Drawing, quotes: Quotes, limit: ShareLimit) -> Choice {
-  // A match keeps the limit, pays the lot times the drawing at every final price, and can be
-  // traded.
   claim if result is :chosen(found, _) {
-    found.lot.value() >= 1
-      and drawing.is_matched_by(found.position, found.lot.value())
-      and quotes.lists_all(found.position)
-      and limit.is_kept_by(found.position)
+    is_match(found.position, drawing, found.lot.value(), limit, quotes)
+  }
+
+  // No smaller lot can be matched within the limit, by any position at all that the quotes list.
+  claim if result is :chosen(found, _) {
+    every lot: Integer {
+      every other: List<Holding> {
+        if is_match(other, drawing, lot.value(), limit, quotes) { found.lot.value() <= lot.value() }
+      }
+    }
+  }
+
+  // The limit only gets the blame if it rules out every position that the quotes list, at any lot.
+  claim if result is :beyond_limit {
+    limit is not :any_shares and every lot: Integer {
+      every other: List<Holding> { not is_match(other, drawing, lot.value(), limit, quotes) }
+    }
   }
 
   // Whatever a match costs, its loss is unlimited exactly when the drawing's is.
@@ -50,19 +87,54 @@ pub fn find_cheapest(drawing: Drawing, quotes: Quotes, limit: ShareLimit) -> Cho
     :unlisted(prices) => return :unlisted(prices)
   }
 
-  lot = if limit is :no_shares {
-    lot_without_shares(drawing, plain.lot, quotes.contract_size)
-  } else {
-    plain.lot
+  lot = lot_within(limit, drawing, plain.lot, quotes)
+  (line, bends) = scale(drawing, lot, proof_only(quotes.contract_size))
+  closest = cheapest_draft(line, bends, limit, quotes)
+  spec before = closest
+  draft = keep_limit(closest, limit, quotes) else {
+    proof nothing_keeps_limit(drawing, before, lot.value(), limit, quotes)
+    return :beyond_limit
   }
 
-  proof is_multiple(lot.value(), lot.value(), 1)
-  (line, bends) = scale(drawing, lot, proof_only(quotes.contract_size))
-  draft =
-    keep_limit(cheapest_draft(line, bends, limit, quotes), limit, quotes) else return :beyond_limit
   plain_cost = quotes.total_cost(plain.position).mul(divide_exactly(lot, plain.lot))
   position = draft.into_position()
   prove quotes.lists_all(position) and limit.is_kept_by(position)
   proof match_loses_as_drawn(drawing, position, lot)
   :chosen(Match { lot, position }, plain_cost)
+}
+
+// Returns the lot for a match within the limit. If this one has none, then no lot does.
+fn lot_within(limit: ShareLimit, drawing: Drawing, plain_lot: Integer, quotes: Quotes) -> Integer {
+  spec size = quotes.contract_size
+  proved require plain_lot.value() >= 1
+  proved require every lot: Integer {
+    is_whole_lot(drawing, lot.value(), size) == divides(plain_lot.value(), lot.value())
+  }
+
+  claim result.value() >= 1 and divides(plain_lot.value(), result.value())
+  claim is_whole_lot(drawing, result.value(), size)
+  claim if limit is :no_shares { starts_whole(drawing, result.value(), size) }
+  claim every lot: Integer {
+    every other: List<Holding> {
+      if is_match(other, drawing, lot.value(), limit, quotes) { result.value() <= lot.value() }
+    }
+  }
+
+  smallest = if limit is :no_shares {
+    lot_without_shares(drawing, plain_lot, quotes.contract_size)
+  } else {
+    plain_lot
+  }
+
+  proof is_multiple(smallest.value(), smallest.value(), 1)
+  prove every lot: Integer {
+    every other: List<Holding> {
+      if is_match(other, drawing, lot.value(), limit, quotes) { smallest.value() <= lot.value() }
+    }
+  } by {
+    needs_a_whole_lot(drawing, other, lot.value(), limit, quotes)
+    prove divides(smallest.value(), lot.value())
+  }
+
+  smallest
 }

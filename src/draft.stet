@@ -11,6 +11,16 @@ pub data Draft { options: List<Holding>, line: Line }
 
 pub spec fn Draft.pays(self, price: FinalPrice) -> Int { pays(@options, price) + @line.pays(price) }
 
+// All that the draft holds, in no particular order.
+pub spec fn Draft.holdings(self) -> [Holding] {
+  claim every price: FinalPrice { pays(result, price) == @pays(price) }
+
+  @options + [
+    Holding { asset: :share, quantity: @line.shares },
+    Holding { asset: :cash, quantity: @line.cash },
+  ]
+}
+
 // Whether the holding is the bend's puts or its calls, when it's made with this many puts.
 pub spec fn is_part_of(holding: Holding, bend: Bend, puts: Int, quotes: Quotes) -> Bool {
   quantity = holding.quantity.value()

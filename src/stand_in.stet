@@ -20,6 +20,9 @@ pub fn keep_limit(take draft: Draft, limit: ShareLimit, quotes: Quotes) -> Draft
   proved require quotes.lists_options(draft.options)
   proved require limit is not :no_shares or divides(quotes.contract_size, draft.line.shares.value())
 
+  claim (result is none)
+    == (not limit.permits((old draft).line.shares.value())
+      and every strike: Price { not can_stand_in(quotes, strike) })
   claim if result is some(kept) {
     limit.permits(kept.line.shares.value())
       and quotes.lists_options(kept.options)
@@ -36,6 +39,10 @@ pub fn keep_limit(take draft: Draft, limit: ShareLimit, quotes: Quotes) -> Draft
 // A call by itself is the fewest contracts. A stand-in always adds to the calls at its strike, so a
 // tie in cost goes to the highest.
 fn best_stand_in(quotes: Quotes, is_sale: Bool) -> StandIn? {
+  claim if result is none {
+    every strike: Price { not can_stand_in(quotes, strike) }
+  }
+
   claim if result is some(best) { can_stand_in(quotes, best.strike) }
 
   found = quotes.options.filter_map(((_, strike), _) => stand_in_at(strike, quotes, is_sale))
@@ -43,6 +50,8 @@ fn best_stand_in(quotes: Quotes, is_sale: Bool) -> StandIn? {
 }
 
 fn stand_in_at(strike: Price, quotes: Quotes, is_sale: Bool) -> StandIn? {
+  claim (result is not none) == can_stand_in(quotes, strike)
+
   call = try quotes.options.get((:call, strike))
   if strike == 0 {
     return StandIn { strike, cost: if is_sale { -call.bid } else { call.ask } }

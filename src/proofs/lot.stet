@@ -50,7 +50,7 @@ spec fn rise_at(position: [Holding], price: Price) -> Int {
 }
 
 // Any position's slope is whole at each cent, and only changes by whole contracts.
-proof fn a_match_is_whole(drawing: Drawing, position: [Holding], lot: Int, size: Int) {
+pub proof fn a_match_is_whole(drawing: Drawing, position: [Holding], lot: Int, size: Int) {
   require size >= 1, has_one_size(position, size)
 
   claim if drawing.is_matched_by(position, lot) { is_whole_lot(drawing, lot, size) }
@@ -75,6 +75,25 @@ proof fn a_match_is_whole(drawing: Drawing, position: [Holding], lot: Int, size:
       )
     }
   }
+}
+
+pub proof fn starts_with_blocks(
+  drawing: Drawing,
+  position: [Holding],
+  lot: Int,
+  size: Int,
+  blocks: Int,
+) {
+  require size >= 1, drawing.is_matched_by(position, lot)
+  require pays(position, exactly(1)) - pays(position, exactly(0)) == size * blocks
+
+  claim starts_whole(drawing, lot, size)
+
+  prove drawing.is_met(1, lot, exactly(0), pays(position, exactly(0)))
+  prove drawing.is_met(1, lot, exactly(1), pays(position, exactly(1)))
+
+  is_multiple(size, size * blocks, blocks)
+  start_is_whole(drawing, lot, size, size * blocks)
 }
 
 proof fn rises_as_drawn(drawing: Drawing, position: [Holding], lot: Int, end: Int) {
