@@ -22,6 +22,13 @@ pub spec fn bends_pay(bends: [Bend], price: FinalPrice) -> Int {
   bends.sum(bend => bend.pays(price))
 }
 
+// Whether each bend is at a higher price than the one before, and none is at 0.
+pub spec fn have_own_prices(bends: [Bend]) -> Bool {
+  every j in 0..bends.size {
+    bends[j].price > 0 and every i in 0..j { bends[i].price < bends[j].price }
+  }
+}
+
 pub fn Line.zero() -> Line {
   claim every price: FinalPrice { result.pays(price) == 0 }
 

@@ -8,7 +8,7 @@ part proofs/lot
 import big { Integer }
 import ./division { divide_exactly, divides, is_multiple, make_whole, quotient_of }
 import ./drawing { Drawing, Point, is_corner, is_on_line }
-import ./line { Bend, Line, bends_pay }
+import ./line { Bend, Line, bends_pay, have_own_prices }
 import ./money { FinalPrice, Price, exactly }
 import ./position { ContractSize, Holding, pays }
 
@@ -155,6 +155,7 @@ pub fn scale(drawing: Drawing, lot: Integer, size: ProofOnly<ContractSize>) -> (
   }
 
   claim divides(size, result.0.shares.value()) == starts_whole(drawing, lot.value(), size)
+  claim have_own_prices(result.1)
   claim every bend in result.1 { divides(size, bend.shares.value()) }
   claim every bend in result.1 { drawing.bends_at(bend.price) }
   claim every price: Price {
@@ -182,6 +183,7 @@ pub fn scale(drawing: Drawing, lot: Integer, size: ProofOnly<ContractSize>) -> (
       }
     }
 
+    invariant have_own_prices(bends) and every bend in bends { bend.price <= points[i - 1].price }
     invariant every bend in bends { divides(size, bend.shares.value()) }
     invariant every bend in bends { drawing.bends_at(bend.price) }
     invariant every done in 1..i {

@@ -4,13 +4,18 @@
 // mixes, a swap is one more put and one less call, and it takes a block of shares with it: as many
 // as a contract covers. So every bend starts with its fewest puts, and the swaps that save the most
 // are made first, for as long as they save more than their shares cost, or a limit needs them.
+part proofs/swaps
+
 import big { Integer }
 import ./division { divide_exactly, divides }
 import ./draft { Draft, is_part_of }
-import ./line { Bend, Line, bends_pay }
+import ./line { Bend, Line, bends_pay, have_own_prices }
 import ./matching { has_strike }
 import ./money { FinalPrice }
 import ./position { Holding }
+import ./proofs/margins {
+  BlockPrice, bends_down, blocks_get_dearer, far, is_settled, next_block, saving_at, suits,
+}
 import ./quotes { Quotes }
 import ./share_limit { ShareLimit }
 
@@ -22,7 +27,7 @@ data Swaps { bend: Bend, fewest_puts: Integer, room: Integer, saving: Saving }
 
 // If no mix keeps the limit, this returns the one that comes closest.
 pub fn cheapest_draft(first_line: Line, bends: [Bend], limit: ShareLimit, quotes: Quotes) -> Draft {
-  proved require every bend in bends { has_strike(quotes, bend.price) }
+  proved require have_own_prices(bends), every bend in bends { has_strike(quotes, bend.price) }
   proved require every bend in bends { divides(quotes.contract_size, bend.shares.value()) }
 
   claim every price: FinalPrice {
@@ -34,14 +39,22 @@ pub fn cheapest_draft(first_line: Line, bends: [Bend], limit: ShareLimit, quotes
     divides(quotes.contract_size, result.line.shares.value())
   }
 
-  ordered = bends.map(bend => swaps_at(bend, quotes)).sorted_by(swaps => swap_order(swaps))
+  claim any block: BlockPrice { is_settled(result, block, bends, limit, quotes) }
+
+  size = quotes.contract_size
+  ordered = in_order(bends, quotes)
 
   // These are the shares that the match would have if no more swaps were made.
   var shares = first_line.shares
-  for swaps in ordered {
-    shares = shares.add(swaps.fewest_puts.mul_int(quotes.contract_size))
+  for at, swaps in ordered {
+    invariant shares.value() == first_line.shares.value() + fewest_shares(ordered[..at], size)
+
+    shares = shares.add(swaps.fewest_puts.mul_int(size))
   }
 
+  // No swap that was passed over saves more than `low`, and none that was made less than `high`.
+  spec var low = -far()
+  spec var high = far()
   var draft = Draft { options: [], line: first_line }
   for at, swaps in ordered {
     invariant every price: FinalPrice {
@@ -49,36 +62,68 @@ pub fn cheapest_draft(first_line: Line, bends: [Bend], limit: ShareLimit, quotes
     }
 
     invariant quotes.lists_options(draft.options)
-    invariant if divides(quotes.contract_size, first_line.shares.value()) {
-      divides(quotes.contract_size, draft.line.shares.value())
+    invariant if divides(size, first_line.shares.value()) {
+      divides(size, draft.line.shares.value())
     }
 
+    invariant shares.value()
+      == draft.line.shares.value()
+        + fewest_shares(ordered, size)
+        - fewest_shares(ordered[..at], size)
+    invariant low <= high and every later in ordered[at..] { later.saving <= high }
+    invariant next_block(shares.value() - size, limit, quotes) <= high
+    invariant low <= next_block(shares.value(), limit, quotes)
+    invariant every holding in draft.options { suits(holding, low, high, bends, quotes) }
+
     count = count_swaps(swaps, shares, limit, quotes)
+    spec after = shares.value() + count.value() * size
+    proof blocks_get_dearer(shares.value(), after, limit, quotes)
+    prove if count.value() > 0 { low <= swaps.saving } by {
+      blocks_get_dearer(shares.value(), after - size, limit, quotes)
+    }
+
+    spec high = if count.value() > 0 { swaps.saving } else { high }
+    spec low = if count.value() < swaps.room.value() { max(low, swaps.saving) } else { low }
     puts = swaps.fewest_puts.add(count)
     prove every holding: Holding {
-      if is_part_of(holding, swaps.bend, puts.value(), quotes) { quotes.lists(holding.asset) }
+      if is_part_of(holding, swaps.bend, puts.value(), quotes) {
+        quotes.lists(holding.asset) and suits(holding, low, high, bends, quotes)
+      }
+    } by {
+      part_suits(holding, swaps, count.value(), low, high, bends, quotes)
     }
 
     draft.add_bend(swaps.bend, puts, quotes)
-    shares = shares.add(count.mul_int(quotes.contract_size))
+    shares = shares.add(count.mul_int(size))
   }
 
+  proof blocks_get_dearer(shares.value() - size, shares.value(), limit, quotes)
+  spec block = BlockPrice { cents: max(low, next_block(shares.value() - size, limit, quotes)) }
+  prove is_settled(draft, block, bends, limit, quotes)
   draft
 }
 
-spec fn Swaps.is_right(self, quotes: Quotes) -> Bool {
-  (fewest, room, shares) = (@fewest_puts.value(), @room.value(), @bend.shares.value())
-  has_call = quotes.options.has((:call, @bend.price))
-  has_put = quotes.options.has((:put, @bend.price))
-  size = quotes.contract_size
-  divides(size, shares)
-    and if has_call and has_put {
-      room >= 0 and room * size == shares.abs() and fewest == if shares < 0 { -room } else { 0 }
-    } else if has_call {
-      room == 0 and fewest == 0
-    } else {
-      has_put and room == 0 and fewest * size == shares
-    }
+// Returns each bend's swaps, with those that save the most first.
+fn in_order(bends: [Bend], quotes: Quotes) -> List<Swaps> {
+  proved require have_own_prices(bends), every bend in bends { has_strike(quotes, bend.price) }
+  proved require every bend in bends { divides(quotes.contract_size, bend.shares.value()) }
+
+  claim every price: FinalPrice {
+    result.sum(swaps => swaps.bend.pays(price)) == bends_pay(bends, price)
+  }
+
+  claim every swaps in result {
+    swaps.is_right(quotes)
+      and swaps.bend.price > 0
+      and bends_down(bends, swaps.bend.price) == (swaps.bend.shares.value() < 0)
+  }
+
+  claim every j in 0..result.size {
+    every i in 0..j { result[j].saving <= result[i].saving }
+  }
+
+  proof each_bends_one_way(bends)
+  bends.map(bend => swaps_at(bend, quotes)).sorted_by(swaps => swap_order(swaps))
 }
 
 fn swaps_at(bend: Bend, quotes: Quotes) -> Swaps {
@@ -95,6 +140,8 @@ fn swaps_at(bend: Bend, quotes: Quotes) -> Swaps {
 
   is_sold = contracts.sign() < 0
   premium = if is_sold { call.bid - put.bid } else { call.ask - put.ask }
+  prove is_sold == (bend.shares.value() < 0)
+  prove saving_at(bend.price, is_sold, quotes) == (premium + bend.price) * quotes.contract_size
   Swaps {
     bend,
     fewest_puts: if is_sold { contracts } else { zero },
@@ -119,6 +166,12 @@ fn count_swaps(swaps: Swaps, shares: Integer, limit: ShareLimit, quotes: Quotes)
 
   claim 0 <= result.value() <= swaps.room.value()
 
+  // The last swap that's made is worth its block, and the first that isn't made is worth no more.
+  spec after = shares.value() + result.value() * quotes.contract_size
+  claim result.value() == 0
+    or next_block(after - quotes.contract_size, limit, quotes) <= swaps.saving
+  claim result.value() == swaps.room.value() or swaps.saving <= next_block(after, limit, quotes)
+
   size = i128(quotes.contract_size)
   (blocks, odd_shares) = quotes.in_blocks(shares)
 
@@ -138,8 +191,17 @@ fn count_swaps(swaps: Swaps, shares: Integer, limit: ShareLimit, quotes: Quotes)
     to_cover.sub_int(1)
   }
 
-  if wanted.sign() < 0 { return Integer.from_int(0) }
-  if wanted.compare(swaps.room) < 0 { wanted } else { swaps.room }
+  count = if wanted.sign() < 0 {
+    Integer.from_int(0)
+  } else if wanted.compare(swaps.room) < 0 {
+    wanted
+  } else {
+    swaps.room
+  }
+
+  proof block_prices(blocks.value() + count.value() - 1, odd_shares, limit, quotes)
+  proof block_prices(blocks.value() + count.value(), odd_shares, limit, quotes)
+  count
 }
 
 // Whether to make the swap that ends a short sale, and buys `odd_shares` with the rest of its
