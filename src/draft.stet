@@ -52,11 +52,31 @@ pub fn Draft.add_bend(edit self, bend: Bend, puts: Integer, quotes: Quotes) {
   @line = @line.plus(offset)
 }
 
+// Whether the holding is the call or the put that stands in for shares that are sold, or bought.
+pub spec fn replaces_shares(holding: Holding, strike: Price, is_sale: Bool) -> Bool {
+  :option(contract) = holding.asset else return false
+  is_sold = holding.quantity.value() < 0
+  contract.strike == strike
+    and if contract.kind is :call { is_sold == is_sale } else { is_sold != is_sale and strike > 0 }
+}
+
+pub spec fn go_together(a: Holding, b: Holding) -> Bool {
+  a.asset == b.asset and (a.quantity.value() < 0) == (b.quantity.value() < 0)
+}
+
+// Whether the position already buys the holding's asset, or sells it, as the holding does.
+pub spec fn adds_to(holding: Holding, position: [Holding]) -> Bool {
+  holding.quantity.value() == 0 or any earlier in position { go_together(earlier, holding) }
+}
+
 // Trades calls and puts at the strike in place of that many blocks of shares.
 pub fn Draft.replace_shares(edit self, blocks: Integer, strike: Price, quotes: Quotes) {
   claim every price: FinalPrice { @pays(price) == (old self).pays(price) }
   claim @line.shares.value()
     == (old self).line.shares.value() - blocks.value() * quotes.contract_size
+  claim every holding in @options {
+    replaces_shares(holding, strike, blocks.value() < 0) or adds_to(holding, (old self).options)
+  }
 
   no_bend = Bend { price: strike, shares: Integer.from_int(0) }
   (in_calls, in_puts, offset) = make_bend(no_bend, blocks.neg(), quotes)
@@ -131,6 +151,10 @@ fn hold(edit position: List<Holding>, holding: Holding) {
 fn hold_more(edit position: List<Holding>, more: Holding) {
   claim every price: FinalPrice {
     pays(position, price) == pays(old position, price) + more.pays(price)
+  }
+
+  claim every holding in position {
+    (more.quantity.value() != 0 and go_together(more, holding)) or adds_to(holding, old position)
   }
 
   if position.find_where(holding => holding.asset == more.asset) is some(at) {
