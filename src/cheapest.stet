@@ -3,22 +3,25 @@ part proofs/cheapest
 
 import big { Integer }
 import ./division { divide_exactly, divides, is_multiple }
-import ./draft { Draft }
+import ./draft { Draft, go_together, replaces_shares }
 import ./drawing { Drawing, match_loses_as_drawn }
+import ./line { Bend }
 import ./loss { has_unlimited_loss, is_bottomless }
 import ./lot {
   a_match_is_whole, is_whole_lot, lot_without_shares, scale, starts_whole, starts_with_blocks,
 }
 import ./matching { Match, find_match }
 import ./money { Price }
-import ./position { Holding }
+import ./position { Holding, contract_count }
 import ./proofs/alike {
   are_alike, blocks_in, first_slope, matches_are_alike, net_blocks, net_shares, total_weight,
   weigh_alike, weighed,
 }
+import ./proofs/margins { BlockPrice, far, is_settled, suits }
+import ./proofs/valuation { Valuation, nothing_costs_less, value_is_within_spread }
 import ./quotes { Quotes }
 import ./share_limit { ShareLimit }
-import ./stand_in { can_stand_in, keep_limit }
+import ./stand_in { can_stand_in, is_stood_in, keep_limit }
 import ./swaps { cheapest_draft }
 
 // `plain_cost` is what the plain match costs for the chosen one's lot.
@@ -40,9 +43,24 @@ pub spec fn is_match(
     and limit.is_kept_by(position)
 }
 
+// Whether `a` has fewer contracts than `b`, or has as many and costs less.
+pub spec fn beats(a: [Holding], b: [Holding], quotes: Quotes) -> Bool {
+  contract_count(a) < contract_count(b)
+    or (contract_count(a) == contract_count(b) and quotes.charge_all(a) < quotes.charge_all(b))
+}
+
 pub fn find_cheapest(drawing: Drawing, quotes: Quotes, limit: ShareLimit) -> Choice {
   claim if result is :chosen(found, _) {
     is_match(found.position, drawing, found.lot.value(), limit, quotes)
+  }
+
+  // No match for the same lot, within the limit, has fewer contracts, or as many and a lower cost.
+  claim if result is :chosen(found, _) {
+    every other: List<Holding> {
+      if is_match(other, drawing, found.lot.value(), limit, quotes) {
+        not beats(other, found.position, quotes)
+      }
+    }
   }
 
   // No smaller lot can be matched within the limit, by any position at all that the quotes list.
@@ -94,6 +112,15 @@ pub fn find_cheapest(drawing: Drawing, quotes: Quotes, limit: ShareLimit) -> Cho
   draft = keep_limit(closest, limit, quotes) else {
     proof nothing_keeps_limit(drawing, before, lot.value(), limit, quotes)
     return :beyond_limit
+  }
+
+  spec mine = draft.holdings()
+  prove drawing.is_matched_by(mine, lot.value())
+  prove every other: List<Holding> {
+    if is_match(other, drawing, lot.value(), limit, quotes) { not beats(other, mine, quotes) }
+  } by {
+    same_lot_is_alike(drawing, mine, other, lot.value())
+    nothing_beats(before, draft, bends, other, limit, quotes)
   }
 
   plain_cost = quotes.total_cost(plain.position).mul(divide_exactly(lot, plain.lot))

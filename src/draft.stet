@@ -3,7 +3,7 @@ import big { Integer }
 import ./division { divide_exactly, divides }
 import ./line { Bend, Line }
 import ./money { FinalPrice, Price }
-import ./position { Holding, pays }
+import ./position { Holding, contract_count, pays }
 import ./quotes { Quotes }
 
 // `line` has the cash and the shares that have to go with the options so far.
@@ -88,6 +88,11 @@ pub fn Draft.replace_shares(edit self, blocks: Integer, strike: Price, quotes: Q
 // Returns the trades in the order in which they're listed.
 pub fn Draft.into_position(take self) -> List<Holding> {
   claim every price: FinalPrice { pays(result, price) == (old self).pays(price) }
+  claim contract_count(result) == contract_count((old self).holdings())
+  claim every quotes: Quotes {
+    quotes.charge_all(result) == quotes.charge_all((old self).holdings())
+  }
+
   claim every holding in result {
     (old self).options.has(holding)
       or holding.asset is :cash
@@ -98,7 +103,12 @@ pub fn Draft.into_position(take self) -> List<Holding> {
   var position = take @options
   hold(edit position, shares)
   hold(edit position, cash)
+  spec unsorted = position
   position.sort_by(holding => listing_order(holding))
+  prove every quotes: Quotes { quotes.charge_all(position) == quotes.charge_all(unsorted) } by {
+    permutation_sum(position, unsorted, holding => quotes.charge(holding))
+  }
+
   position
 }
 
@@ -142,6 +152,10 @@ fn as_holdings(line: Line) -> (Holding, Holding) {
 fn hold(edit position: List<Holding>, holding: Holding) {
   claim every price: FinalPrice {
     pays(position, price) == pays(old position, price) + holding.pays(price)
+  }
+
+  claim every quotes: Quotes {
+    quotes.charge_all(position) == quotes.charge_all(old position) + quotes.charge(holding)
   }
 
   if not holding.quantity.is_zero() { position.push(holding) }

@@ -36,3 +36,12 @@ pub spec fn Holding.pays(self, price: FinalPrice) -> Int {
 pub spec fn pays(position: [Holding], price: FinalPrice) -> Int {
   position.sum(holding => holding.pays(price))
 }
+
+pub spec fn contracts_held(holding: Holding) -> Int {
+  if holding.asset is :option(_) { holding.quantity.value().abs() } else { 0 }
+}
+
+// Each contract counts, whether it's bought or sold.
+pub spec fn contract_count(position: [Holding]) -> Int {
+  position.sum(holding => contracts_held(holding))
+}

@@ -96,3 +96,177 @@ proof fn keeps_limit_in_all(position: [Holding], limit: ShareLimit) {
 
   claim limit.permits(net_shares(position))
 }
+
+// A fee that's larger than any saving on a swap, a stand-in or a block of shares.
+spec fn large_fee() -> Int { 4 * far() }
+
+// Whether the valuation shows that the draft is the cheapest.
+spec fn vouches_for(valuation: Valuation, draft: Draft, limit: ShareLimit) -> Bool {
+  valuation.is_fair()
+    and valuation.wants(draft.line.shares.value(), limit)
+    and every holding in draft.options { valuation.is_traded_at_value(holding) }
+}
+
+proof fn suited_is_at_value(valuation: Valuation, holding: Holding) {
+  require valuation.quotes.lists(holding.asset)
+  require suits(holding, valuation.block, valuation.block, valuation.bends, valuation.quotes)
+
+  claim valuation.is_traded_at_value(holding)
+}
+
+proof fn vouches_for_settled(valuation: Valuation, draft: Draft, limit: ShareLimit) {
+  spec quotes = valuation.quotes
+
+  require valuation.fee >= large_fee(),
+    quotes.lists_options(draft.options),
+    limit.permits(draft.line.shares.value())
+  require is_settled(draft, BlockPrice { cents: valuation.block }, valuation.bends, limit, quotes)
+
+  claim vouches_for(valuation, draft, limit)
+
+  prove -far() <= valuation.block <= far()
+  prove every holding in draft.options { valuation.is_traded_at_value(holding) } by {
+    suited_is_at_value(valuation, holding)
+  }
+}
+
+// With a stand-in, a block is worth just what the stand-in is traded for, fees and all.
+proof fn vouches_for_stood_in(
+  valuation: Valuation,
+  before: Draft,
+  block: BlockPrice,
+  after: Draft,
+  strike: Price,
+  limit: ShareLimit,
+) {
+  spec quotes = valuation.quotes
+  spec is_sale = before.line.shares.value() < 0
+
+  require valuation.fee >= large_fee(), quotes.lists_options(after.options)
+  require not limit.permits(before.line.shares.value()), limit.permits(after.line.shares.value())
+  require limit is not :no_shares or divides(quotes.contract_size, before.line.shares.value())
+  require is_settled(before, block, valuation.bends, limit, quotes),
+    is_stood_in(before, after, strike, quotes)
+  require valuation.block
+    == if is_sale { -valuation.stand_in(strike, true) } else { valuation.stand_in(strike, false) }
+
+  claim vouches_for(valuation, after, limit)
+
+  prove is_sale or before.line.shares.value() >= quotes.contract_size
+  prove if is_sale {
+    valuation.block <= block.cents and block.cents == -far()
+  } else {
+    block.cents <= valuation.block and block.cents == far()
+  }
+
+  prove valuation.is_fair()
+  prove valuation.wants(after.line.shares.value(), limit)
+  prove every holding in after.options { valuation.is_traded_at_value(holding) } by {
+    if replaces_shares(holding, strike, is_sale) {
+      stand_in_is_at_value(valuation, holding, strike, is_sale)
+    } else if holding.quantity.value() != 0 {
+      prove every earlier in before.options {
+        if go_together(earlier, holding) { valuation.is_traded_at_value(holding) }
+      } by {
+        prove suits(earlier, block.cents, block.cents, valuation.bends, quotes)
+        suited_is_at_value(valuation, holding)
+      }
+    }
+  }
+}
+
+proof fn stand_in_is_at_value(
+  valuation: Valuation,
+  holding: Holding,
+  strike: Price,
+  is_sale: Bool,
+) {
+  require valuation.is_fair(),
+    can_stand_in(valuation.quotes, strike),
+    replaces_shares(holding, strike, is_sale)
+  require valuation.block
+    == if is_sale { -valuation.stand_in(strike, true) } else { valuation.stand_in(strike, false) }
+
+  claim valuation.is_traded_at_value(holding)
+
+  value_is_within_spread(valuation, :call, strike)
+  if strike > 0 { value_is_within_spread(valuation, :put, strike) }
+}
+
+proof fn vouched_for_is_best(
+  valuation: Valuation,
+  draft: Draft,
+  other: [Holding],
+  limit: ShareLimit,
+) {
+  spec quotes = valuation.quotes
+  spec mine = draft.holdings()
+
+  require vouches_for(valuation, draft, limit), quotes.lists_options(draft.options)
+  require quotes.lists_all(other), limit.is_kept_by(other), are_alike(mine, 1, other, 1)
+  require valuation.fee > (quotes.charge_all(mine) - quotes.charge_all(other)).abs()
+
+  claim not beats(other, mine, quotes)
+
+  keeps_limit_in_all(other, limit)
+  spec shares = Holding { asset: :share, quantity: draft.line.shares }
+  spec cash = Holding { asset: :cash, quantity: draft.line.cash }
+  nothing_costs_less(valuation, draft.options, shares, cash, other, limit)
+}
+
+proof fn nothing_beats(
+  before: Draft,
+  after: Draft,
+  bends: List<Bend>,
+  other: [Holding],
+  limit: ShareLimit,
+  quotes: Quotes,
+) {
+  spec mine = after.holdings()
+
+  require any block: BlockPrice { is_settled(before, block, bends, limit, quotes) }
+  require limit is not :no_shares or divides(quotes.contract_size, before.line.shares.value())
+  require limit.permits(after.line.shares.value()), quotes.lists_options(after.options)
+  require if limit.permits(before.line.shares.value()) {
+    after == before
+  } else {
+    any strike: Price { is_stood_in(before, after, strike, quotes) }
+  }
+
+  require quotes.lists_all(other), limit.is_kept_by(other), are_alike(mine, 1, other, 1)
+
+  claim not beats(other, mine, quotes)
+
+  spec fee = large_fee() + (quotes.charge_all(mine) - quotes.charge_all(other)).abs()
+  prove every block: BlockPrice {
+    if is_settled(before, block, bends, limit, quotes) { not beats(other, mine, quotes) }
+  } by {
+    spec settled = Valuation { fee, block: block.cents, bends, quotes }
+    if limit.permits(before.line.shares.value()) {
+      vouches_for_settled(settled, after, limit)
+      vouched_for_is_best(settled, after, other, limit)
+    } else {
+      prove every strike: Price {
+        if is_stood_in(before, after, strike, quotes) { not beats(other, mine, quotes) }
+      } by {
+        spec traded = if before.line.shares.value() < 0 {
+          -settled.stand_in(strike, true)
+        } else {
+          settled.stand_in(strike, false)
+        }
+
+        spec valuation = Valuation { ..settled, block: traded }
+        vouches_for_stood_in(valuation, before, block, after, strike, limit)
+        vouched_for_is_best(valuation, after, other, limit)
+      }
+    }
+  }
+}
+
+proof fn same_lot_is_alike(drawing: Drawing, a: [Holding], b: [Holding], lot: Int) {
+  require lot >= 1, drawing.is_matched_by(a, lot), drawing.is_matched_by(b, lot)
+
+  claim are_alike(a, 1, b, 1)
+
+  matches_are_alike(drawing, a, lot, b, lot)
+}
