@@ -2,7 +2,7 @@
 part proofs/cheapest
 
 import big { Integer }
-import ./division { divide_exactly, divides, is_multiple }
+import ./division { divide_exactly, divides }
 import ./draft { Draft, go_together, replaces_shares }
 import ./drawing { Drawing, match_loses_as_drawn }
 import ./line { Bend }
@@ -14,11 +14,10 @@ import ./matching { Match, find_match }
 import ./money { Price }
 import ./position { Holding, contract_count }
 import ./proofs/alike {
-  are_alike, blocks_in, first_slope, matches_are_alike, net_blocks, net_shares, total_weight,
-  weigh_alike, weighed,
+  are_alike, first_slope, matches_are_alike, net_blocks, net_shares, total_weight, weigh_alike,
 }
-import ./proofs/margins { BlockPrice, far, is_settled, suits }
-import ./proofs/valuation { Valuation, nothing_costs_less, value_is_within_spread }
+import ./proofs/margins { BlockPrice, far, is_settled }
+import ./proofs/valuation { Valuation, nothing_costs_less }
 import ./quotes { Quotes }
 import ./share_limit { ShareLimit }
 import ./stand_in { can_stand_in, is_stood_in, keep_limit }
@@ -153,14 +152,12 @@ fn lot_within(limit: ShareLimit, drawing: Drawing, plain_lot: Integer, quotes: Q
     plain_lot
   }
 
-  proof is_multiple(smallest.value(), smallest.value(), 1)
   prove every lot: Integer {
     every other: List<Holding> {
       if is_match(other, drawing, lot.value(), limit, quotes) { smallest.value() <= lot.value() }
     }
   } by {
     needs_a_whole_lot(drawing, other, lot.value(), limit, quotes)
-    prove divides(smallest.value(), lot.value())
   }
 
   smallest

@@ -147,6 +147,8 @@ proof fn factor_is_needed(lot: Int, top: Int, bottom: Int, product: Int, factor:
     cancels(factor, times, lot)
     cancels(factor, times, euclid(product, bottom))
     euclid_is_common(product, bottom, bottom, times)
+
+    // `product` has lost its sign.
     ignores_sign(bottom, times * product, other * top)
   }
 }

@@ -105,9 +105,7 @@ pub fn Draft.into_position(take self) -> List<Holding> {
   hold(edit position, cash)
   spec unsorted = position
   position.sort_by(holding => listing_order(holding))
-  prove every quotes: Quotes { quotes.charge_all(position) == quotes.charge_all(unsorted) } by {
-    permutation_sum(position, unsorted, holding => quotes.charge(holding))
-  }
+  prove every quotes: Quotes { quotes.charge_all(position) == quotes.charge_all(unsorted) }
 
   position
 }
@@ -131,7 +129,11 @@ fn make_bend(bend: Bend, puts: Integer, quotes: Quotes) -> (Holding, Holding, Li
     in_calls.pays(price) + in_puts.pays(price) + offset.pays(price) == bend.pays(price)
   } by {
     spec excess = price.cents - bend.price * price.parts
+
+    // The calls pay above the strike.
     prove in_calls.pays(price) == (bend.shares.value() - offset.shares.value()) * max(excess, 0)
+
+    // The puts pay below it.
     prove in_puts.pays(price) == offset.shares.value() * max(-excess, 0)
 
     // The puts and the offset together pay what the calls that they replace would have.

@@ -82,12 +82,6 @@ fn best_stand_in(quotes: Quotes, is_sale: Bool) -> StandIn? {
   claim if result is some(best) { is_best_stand_in(best.strike, is_sale, quotes) }
 
   found = quotes.options.filter_map(((_, strike), _) => stand_in_at(strike, quotes, is_sale))
-  prove every strike: Price {
-    if can_stand_in(quotes, strike) {
-      any each in found { each.strike == strike }
-    }
-  }
-
   found.min_by(each => (each.strike > 0, each.cost, -each.strike))
 }
 
@@ -105,6 +99,5 @@ fn stand_in_at(strike: Price, quotes: Quotes, is_sale: Bool) -> StandIn? {
 
   put = try quotes.options.get((:put, strike))
   cost = if is_sale { i128(put.ask) - call.bid - strike } else { i128(call.ask) - put.bid + strike }
-  prove stand_in_cost(strike, is_sale, quotes) == quotes.contract_size * cost
   StandIn { strike, cost: size * cost }
 }

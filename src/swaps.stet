@@ -62,9 +62,6 @@ pub fn cheapest_draft(first_line: Line, bends: [Bend], limit: ShareLimit, quotes
     }
 
     invariant quotes.lists_options(draft.options)
-    invariant if divides(size, first_line.shares.value()) {
-      divides(size, draft.line.shares.value())
-    }
 
     invariant shares.value()
       == draft.line.shares.value()
@@ -122,7 +119,6 @@ fn in_order(bends: [Bend], quotes: Quotes) -> List<Swaps> {
     every i in 0..j { result[j].saving <= result[i].saving }
   }
 
-  proof each_bends_one_way(bends)
   bends.map(bend => swaps_at(bend, quotes)).sorted_by(swaps => swap_order(swaps))
 }
 

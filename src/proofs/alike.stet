@@ -165,8 +165,6 @@ pub proof fn weigh_alike(
     bend_alike(a, a_lot, b, b_lot, size, end - 1)
     weigh_one_more(a, end - 1, weight)
     weigh_one_more(b, end - 1, weight)
-  } else {
-    prove total_weight(a, end, weight) == 0 and total_weight(b, end, weight) == 0
   }
 }
 

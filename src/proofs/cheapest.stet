@@ -16,7 +16,6 @@ proof fn needs_a_whole_lot(
   a_match_is_whole(drawing, other, lot, quotes.contract_size)
   if limit is :no_shares {
     first_slope(other, quotes.contract_size)
-    prove net_shares(other) == 0
     starts_with_blocks(drawing, other, lot, quotes.contract_size, net_blocks(other))
   }
 }
@@ -32,11 +31,8 @@ proof fn shares_are_forced(a: [Holding], a_lot: Int, b: [Holding], b_lot: Int, q
   weigh_alike(a, a_lot, b, b_lot, size, 1 << 63, strike => forced_blocks(quotes, strike))
   blocks_are_forced(a, quotes)
   blocks_are_forced(b, quotes)
-  prove b_lot * net_blocks(a) == a_lot * net_blocks(b)
   first_slope(a, size)
   first_slope(b, size)
-  prove b_lot * (net_shares(a) + size * net_blocks(a))
-    == a_lot * (net_shares(b) + size * net_blocks(b))
 }
 
 spec fn forced_blocks(quotes: Quotes, strike: Price) -> Int {
@@ -48,12 +44,6 @@ proof fn blocks_are_forced(position: [Holding], quotes: Quotes) {
 
   claim net_blocks(position)
     == total_weight(position, 1 << 63, strike => forced_blocks(quotes, strike))
-
-  prove every holding in position {
-    blocks_in(holding) == weighed(holding, 1 << 63, strike => forced_blocks(quotes, strike))
-  } by {
-    if holding.asset is :option(contract) { prove not can_stand_in(quotes, contract.strike) }
-  }
 }
 
 proof fn nothing_keeps_limit(
@@ -76,7 +66,6 @@ proof fn nothing_keeps_limit(
   }
 
   spec mine = draft.holdings()
-  prove net_shares(draft.options) == 0
   prove net_shares(mine) == draft.line.shares.value() and quotes.lists_all(mine)
   prove every other_lot: Integer {
     every other: List<Holding> {
@@ -107,29 +96,6 @@ spec fn vouches_for(valuation: Valuation, draft: Draft, limit: ShareLimit) -> Bo
     and every holding in draft.options { valuation.is_traded_at_value(holding) }
 }
 
-proof fn suited_is_at_value(valuation: Valuation, holding: Holding) {
-  require valuation.quotes.lists(holding.asset)
-  require suits(holding, valuation.block, valuation.block, valuation.bends, valuation.quotes)
-
-  claim valuation.is_traded_at_value(holding)
-}
-
-proof fn vouches_for_settled(valuation: Valuation, draft: Draft, limit: ShareLimit) {
-  spec quotes = valuation.quotes
-
-  require valuation.fee >= large_fee(),
-    quotes.lists_options(draft.options),
-    limit.permits(draft.line.shares.value())
-  require is_settled(draft, BlockPrice { cents: valuation.block }, valuation.bends, limit, quotes)
-
-  claim vouches_for(valuation, draft, limit)
-
-  prove -far() <= valuation.block <= far()
-  prove every holding in draft.options { valuation.is_traded_at_value(holding) } by {
-    suited_is_at_value(valuation, holding)
-  }
-}
-
 // With a stand-in, a block is worth just what the stand-in is traded for, fees and all.
 proof fn vouches_for_stood_in(
   valuation: Valuation,
@@ -152,45 +118,13 @@ proof fn vouches_for_stood_in(
 
   claim vouches_for(valuation, after, limit)
 
-  prove is_sale or before.line.shares.value() >= quotes.contract_size
-  prove if is_sale {
-    valuation.block <= block.cents and block.cents == -far()
-  } else {
-    block.cents <= valuation.block and block.cents == far()
-  }
-
-  prove valuation.is_fair()
-  prove valuation.wants(after.line.shares.value(), limit)
   prove every holding in after.options { valuation.is_traded_at_value(holding) } by {
-    if replaces_shares(holding, strike, is_sale) {
-      stand_in_is_at_value(valuation, holding, strike, is_sale)
-    } else if holding.quantity.value() != 0 {
+    if not replaces_shares(holding, strike, is_sale) and holding.quantity.value() != 0 {
       prove every earlier in before.options {
         if go_together(earlier, holding) { valuation.is_traded_at_value(holding) }
-      } by {
-        prove suits(earlier, block.cents, block.cents, valuation.bends, quotes)
-        suited_is_at_value(valuation, holding)
       }
     }
   }
-}
-
-proof fn stand_in_is_at_value(
-  valuation: Valuation,
-  holding: Holding,
-  strike: Price,
-  is_sale: Bool,
-) {
-  require valuation.is_fair(),
-    can_stand_in(valuation.quotes, strike),
-    replaces_shares(holding, strike, is_sale)
-  require valuation.block
-    == if is_sale { -valuation.stand_in(strike, true) } else { valuation.stand_in(strike, false) }
-
-  claim valuation.is_traded_at_value(holding)
-
-  value_is_within_spread(valuation, :call, strike)
-  if strike > 0 { value_is_within_spread(valuation, :put, strike) }
 }
 
 proof fn vouched_for_is_best(
@@ -243,7 +177,7 @@ proof fn nothing_beats(
   } by {
     spec settled = Valuation { fee, block: block.cents, bends, quotes }
     if limit.permits(before.line.shares.value()) {
-      vouches_for_settled(settled, after, limit)
+      // The price that settles the draft vouches for it.
       vouched_for_is_best(settled, after, other, limit)
     } else {
       prove every strike: Price {
@@ -257,6 +191,8 @@ proof fn nothing_beats(
 
         spec valuation = Valuation { ..settled, block: traded }
         vouches_for_stood_in(valuation, before, block, after, strike, limit)
+
+        // From here it's as it is with no stand-in.
         vouched_for_is_best(valuation, after, other, limit)
       }
     }

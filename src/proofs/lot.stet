@@ -91,9 +91,6 @@ pub proof fn starts_with_blocks(
 
   prove drawing.is_met(1, lot, exactly(0), pays(position, exactly(0)))
   prove drawing.is_met(1, lot, exactly(1), pays(position, exactly(1)))
-
-  is_multiple(size, size * blocks, blocks)
-  start_is_whole(drawing, lot, size, size * blocks)
 }
 
 proof fn rises_as_drawn(drawing: Drawing, position: [Holding], lot: Int, end: Int) {
@@ -124,6 +121,8 @@ proof fn changes_by_contracts(position: [Holding], size: Int, low: Price, high: 
   if position.last() is some(last) {
     spec rest = position[..position.size - 1]
     changes_by_contracts(rest, size, low, high)
+
+    // The last holding adds only whole contracts to that.
     holding_changes_by_contracts(last, size, low, high)
   }
 }

@@ -37,12 +37,6 @@ proof fn part_suits(
   claim quotes.lists(holding.asset) and suits(holding, low, high, bends, quotes)
 }
 
-proof fn each_bends_one_way(bends: [Bend]) {
-  require have_own_prices(bends)
-
-  claim every bend in bends { bends_down(bends, bend.price) == (bend.shares.value() < 0) }
-}
-
 // `next_block` has three prices: for a block that's all short, for one that's all held, and
 // between.
 proof fn block_prices(blocks: Int, odd_shares: Int, limit: ShareLimit, quotes: Quotes) {

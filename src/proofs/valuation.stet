@@ -15,9 +15,7 @@ import ./alike {
   are_alike, blocks_in, first_slope, net_blocks, net_shares, shares_in, total_weight, weigh_alike,
   weighed,
 }
-import ./margins {
-  bends_down, blocks_get_dearer, far, next_block, premium, share_cost, strike_cash,
-}
+import ./margins { bends_down, far, next_block, premium, share_cost, strike_cash }
 
 // `block` is the value of a block of shares.
 pub spec data Valuation { fee: Int, block: Int, bends: List<Bend>, quotes: Quotes }
@@ -163,20 +161,12 @@ proof fn holding_by_parts(valuation: Valuation, holding: Holding) {
       + weighed(holding, 1 << 63, strike => valuation.of_call(strike))
 }
 
-pub proof fn value_is_within_spread(valuation: Valuation, kind: Kind, strike: Price) {
+proof fn value_is_within_spread(valuation: Valuation, kind: Kind, strike: Price) {
   require valuation.is_fair(), valuation.quotes.options.has((kind, strike))
 
   claim valuation.with_fee(kind, strike, true)
     <= valuation.of_option(kind, strike)
     <= valuation.with_fee(kind, strike, false)
-
-  prove premium(:call, strike, true, valuation.quotes)
-    <= premium(:call, strike, false, valuation.quotes)
-  prove premium(:put, strike, true, valuation.quotes)
-    <= premium(:put, strike, false, valuation.quotes)
-  prove if can_stand_in(valuation.quotes, strike) {
-    -valuation.stand_in(strike, true) <= valuation.block <= valuation.stand_in(strike, false)
-  }
 }
 
 proof fn holding_costs(valuation: Valuation, holding: Holding) {
@@ -193,8 +183,6 @@ proof fn holding_costs(valuation: Valuation, holding: Holding) {
   prove share_cost(0, quotes) == 0
   if holding.asset is :option(contract) {
     value_is_within_spread(valuation, contract.kind, contract.strike)
-    prove quotes.charge(holding)
-      == quantity * premium(contract.kind, contract.strike, quantity < 0, quotes)
     prove outlay == quantity * valuation.with_fee(contract.kind, contract.strike, quantity < 0)
   }
 }
@@ -205,8 +193,6 @@ proof fn costs_its_value(valuation: Valuation, options: [Holding]) {
   decreases options.size
 
   claim valuation.outlay(options) == valuation.total(options) and net_shares(options) == 0
-
-  prove share_cost(0, valuation.quotes) == 0
 
   if options.last() is some(last) {
     costs_its_value(valuation, options[..options.size - 1])
@@ -245,11 +231,13 @@ proof fn other_shares_cost_more(valuation: Valuation, shares: Int, blocks: Int, 
 
   if blocks > 0 {
     other_shares_cost_more(valuation, shares, blocks - 1, limit)
-    blocks_get_dearer(shares, shares + (blocks - 1) * size, limit, quotes)
+
+    // Each block that's bought costs at least as much as the first.
     block_adds_to_cost(shares + (blocks - 1) * size, limit, quotes)
   } else if blocks < 0 {
     other_shares_cost_more(valuation, shares, blocks + 1, limit)
-    blocks_get_dearer(shares + blocks * size, shares - size, limit, quotes)
+
+    // Each block that's sold brings in no more than the first.
     block_adds_to_cost(shares + blocks * size, limit, quotes)
   }
 }
