@@ -58,6 +58,61 @@ or not a contract is listed there. A tent of just the points (90, 0), (102, 10) 
     The payoff bends at $102.00, where no contract is listed.
     From $102.00 up the drawing keeps falling, an unlimited loss.
 
+## Find the cheapest match
+
+That was the plain match, which needn't be the cheapest. Three options of `build` choose another:
+
+- `--cheapest` chooses by the rules below.
+- `--no-short-shares` does too, among the matches that sell no shares short. They may still buy
+  shares and sell contracts.
+- `--no-shares` does too, among the matches that neither buy nor sell shares.
+
+The last two are limits. If several options are given, the strictest counts. Cash may always be held
+or borrowed. `compare` refuses all three.
+
+The lot is the smallest that can be matched within the limit, which may be larger than the plain
+match's. Of all the matches for that lot within the limit, `build` takes:
+
+1. those with the fewest contracts, counting each one bought or sold;
+2. of those, the ones that cost least, with purchases at the ask and sales at the bid;
+3. of those, the ones with the fewest shares, bought or sold short;
+4. of those, the one with fewer calls, bought or sold, at the lowest strike where they differ.
+
+**A loan is counted as free.** There's no interest, so a match that borrows can look cheapest when
+it wouldn't be at a real broker.
+
+    $ tmp/main build --cheapest examples/tent.csv examples/quotes.csv
+    Smallest whole lot: 100
+    Shares per contract: 100
+
+    Trade                        Cost
+    buy 1 put at $90.00       $120.00
+    sell 1 call at $100.00   -$440.00
+    sell 1 put at $100.00    -$440.00
+    buy 1 call at $110.00     $120.00
+    hold $1,000.00 in cash  $1,000.00
+
+    Final price       Pays  From there up
+          $0.00      $0.00  stays level
+         $90.00      $0.00  rises $100.00 per $1
+        $100.00  $1,000.00  falls $100.00 per $1
+        $110.00      $0.00  stays level
+
+    Cost: $360.00
+    Breaks even: at $93.60 and at $106.40
+    Worst loss: $360.00, reached at $0.00
+    The plain match costs $370.00 for this lot.
+
+A bend may be made partly of calls and partly of puts. Where a limit needs it, a bought call and a
+sold put, or the reverse, stand in for shares, at any strike that lists both. A call with a strike of
+$0 does that by itself. If every bend has a contract, but no lot can be matched within the limit:
+
+    No match.
+    The listed contracts can't match this payoff without shares.
+
+For `--no-short-shares`, that ends "without selling shares short." The line about an unlimited loss
+follows if the last segment falls, and gives $0.00 if the drawing has no bend.
+
 ## Compare positions
 
 Rows with the same name make up one position. A negative quantity is sold or borrowed, and cash is
@@ -99,11 +154,17 @@ includes any fraction of a cent, and has no upper limit.
 
 - A match pays exactly the lot times the drawing at every final price. The lot is at least 1, and
   the match holds only whole shares, whole cents and whole listed contracts.
-- No smaller lot can be matched, by any position that the quotes list.
-- A drawing gets no match exactly when it bends where no contract is listed, and the prices named
-  are just those bends, from the lowest up and once each.
+- A match keeps the strictest limit that was given, if any. No smaller lot can be matched within
+  that limit, by any position that the quotes list.
+- With any of the three options, no position that the quotes list matches the same lot within the
+  limit with fewer contracts, or with as many for less. The last line gives the plain match's cost,
+  multiplied up to that lot.
+- A drawing that bends where no contract is listed gets no match, and the prices named are just
+  those bends, from the lowest up and once each. Any other drawing gets a match, unless a limit was
+  given and no position that the quotes list matches it within that limit, at any lot.
 - Whether or not there's a match, `build` calls the loss unlimited exactly when the drawing passes
-  every limit below $0. With no match, the price that it gives for that is the drawing's last bend.
+  every limit below $0. With no match, the price that it gives for that is the drawing's last bend,
+  or $0.00 if it has none.
 - The worst loss is called unlimited exactly when the loss passes every limit. Otherwise no final
   price loses more than the worst loss, and the price that's given is the lowest that loses that
   much.
@@ -133,10 +194,12 @@ The proofs stop at these places, which are only tested:
   That includes which rows make up a position, and refusing names that look alike or differ only in
   capitals.
 - Lining up a table's cells in columns, which a library does. The cells themselves are proved.
-- The choice between calls and puts, that no trade is needless, and the order of the trades and of
-  the groups. Nothing says that a match is the cheapest.
-- That a run finishes, has enough memory, and doesn't crash in a library or at one of the five
+- The plain match's choice between calls and puts. Nothing says that it's the cheapest.
+- Rules 3 and 4, which choose among matches that tie in contracts and in cost.
+- That no trade is needless or listed twice, and the order of the trades and of the groups.
+- That a run finishes, has enough memory, and doesn't crash in a library or at one of the seven
   `panic` calls in src/. The proofs of the answers are about the runs that do finish.
 
 The tests also compare all that both commands print with a slow model in src/plain.tests, on small
-generated files. The scripts in test/ run the built program on files of up to 200,000 rows.
+generated files. For the three options, src/search.tests tries each mix of calls and puts. The
+scripts in test/ run the built program on drawings of up to 200,000 bends.
