@@ -5,17 +5,16 @@ import big { Integer }
 import ./division { divide_exactly, divides }
 import ./draft { Draft, go_together, replaces_shares }
 import ./drawing { Drawing, match_loses_as_drawn }
+import ./forced { can_keep_limit }
 import ./line { Bend }
 import ./loss { has_unlimited_loss, is_bottomless }
 import ./lot {
   a_match_is_whole, is_whole_lot, lot_without_shares, scale, starts_whole, starts_with_blocks,
 }
-import ./matching { Match, find_match }
+import ./matching { Match, find_match, unlisted_bends }
 import ./money { Price }
 import ./position { Holding, contract_count }
-import ./proofs/alike {
-  are_alike, first_slope, matches_are_alike, net_blocks, net_shares, total_weight, weigh_alike,
-}
+import ./proofs/alike { are_alike, first_slope, matches_are_alike, net_blocks, net_shares }
 import ./proofs/margins { BlockPrice, far, is_settled }
 import ./proofs/valuation { Valuation, nothing_costs_less }
 import ./quotes { Quotes }
@@ -99,6 +98,13 @@ pub fn find_cheapest(drawing: Drawing, quotes: Quotes, limit: ShareLimit) -> Cho
 
   claim if result is :unlisted(prices) { not prices.is_empty() and drawing.bends_at(prices[0]) }
 
+  // A lot can have as many digits as the drawing has points, so it's only worked out for a match.
+  claim if find_match called { result is not :beyond_limit }
+
+  if unlisted_bends(drawing, quotes).is_empty() and not can_keep_limit(drawing, limit, quotes) {
+    return :beyond_limit
+  }
+
   plain = match find_match(drawing, quotes) {
     :matched(found) => found
     :unlisted(prices) => return :unlisted(prices)
@@ -108,11 +114,7 @@ pub fn find_cheapest(drawing: Drawing, quotes: Quotes, limit: ShareLimit) -> Cho
   (line, bends) = scale(drawing, lot, proof_only(quotes.contract_size))
   closest = cheapest_draft(line, bends, limit, quotes)
   spec before = closest
-  draft = keep_limit(closest, limit, quotes) else {
-    proof nothing_keeps_limit(drawing, before, lot.value(), limit, quotes)
-    return :beyond_limit
-  }
-
+  draft = keep_limit(closest, limit, quotes)
   spec mine = draft.holdings()
   prove drawing.is_matched_by(mine, lot.value())
   prove every other: List<Holding> {

@@ -1,6 +1,6 @@
 import ./position { Holding, Kind }
 import ./quotes { Quote }
-import ./samples { calls, cash, drawn, puts, shares, small }
+import ./samples { calls, cash, drawn, options, puts, shares, small }
 import ./search { Puzzle }
 
 // Each row is a kind, a strike, a bid and an ask.
@@ -10,9 +10,9 @@ fn quoted(
   rows: [(Kind, Int, Int, Int)],
   size: Int = 100,
 ) -> Quotes {
-  var options = Map<(Kind, Price), Quote>()
-  for (kind, strike, bid, ask) in rows { options[(kind, strike)] = Quote { bid, ask } }
-  Quotes { share: Quote { bid: share_bid, ask: share_ask }, options, contract_size: size }
+  var listed = Map<(Kind, Price), Quote>()
+  for (kind, strike, bid, ask) in rows { listed[(kind, strike)] = Quote { bid, ask } }
+  Quotes { share: Quote { bid: share_bid, ask: share_ask }, options: listed, contract_size: size }
 }
 
 // A call and a put with no spread, which cost just what they should if a share costs 50.
@@ -79,6 +79,20 @@ test "a call with a strike of 0 stands in for shares by itself, even at a poor p
 test "a call and a put at different strikes don't stand in for shares" {
   quotes = quoted(50, 50, [(:put, 0, 0, 0), (:call, 40, 11, 12), (:put, 41, 1, 2)])
   expect find_cheapest(drawn(falling), quotes, :no_short_shares) == :beyond_limit
+}
+
+test "with no stand-in, the bends that only list a put decide the shares" {
+  quotes = quoted(50, 50, [(:put, 3, 1, 1), (:call, 9, 1, 1), (:put, 12, 1, 1)], 1)
+  limit = each(ShareLimit.no_short_shares, :no_shares)
+
+  // The shares are 1/6 from the second segment, 1/3 from the third, and the last one's slope.
+  expect trades([(0, 0), (3, 0), (9, 1), (12, 0), (14, -1)], quotes, limit)
+    == [options(:put, 1, 3, 1), options(:call, -3, 9, 1), options(:put, -1, 12, 1), cash(9)]
+  expect find_cheapest(
+    drawn([(0, 0), (3, 0), (9, 1), (12, 0), (1_000_000_012, -500_000_001)]),
+    quotes,
+    limit,
+  ) == :beyond_limit
 }
 
 test "the largest quotes, strikes and contracts don't overflow" {

@@ -13,9 +13,9 @@ import ./money { FinalPrice, Price, exactly }
 import ./position { ContractSize, Holding, pays }
 
 // The segment between two points has a slope of `rise / width` shares.
-data Slope { rise: Integer, width: Integer }
+pub data Slope { rise: Integer, width: Integer }
 
-fn slope(a: Point, b: Point) -> Slope {
+pub fn slope(a: Point, b: Point) -> Slope {
   Slope {
     rise: Integer.from_int(b.payoff).sub_int(a.payoff),
     width: Integer.from_int(b.price - a.price),

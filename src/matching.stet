@@ -62,7 +62,7 @@ pub fn find_match(drawing: Drawing, quotes: Quotes) -> Outcome {
   // A lot can have as many digits as the drawing has points, so it's only worked out for a match.
   claim if smallest_lot called or scale called { result is :matched(_) }
 
-  unlisted = drawing.bend_prices().filter(price => not has_strike(quotes, price))
+  unlisted = unlisted_bends(drawing, quotes)
   if not unlisted.is_empty() { return :unlisted(unlisted) }
 
   lot = smallest_lot(drawing, quotes.contract_size)
@@ -70,6 +70,16 @@ pub fn find_match(drawing: Drawing, quotes: Quotes) -> Outcome {
   position = choose_holdings(line, bends, quotes)
   proof match_loses_as_drawn(drawing, position, lot)
   :matched(Match { lot, position })
+}
+
+pub fn unlisted_bends(drawing: Drawing, quotes: Quotes) -> List<Price> {
+  claim every price: Price {
+    result.has(price) == (drawing.bends_at(price) and not has_strike(quotes, price))
+  }
+
+  claim is_ascending(result)
+
+  drawing.bend_prices().filter(price => not has_strike(quotes, price))
 }
 
 pub fn has_strike(quotes: Quotes, price: Price) -> Bool {

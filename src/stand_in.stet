@@ -42,31 +42,29 @@ pub spec fn is_stood_in(before: Draft, after: Draft, strike: Price, quotes: Quot
     }
 }
 
-// Returns none if the draft breaks the limit, and nothing that's listed can stand in for shares.
-pub fn keep_limit(take draft: Draft, limit: ShareLimit, quotes: Quotes) -> Draft? {
+pub fn has_stand_in(quotes: Quotes) -> Bool {
+  claim result == any strike: Price { can_stand_in(quotes, strike) }
+
+  best_stand_in(quotes, true) is not none
+}
+
+pub fn keep_limit(take draft: Draft, limit: ShareLimit, quotes: Quotes) -> Draft {
   proved require quotes.lists_options(draft.options)
   proved require limit is not :no_shares or divides(quotes.contract_size, draft.line.shares.value())
+  proved require limit.permits(draft.line.shares.value())
+    or any strike: Price { can_stand_in(quotes, strike) }
 
-  claim (result is none)
-    == (not limit.permits((old draft).line.shares.value())
-      and every strike: Price { not can_stand_in(quotes, strike) })
-  claim if result is some(kept) {
-    limit.permits(kept.line.shares.value())
-      and quotes.lists_options(kept.options)
-      and every price: FinalPrice { kept.pays(price) == (old draft).pays(price) }
-  }
-
-  claim if result is some(kept) {
-    if limit.permits((old draft).line.shares.value()) {
-      kept == old draft
-    } else {
-      any strike: Price { is_stood_in(old draft, kept, strike, quotes) }
-    }
+  claim limit.permits(result.line.shares.value()) and quotes.lists_options(result.options)
+  claim every price: FinalPrice { result.pays(price) == (old draft).pays(price) }
+  claim if limit.permits((old draft).line.shares.value()) {
+    result == old draft
+  } else {
+    any strike: Price { is_stood_in(old draft, result, strike, quotes) }
   }
 
   if limit.allows(draft.line.shares) { return draft }
   (blocks, _) = quotes.in_blocks(draft.line.shares)
-  stand_in = try best_stand_in(quotes, blocks.sign() < 0)
+  stand_in = best_stand_in(quotes, blocks.sign() < 0) else panic("a stand-in is listed")
   draft.replace_shares(blocks, stand_in.strike, quotes)
   prove is_stood_in(old draft, draft, stand_in.strike, quotes)
   draft
