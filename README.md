@@ -197,7 +197,7 @@ The proofs stop at these places, which are only tested:
 - The plain match's choice between calls and puts. Nothing says that it's the cheapest.
 - Rules 3 and 4, which choose among matches that tie in contracts and in cost.
 - That no trade is needless or listed twice, and the order of the trades and of the groups.
-- That a run finishes, has enough memory, and doesn't crash in a library or at one of the seven
+- That a run finishes, has enough memory, and doesn't crash in a library or at one of the eight
   `panic` calls in src/. The proofs of the answers are about the runs that do finish.
 
 The tests also compare all that both commands print with a slow model in src/plain.tests, on small

@@ -5,7 +5,7 @@ import big { Integer }
 import ./division { divide_exactly, divides }
 import ./draft { Draft, go_together, replaces_shares }
 import ./drawing { Drawing, match_loses_as_drawn }
-import ./forced { can_keep_limit }
+import ./forced { Candidate, can_keep_limit, holds_for_forced, is_forced }
 import ./line { Bend }
 import ./loss { has_unlimited_loss, is_bottomless }
 import ./lot {
@@ -101,7 +101,9 @@ pub fn find_cheapest(drawing: Drawing, quotes: Quotes, limit: ShareLimit) -> Cho
   // A lot can have as many digits as the drawing has points, so it's only worked out for a match.
   claim if find_match called { result is not :beyond_limit }
 
-  if unlisted_bends(drawing, quotes).is_empty() and not can_keep_limit(drawing, limit, quotes) {
+  unlisted = unlisted_bends(drawing, quotes)
+  if unlisted.is_empty() and not can_keep_limit(drawing, limit, quotes) {
+    proof nothing_keeps_limit(drawing, limit, quotes)
     return :beyond_limit
   }
 
@@ -110,10 +112,15 @@ pub fn find_cheapest(drawing: Drawing, quotes: Quotes, limit: ShareLimit) -> Cho
     :unlisted(prices) => return :unlisted(prices)
   }
 
+  prove unlisted.is_empty() by {
+    if unlisted.first() is some(price) { prove unlisted.has(price) }
+  }
+
   lot = lot_within(limit, drawing, plain.lot, quotes)
   (line, bends) = scale(drawing, lot, proof_only(quotes.contract_size))
   closest = cheapest_draft(line, bends, limit, quotes)
   spec before = closest
+  proof draft_can_keep_limit(drawing, closest, lot, limit, quotes)
   draft = keep_limit(closest, limit, quotes)
   spec mine = draft.holdings()
   prove drawing.is_matched_by(mine, lot.value())

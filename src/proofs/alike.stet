@@ -69,7 +69,7 @@ proof fn bends_by_contracts(position: [Holding], size: Int, strike: Int) {
   }
 }
 
-proof fn holding_bends_by_contracts(holding: Holding, size: Int, strike: Int) {
+pub proof fn holding_bends_by_contracts(holding: Holding, size: Int, strike: Int) {
   require strike >= 1, if holding.asset is :option(contract) { contract.size == size }
 
   claim holding.pays(exactly(strike + 1))

@@ -20,6 +20,46 @@ proof fn needs_a_whole_lot(
   }
 }
 
+proof fn nothing_keeps_limit(drawing: Drawing, limit: ShareLimit, quotes: Quotes) {
+  require holds_for_forced(false, drawing, limit, quotes),
+    every strike: Price { not can_stand_in(quotes, strike) }
+
+  claim every lot: Integer {
+    every other: List<Holding> { not is_match(other, drawing, lot.value(), limit, quotes) }
+  }
+
+  prove every lot: Integer {
+    every other: List<Holding> { not is_match(other, drawing, lot.value(), limit, quotes) }
+  } by {
+    if is_match(other, drawing, lot.value(), limit, quotes) {
+      keeps_limit_in_all(other, limit)
+      prove is_forced(Candidate { position: other, lot: lot.value() }, drawing, quotes)
+    }
+  }
+}
+
+proof fn draft_can_keep_limit(
+  drawing: Drawing,
+  draft: Draft,
+  lot: Integer,
+  limit: ShareLimit,
+  quotes: Quotes,
+) {
+  spec mine = draft.holdings()
+
+  require holds_for_forced(true, drawing, limit, quotes), quotes.lists_options(draft.options)
+  require lot.value() >= 1, drawing.is_matched_by(mine, lot.value())
+
+  claim limit.permits(draft.line.shares.value())
+    or any strike: Price { can_stand_in(quotes, strike) }
+
+  if every strike: Price { not can_stand_in(quotes, strike) } {
+    prove net_shares(mine) == draft.line.shares.value() and quotes.lists_all(mine)
+    prove is_forced(Candidate { position: mine, lot: lot.value() }, drawing, quotes)
+    prove limit.permits(net_shares(mine))
+  }
+}
+
 proof fn keeps_limit_in_all(position: [Holding], limit: ShareLimit) {
   require limit.is_kept_by(position)
 
