@@ -103,6 +103,7 @@ pub fn find_cheapest(drawing: Drawing, quotes: Quotes, limit: ShareLimit) -> Cho
 
   unlisted = unlisted_bends(drawing, quotes)
   if unlisted.is_empty() and not can_keep_limit(drawing, limit, quotes) {
+    // With no stand-in, no other lot would do either.
     proof nothing_keeps_limit(drawing, limit, quotes)
     return :beyond_limit
   }
@@ -110,10 +111,6 @@ pub fn find_cheapest(drawing: Drawing, quotes: Quotes, limit: ShareLimit) -> Cho
   plain = match find_match(drawing, quotes) {
     :matched(found) => found
     :unlisted(prices) => return :unlisted(prices)
-  }
-
-  prove unlisted.is_empty() by {
-    if unlisted.first() is some(price) { prove unlisted.has(price) }
   }
 
   lot = lot_within(limit, drawing, plain.lot, quotes)

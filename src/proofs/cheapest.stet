@@ -32,6 +32,7 @@ proof fn nothing_keeps_limit(drawing: Drawing, limit: ShareLimit, quotes: Quotes
     every other: List<Holding> { not is_match(other, drawing, lot.value(), limit, quotes) }
   } by {
     if is_match(other, drawing, lot.value(), limit, quotes) {
+      // A match would keep the limit, and yet hold the forced shares, which break it.
       keeps_limit_in_all(other, limit)
       prove is_forced(Candidate { position: other, lot: lot.value() }, drawing, quotes)
     }
@@ -52,12 +53,6 @@ proof fn draft_can_keep_limit(
 
   claim limit.permits(draft.line.shares.value())
     or any strike: Price { can_stand_in(quotes, strike) }
-
-  if every strike: Price { not can_stand_in(quotes, strike) } {
-    prove net_shares(mine) == draft.line.shares.value() and quotes.lists_all(mine)
-    prove is_forced(Candidate { position: mine, lot: lot.value() }, drawing, quotes)
-    prove limit.permits(net_shares(mine))
-  }
 }
 
 proof fn keeps_limit_in_all(position: [Holding], limit: ShareLimit) {

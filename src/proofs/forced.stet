@@ -190,7 +190,6 @@ proof fn shares_go_by_sign(
   prove without_calls(position, (1 << 63) - 1) == net_shares(position)
   prove shares_before(position, drawing, last, quotes) == net_shares(position)
     and shares_before(position, drawing, 0, quotes) == 0
-  prove net_shares(position) * total.width.value() == each.lot * total.rise.value()
 }
 
 proof fn halves_give(
@@ -208,31 +207,4 @@ proof fn halves_give(
   require sum.width.value() == a.width.value() * b.width.value()
 
   claim gives(sum, drawing, from, to, quotes)
-
-  prove every each: Candidate {
-    if is_forced(each, drawing, quotes) {
-      (
-        shares_before(each.position, drawing, to, quotes)
-          - shares_before(each.position, drawing, from, quotes)
-      ) * sum.width.value() == each.lot * sum.rise.value()
-    }
-  } by {
-    spec position = each.position
-    spec halfway = shares_before(position, drawing, middle, quotes)
-    fractions_add(
-      halfway - shares_before(position, drawing, from, quotes),
-      a,
-      shares_before(position, drawing, to, quotes) - halfway,
-      b,
-      each.lot,
-    )
-  }
-}
-
-proof fn fractions_add(a_shares: Int, a: Slope, b_shares: Int, b: Slope, lot: Int) {
-  require a_shares * a.width.value() == lot * a.rise.value(),
-    b_shares * b.width.value() == lot * b.rise.value()
-
-  claim (a_shares + b_shares) * (a.width.value() * b.width.value())
-    == lot * (a.rise.value() * b.width.value() + b.rise.value() * a.width.value())
 }
