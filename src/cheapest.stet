@@ -124,7 +124,7 @@ pub fn find_cheapest(drawing: Drawing, quotes: Quotes, limit: ShareLimit) -> Cho
   prove every other: List<Holding> {
     if is_match(other, drawing, lot.value(), limit, quotes) { not beats(other, mine, quotes) }
   } by {
-    same_lot_is_alike(drawing, mine, other, lot.value())
+    matches_are_alike(drawing, mine, other, lot.value())
     nothing_beats(before, draft, bends, other, limit, quotes)
   }
 

@@ -1,5 +1,5 @@
-// What two matches of one drawing have in common, whatever they hold.
-import /src/drawing { Drawing, Point, every_price_is_drawn, is_on_line }
+// What two matches for the same lot have in common, whatever they hold.
+import /src/drawing { Drawing, every_price_is_drawn }
 import /src/lot { has_one_size }
 import /src/money { FinalPrice, Price, exactly }
 import /src/position { Holding, pays }
@@ -78,57 +78,18 @@ pub proof fn holding_bends_by_contracts(holding: Holding, size: Int, strike: Int
     == size * contracts_in(holding, strike)
 }
 
-// Whether `a` pays `a_lot` times some payoff, and `b` pays `b_lot` times the same one.
-pub spec fn are_alike(a: [Holding], a_lot: Int, b: [Holding], b_lot: Int) -> Bool {
-  every price: FinalPrice { b_lot * pays(a, price) == a_lot * pays(b, price) }
+pub spec fn are_alike(a: [Holding], b: [Holding]) -> Bool {
+  every price: FinalPrice { pays(a, price) == pays(b, price) }
 }
 
-pub proof fn matches_are_alike(
-  drawing: Drawing,
-  a: [Holding],
-  a_lot: Int,
-  b: [Holding],
-  b_lot: Int,
-) {
-  require drawing.is_matched_by(a, a_lot), drawing.is_matched_by(b, b_lot)
+pub proof fn matches_are_alike(drawing: Drawing, a: [Holding], b: [Holding], lot: Int) {
+  require drawing.is_matched_by(a, lot), drawing.is_matched_by(b, lot)
 
-  claim are_alike(a, a_lot, b, b_lot)
+  claim are_alike(a, b)
 
-  spec points = drawing.points
-  prove every price: FinalPrice { b_lot * pays(a, price) == a_lot * pays(b, price) } by {
+  prove every price: FinalPrice { pays(a, price) == pays(b, price) } by {
     every_price_is_drawn(drawing, price)
-    prove every end in 1..points.size {
-      if drawing.covers(end, price) { b_lot * pays(a, price) == a_lot * pays(b, price) }
-    } by {
-      on_one_line(points[end - 1], points[end], price, pays(a, price), a_lot, pays(b, price), b_lot)
-    }
   }
-}
-
-proof fn on_one_line(
-  from: Point,
-  to: Point,
-  price: FinalPrice,
-  a: Int,
-  a_lot: Int,
-  b: Int,
-  b_lot: Int,
-) {
-  require from.price < to.price
-  require is_on_line(from, to, a_lot, price, a), is_on_line(from, to, b_lot, price, b)
-
-  claim b_lot * a == a_lot * b
-
-  spec width = to.price - from.price
-  spec height = from.payoff * price.parts * width
-    + (to.payoff - from.payoff) * (price.cents - from.price * price.parts)
-  scales_alike(width, height, a, a_lot, b, b_lot)
-}
-
-proof fn scales_alike(width: Int, height: Int, a: Int, a_lot: Int, b: Int, b_lot: Int) {
-  require width >= 1, a * width == a_lot * height, b * width == b_lot * height
-
-  claim b_lot * a == a_lot * b
 }
 
 // Counts an option by a weight for its strike, if that's above 0 and below `end`.
@@ -147,36 +108,34 @@ pub spec fn total_weight(position: [Holding], end: Int, weight: fn(Price) -> Int
 // They have the same bends, so it makes no difference how each strike is weighed.
 pub proof fn weigh_alike(
   a: [Holding],
-  a_lot: Int,
   b: [Holding],
-  b_lot: Int,
   size: Int,
   end: Int,
   weight: fn(Price) -> Int,
 ) {
-  require size >= 1, has_one_size(a, size), has_one_size(b, size), are_alike(a, a_lot, b, b_lot)
+  require size >= 1, has_one_size(a, size), has_one_size(b, size), are_alike(a, b)
   require 1 <= end <= 1 << 63
   decreases end
 
-  claim b_lot * total_weight(a, end, weight) == a_lot * total_weight(b, end, weight)
+  claim total_weight(a, end, weight) == total_weight(b, end, weight)
 
   if end > 1 {
-    weigh_alike(a, a_lot, b, b_lot, size, end - 1, weight)
-    bend_alike(a, a_lot, b, b_lot, size, end - 1)
+    weigh_alike(a, b, size, end - 1, weight)
+    bend_alike(a, b, size, end - 1)
     weigh_one_more(a, end - 1, weight)
     weigh_one_more(b, end - 1, weight)
   }
 }
 
-proof fn bend_alike(a: [Holding], a_lot: Int, b: [Holding], b_lot: Int, size: Int, strike: Int) {
-  require size >= 1, has_one_size(a, size), has_one_size(b, size), are_alike(a, a_lot, b, b_lot)
+proof fn bend_alike(a: [Holding], b: [Holding], size: Int, strike: Int) {
+  require size >= 1, has_one_size(a, size), has_one_size(b, size), are_alike(a, b)
   require strike >= 1
 
-  claim b_lot * net_contracts(a, strike) == a_lot * net_contracts(b, strike)
+  claim net_contracts(a, strike) == net_contracts(b, strike)
 
   bends_by_contracts(a, size, strike)
   bends_by_contracts(b, size, strike)
-  prove size * (b_lot * net_contracts(a, strike)) == size * (a_lot * net_contracts(b, strike))
+  prove size * net_contracts(a, strike) == size * net_contracts(b, strike)
 }
 
 proof fn weigh_one_more(position: [Holding], strike: Price, weight: fn(Price) -> Int) {

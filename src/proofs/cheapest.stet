@@ -112,7 +112,7 @@ proof fn vouched_for_is_best(
   spec mine = draft.holdings()
 
   require vouches_for(valuation, draft, limit), quotes.lists_options(draft.options)
-  require quotes.lists_all(other), limit.is_kept_by(other), are_alike(mine, 1, other, 1)
+  require quotes.lists_all(other), limit.is_kept_by(other), are_alike(mine, other)
   require valuation.fee > (quotes.charge_all(mine) - quotes.charge_all(other)).abs()
 
   claim not beats(other, mine, quotes)
@@ -142,7 +142,7 @@ proof fn nothing_beats(
     any strike: Price { is_stood_in(before, after, strike, quotes) }
   }
 
-  require quotes.lists_all(other), limit.is_kept_by(other), are_alike(mine, 1, other, 1)
+  require quotes.lists_all(other), limit.is_kept_by(other), are_alike(mine, other)
 
   claim not beats(other, mine, quotes)
 
@@ -172,12 +172,4 @@ proof fn nothing_beats(
       }
     }
   }
-}
-
-proof fn same_lot_is_alike(drawing: Drawing, a: [Holding], b: [Holding], lot: Int) {
-  require lot >= 1, drawing.is_matched_by(a, lot), drawing.is_matched_by(b, lot)
-
-  claim are_alike(a, 1, b, 1)
-
-  matches_are_alike(drawing, a, lot, b, lot)
 }

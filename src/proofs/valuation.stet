@@ -104,7 +104,7 @@ pub proof fn nothing_costs_less(
     cash.asset is :cash
   require every holding in options { valuation.is_traded_at_value(holding) }
   require valuation.wants(shares.quantity.value(), limit)
-  require quotes.lists_all(other), limit.permits(net_shares(other)), are_alike(mine, 1, other, 1)
+  require quotes.lists_all(other), limit.permits(net_shares(other)), are_alike(mine, other)
 
   claim valuation.outlay(mine) <= valuation.outlay(other)
 
@@ -123,7 +123,7 @@ pub proof fn nothing_costs_less(
 proof fn differ_by_blocks(valuation: Valuation, a: [Holding], b: [Holding]) {
   spec size = valuation.quotes.contract_size
 
-  require valuation.quotes.lists_all(a), valuation.quotes.lists_all(b), are_alike(a, 1, b, 1)
+  require valuation.quotes.lists_all(a), valuation.quotes.lists_all(b), are_alike(a, b)
 
   spec blocks = net_blocks(a) - net_blocks(b)
   claim net_shares(b) == net_shares(a) + blocks * size
@@ -131,7 +131,7 @@ proof fn differ_by_blocks(valuation: Valuation, a: [Holding], b: [Holding]) {
 
   first_slope(a, size)
   first_slope(b, size)
-  weigh_alike(a, 1, b, 1, size, 1 << 63, strike => valuation.of_call(strike))
+  weigh_alike(a, b, size, 1 << 63, strike => valuation.of_call(strike))
   value_by_parts(valuation, a)
   value_by_parts(valuation, b)
 }
