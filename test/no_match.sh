@@ -1,5 +1,5 @@
 #!/bin/sh
-# A drawing with no match is answered in well under a second, however large its lot would have been.
+# A drawing with no match is answered within a second or so, however large its lot would have been.
 set -eu
 
 # Each of 200,000 segments has its own width, so the lot would have nearly a million digits.
