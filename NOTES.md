@@ -1,12 +1,22 @@
 # Notes
 
 ## Open questions
-None.
+- **Should `--lots` multiply the cheapest trades even where a better match exists for the lot
+  traded?** The ticket says that the trades are multiplied by N, but that can break rule 10, since
+  the odd shares of several lots can add up to what a contract covers. With examples/quotes.csv:
+  - The V (80, 10), (100, 0), (120, 10) with `--cheapest --lots 2` would be 2 puts, 100 shares and a
+    loan, for $905. A call and a put pay the same, for $900.
+  - The line (0, 50), (100, 0) with `--no-short-shares --lots 100` would be 200 contracts, 9,900
+    shares and a loan, for $1,495. Two contracts pay the same, for $10.
+
+  The ticket doesn't name rule 10, so it's kept. In just such cases `build` gives the better match,
+  with its own cost, break-even prices and worst loss. Everywhere else it multiplies.
 
 ## Rules that must always hold
-1. A match pays exactly what I drew, times the stated lot, at every final price.
+1. A match pays exactly what I drew, times the lot traded, at every final price. That's the smallest
+   whole lot, or with `--lots N`, exactly N times it.
 2. A match is whole shares and whole contracts from my list of quotes. It keeps my limit on shares,
-   if I gave one, and no smaller lot would do within that limit.
+   if I gave one, and no lot below the stated smallest would do within that limit.
 3. If my payoff bends where no contract is listed, I'm told that price and I'm given no match.
 4. An unlimited loss is always called unlimited, and I can never lose more than a stated worst loss.
 5. I break even at the prices that I'm shown, and at no others.
@@ -19,6 +29,8 @@ None.
     fewer contracts, or has as many and costs less.
 11. I'm told that there's no match within my limit only when no position that the quotes list would
     do, at any lot.
+12. `--lots N` multiplies each of the smallest lot's trades by N, unless that would break rule 10. It
+    makes no difference when there's no match.
 
 ## Other rules
 - A drawing's first segment carries on down to a price of 0, and its last carries on for ever. So a
@@ -31,6 +43,8 @@ None.
 - A call with a strike of $0 pays what its shares do. So where a limit needs it, it stands in for
   them by itself, and is chosen over a call and a put, which are two contracts. Selling it isn't
   selling shares short. Rules 10 and 11 call for this.
+- With `--lots`, the multiplied trades are kept if another match only ties with them in contracts
+  and in cost, even one with fewer shares.
 - A contract with a bid of 0 can be sold, for nothing.
 - The lot is a whole number, so a drawing that's twice some position has a lot of 1, and not a half.
 - Cash counts toward the cost at face value. There's no interest, dividend, fee, margin or early
