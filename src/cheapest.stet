@@ -132,7 +132,7 @@ pub fn find_cheapest(drawing: Drawing, quotes: Quotes, limit: ShareLimit) -> Cho
   position = draft.into_position()
   prove quotes.lists_all(position) and limit.is_kept_by(position)
   proof match_loses_as_drawn(drawing, position, lot)
-  :chosen(Match { lot, position }, plain_cost)
+  :chosen(Match { smallest_lot: lot, lot, position }, plain_cost)
 }
 
 // Returns the lot for a match within the limit. If this one has none, then no lot does.

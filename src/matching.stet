@@ -6,16 +6,20 @@ import ./drawing { Drawing, is_ascending, match_loses_as_drawn }
 import ./line { Bend, Line, bends_pay }
 import ./loss { has_unlimited_loss, is_bottomless }
 import ./lot { is_whole_lot, scale, smallest_lot }
+import ./lots { Lots, multiply }
 import ./money { FinalPrice, Price }
 import ./position { Holding, Kind, pays }
 import ./quotes { Quotes }
 
-pub data Match { lot: Integer, position: List<Holding> }
+// The position is for `lot`, which is the lot that's traded.
+pub data Match { smallest_lot: Integer, lot: Integer, position: List<Holding> }
 
 // `unlisted` has the prices at which the payoff bends with no contract listed.
 pub type Outcome = matched(Match) | unlisted(List<Price>)
 
-pub fn find_match(drawing: Drawing, quotes: Quotes) -> Outcome {
+pub fn find_match(drawing: Drawing, quotes: Quotes, lots: Lots = 1) -> Outcome {
+  claim if result is :matched(found) { found.lot.value() == found.smallest_lot.value() * lots }
+
   // A match pays the lot times the drawing at every final price, and all of it can be traded.
   claim if result is :matched(found) {
     found.lot.value() >= 1
@@ -34,7 +38,7 @@ pub fn find_match(drawing: Drawing, quotes: Quotes) -> Outcome {
   claim if result is :matched(found) {
     every lot: Integer {
       every other: List<Holding> {
-        if 1 <= lot.value() < found.lot.value()
+        if 1 <= lot.value() < found.smallest_lot.value()
             and every holding in other { quotes.lists(holding.asset) } {
           not drawing.is_matched_by(other, lot.value())
         }
@@ -42,11 +46,11 @@ pub fn find_match(drawing: Drawing, quotes: Quotes) -> Outcome {
     }
   }
 
-  // The lots that need only whole shares and contracts are just the multiples of this one.
+  // The lots that need only whole shares and contracts are just the multiples of the smallest.
   claim if result is :matched(found) {
     every lot: Integer {
       is_whole_lot(drawing, lot.value(), quotes.contract_size)
-        == divides(found.lot.value(), lot.value())
+        == divides(found.smallest_lot.value(), lot.value())
     }
   }
 
@@ -65,11 +69,12 @@ pub fn find_match(drawing: Drawing, quotes: Quotes) -> Outcome {
   unlisted = unlisted_bends(drawing, quotes)
   if not unlisted.is_empty() { return :unlisted(unlisted) }
 
-  lot = smallest_lot(drawing, quotes.contract_size)
-  (line, bends) = scale(drawing, lot, proof_only(quotes.contract_size))
-  position = choose_holdings(line, bends, quotes)
+  smallest = smallest_lot(drawing, quotes.contract_size)
+  (line, bends) = scale(drawing, smallest, proof_only(quotes.contract_size))
+  one_lot = choose_holdings(line, bends, quotes)
+  (lot, position) = (smallest.mul_int(lots), multiply(one_lot, lots))
   proof match_loses_as_drawn(drawing, position, lot)
-  :matched(Match { lot, position })
+  :matched(Match { smallest_lot: smallest, lot, position })
 }
 
 pub fn unlisted_bends(drawing: Drawing, quotes: Quotes) -> List<Price> {
