@@ -11,9 +11,10 @@ import ./loss { has_unlimited_loss, is_bottomless }
 import ./lot {
   a_match_is_whole, is_whole_lot, lot_without_shares, scale, starts_whole, starts_with_blocks,
 }
+import ./lots { Lots, multiply }
 import ./matching { Match, find_match, unlisted_bends }
 import ./money { Price }
-import ./position { Holding, contract_count }
+import ./position { Holding, contract_count, count_contracts }
 import ./proofs/alike { are_alike, first_slope, matches_are_alike, net_blocks, net_shares }
 import ./proofs/margins { BlockPrice, far, is_settled }
 import ./proofs/valuation { Valuation, nothing_costs_less }
@@ -47,7 +48,14 @@ pub spec fn beats(a: [Holding], b: [Holding], quotes: Quotes) -> Bool {
     or (contract_count(a) == contract_count(b) and quotes.charge_all(a) < quotes.charge_all(b))
 }
 
-pub fn find_cheapest(drawing: Drawing, quotes: Quotes, limit: ShareLimit) -> Choice {
+pub fn find_cheapest(
+  drawing: Drawing,
+  quotes: Quotes,
+  limit: ShareLimit,
+  lots: Lots = 1,
+) -> Choice {
+  claim if result is :chosen(found, _) { found.lot.value() == found.smallest_lot.value() * lots }
+
   claim if result is :chosen(found, _) {
     is_match(found.position, drawing, found.lot.value(), limit, quotes)
   }
@@ -65,7 +73,9 @@ pub fn find_cheapest(drawing: Drawing, quotes: Quotes, limit: ShareLimit) -> Cho
   claim if result is :chosen(found, _) {
     every lot: Integer {
       every other: List<Holding> {
-        if is_match(other, drawing, lot.value(), limit, quotes) { found.lot.value() <= lot.value() }
+        if is_match(other, drawing, lot.value(), limit, quotes) {
+          found.smallest_lot.value() <= lot.value()
+        }
       }
     }
   }
@@ -113,7 +123,47 @@ pub fn find_cheapest(drawing: Drawing, quotes: Quotes, limit: ShareLimit) -> Cho
     :unlisted(prices) => return :unlisted(prices)
   }
 
-  lot = lot_within(limit, drawing, plain.lot, quotes)
+  smallest = lot_within(limit, drawing, plain.smallest_lot, quotes)
+  lot = smallest.mul_int(lots)
+  position = cheapest_for_lots(drawing, smallest, lots, limit, quotes)
+  plain_lots = divide_exactly(smallest, plain.smallest_lot).mul_int(lots)
+  plain_cost = quotes.total_cost(plain.position).mul(plain_lots)
+  proof match_loses_as_drawn(drawing, position, lot)
+  :chosen(Match { smallest_lot: smallest, lot, position }, plain_cost)
+}
+
+// Multiplies the cheapest trades for one lot, unless another match beats them. One can, since the
+// odd shares of several lots may add up to what a contract covers.
+fn cheapest_for_lots(
+  drawing: Drawing,
+  smallest: Integer,
+  lots: Lots,
+  limit: ShareLimit,
+  quotes: Quotes,
+) -> List<Holding> {
+  one_lot = cheapest_position(drawing, smallest, limit, quotes)
+  if lots == 1 { return one_lot }
+
+  multiplied = multiply(one_lot, lots)
+  all_at_once = cheapest_position(drawing, smallest.mul_int(lots), limit, quotes)
+  if is_better(all_at_once, multiplied, quotes) { all_at_once } else { multiplied }
+}
+
+fn is_better(a: [Holding], b: [Holding], quotes: Quotes) -> Bool {
+  proved require quotes.lists_all(a), quotes.lists_all(b)
+
+  claim result == beats(a, b, quotes)
+
+  order = count_contracts(a).compare(count_contracts(b))
+  order < 0 or (order == 0 and quotes.total_cost(a).compare(quotes.total_cost(b)) < 0)
+}
+
+fn cheapest_position(
+  drawing: Drawing,
+  lot: Integer,
+  limit: ShareLimit,
+  quotes: Quotes,
+) -> List<Holding> {
   (line, bends) = scale(drawing, lot, proof_only(quotes.contract_size))
   closest = cheapest_draft(line, bends, limit, quotes)
   spec before = closest
@@ -128,11 +178,9 @@ pub fn find_cheapest(drawing: Drawing, quotes: Quotes, limit: ShareLimit) -> Cho
     nothing_beats(before, draft, bends, other, limit, quotes)
   }
 
-  plain_cost = quotes.total_cost(plain.position).mul(divide_exactly(lot, plain.lot))
   position = draft.into_position()
   prove quotes.lists_all(position) and limit.is_kept_by(position)
-  proof match_loses_as_drawn(drawing, position, lot)
-  :chosen(Match { smallest_lot: lot, lot, position }, plain_cost)
+  position
 }
 
 // Returns the lot for a match within the limit. If this one has none, then no lot does.

@@ -25,8 +25,13 @@ fn chosen(choice: Choice) -> (Int, List<Holding>)? {
   (small(found.lot), found.position)
 }
 
-fn trades(points: [(Int, Int)], quotes: Quotes, limit: ShareLimit = :any_shares) -> List<Holding> {
-  (chosen(find_cheapest(drawn(points), quotes, limit)) else panic("there's no match")).1
+fn trades(
+  points: [(Int, Int)],
+  quotes: Quotes,
+  limit: ShareLimit = :any_shares,
+  lots: Lots = 1,
+) -> List<Holding> {
+  (chosen(find_cheapest(drawn(points), quotes, limit, lots)) else panic("there's no match")).1
 }
 
 test "free money isn't collected by piling on contracts" {
@@ -95,6 +100,25 @@ test "with no stand-in, the bends that only list a put decide the shares" {
   ) == :beyond_limit
 }
 
+const shallow_vee: List<(Int, Int)> = [(39, 50), (40, 0), (41, 50)]
+
+test "several lots are multiplied, even if a match with fewer shares ties with them" {
+  expect trades(shallow_vee, quoted(50, 50, fair(40)), lots: 2)
+    == [puts(2, 40), shares(100), cash(-4000)]
+}
+
+test "several lots aren't multiplied if their odd shares add up to a cheaper swap" {
+  quotes = quoted(49, 51, fair(40))
+  expect trades(shallow_vee, quotes) == [puts(1, 40), shares(50), cash(-2000)]
+  expect trades(shallow_vee, quotes, lots: 2) == [calls(1, 40), puts(1, 40)]
+}
+
+test "several lots share a stand-in, even if more of them would be free money" {
+  quotes = quoted(50, 50, [(:call, 40, 90, 90), (:put, 40, 0, 0)])
+  expect trades([(0, 0), (1, -1)], quotes, :no_short_shares, 3)
+    == [calls(-1, 40), puts(1, 40), shares(97), cash(-4000)]
+}
+
 test "the largest quotes, strikes and contracts don't overflow" {
   high = Int.max_value()
   dear = each(Kind.all)
@@ -117,4 +141,10 @@ fn quotes_for(puzzle: Puzzle) -> Quotes {
 test "the cheapest match is the one that a search finds" (puzzle: Puzzle) {
   limit = each(ShareLimit.all)
   expect chosen(find_cheapest(puzzle.drawing(), quotes_for(puzzle), limit)) == puzzle.solve(limit)
+}
+
+test "the match for several lots is the one that a search finds" (puzzle: Puzzle) {
+  (limit, lots) = (each(ShareLimit.all), each(2, 3))
+  expect chosen(find_cheapest(puzzle.drawing(), quotes_for(puzzle), limit, lots))
+    == puzzle.solve_lots(limit, lots)
 }

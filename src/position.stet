@@ -45,3 +45,14 @@ pub spec fn contracts_held(holding: Holding) -> Int {
 pub spec fn contract_count(position: [Holding]) -> Int {
   position.sum(holding => contracts_held(holding))
 }
+
+pub fn count_contracts(position: [Holding]) -> Integer {
+  claim result.value() == contract_count(position)
+
+  var count = Integer.from_int(0)
+  for holding in position {
+    if holding.asset is :option(_) { count = count.add(holding.quantity.abs()) }
+  }
+
+  count
+}
