@@ -137,17 +137,18 @@ fn check_answer(flags: Str, points: Str, quotes: [u8], expected: CommandResult) 
   })
 }
 
+const cheap_puts_csv = """
+  kind,strike,bid,ask
+  share,,99.99,100.01
+  call,80.00,19.99,20.81
+  call,85.00,15.67,16.31
+  call,90.00,11.78,12.28
+  put,80.00,0.38,0.42
+  put,85.00,0.97,1.01
+  put,90.00,1.98,2.08
+  """
+
 test "the cheapest butterfly may be of puts" with scenarios {
-  quotes = """
-    kind,strike,bid,ask
-    share,,99.99,100.01
-    call,80.00,19.99,20.81
-    call,85.00,15.67,16.31
-    call,90.00,11.78,12.28
-    put,80.00,0.38,0.42
-    put,85.00,0.97,1.01
-    put,90.00,1.98,2.08
-    """
   expected = """
     Smallest whole lot: 100
     Shares per contract: 100
@@ -169,7 +170,7 @@ test "the cheapest butterfly may be of puts" with scenarios {
     The plain match costs $175.00 for this lot.
 
     """
-  check_answer("--cheapest", "70,0\n80,0\n85,5\n90,0\n130,0\n", quotes, CommandResult {
+  check_answer("--cheapest", "70,0\n80,0\n85,5\n90,0\n130,0\n", cheap_puts_csv, CommandResult {
     stdout: expected,
   })
 }
@@ -395,6 +396,190 @@ test "with no bend and no match within the limit, the fall starts at $0" with sc
   check_answer("--no-shares", "0,100\n100,0\n", quotes, CommandResult {
     exit_code: 1,
     stdout: expected,
+  })
+}
+
+test "five lots of a tent are five butterflies" with scenarios {
+  expected = """
+    Smallest whole lot: 100
+    Lot traded: 500
+    Shares per contract: 100
+
+    Trade                           Cost
+    buy 5 calls at $90.00      $5,650.00
+    sell 10 calls at $100.00  -$4,400.00
+    buy 5 calls at $110.00       $600.00
+
+    Final price       Pays  From there up
+          $0.00      $0.00  stays level
+         $90.00      $0.00  rises $500.00 per $1
+        $100.00  $5,000.00  falls $500.00 per $1
+        $110.00      $0.00  stays level
+
+    Cost: $1,850.00
+    Breaks even: at $93.70 and at $106.30
+    Worst loss: $1,850.00, reached at $0.00
+
+    """
+  check_answer("--lots 5", "80,0\n90,0\n100,10\n110,0\n120,0\n", quotes_csv, CommandResult {
+    stdout: expected,
+  })
+}
+
+test "several lots multiply the plain match's shares and cash" with scenarios {
+  expected = """
+    Smallest whole lot: 100
+    Lot traded: 200
+    Shares per contract: 100
+
+    Trade                          Cost
+    buy 2 calls at $100.00      $900.00
+    sell short 100 shares    -$9,995.00
+    hold $10,000.00 in cash  $10,000.00
+
+    Final price        Pays  From there up
+          $0.00  $10,000.00  falls $100.00 per $1
+        $100.00       $0.00  rises $100.00 per $1
+
+    Cost: $905.00
+    Breaks even: at $90.95 and at $109.05
+    Worst loss: $905.00, reached at $100.00
+
+    """
+  check_answer("--lots 2", "80,10\n100,0\n120,10\n", quotes_csv, CommandResult { stdout: expected })
+}
+
+test "the plain match's cost is multiplied up to the lot traded" with scenarios {
+  expected = """
+    Smallest whole lot: 100
+    Lot traded: 1,000
+    Shares per contract: 100
+
+    Trade                         Cost
+    buy 10 puts at $80.00      $420.00
+    sell 20 puts at $85.00  -$1,940.00
+    buy 10 puts at $90.00    $2,080.00
+
+    Final price       Pays  From there up
+          $0.00      $0.00  stays level
+         $80.00      $0.00  rises $1,000.00 per $1
+         $85.00  $5,000.00  falls $1,000.00 per $1
+         $90.00      $0.00  stays level
+
+    Cost: $560.00
+    Breaks even: at $80.56 and at $89.44
+    Worst loss: $560.00, reached at $0.00
+    The plain match costs $1,750.00 for this lot.
+
+    """
+  check_answer(
+    "--cheapest --lots 10",
+    "70,0\n80,0\n85,5\n90,0\n130,0\n",
+    cheap_puts_csv,
+    CommandResult { stdout: expected },
+  )
+}
+
+test "lots are counted from the smallest within the limit" with scenarios {
+  expected = """
+    Smallest whole lot: 200
+    Lot traded: 600
+    Shares per contract: 100
+
+    Trade                        Cost
+    buy 3 calls at $100.00  $1,350.00
+    buy 3 puts at $100.00   $1,350.00
+
+    Final price        Pays  From there up
+          $0.00  $30,000.00  falls $300.00 per $1
+        $100.00       $0.00  rises $300.00 per $1
+
+    Cost: $2,700.00
+    Breaks even: at $91.00 and at $109.00
+    Worst loss: $2,700.00, reached at $100.00
+    The plain match costs $2,715.00 for this lot.
+
+    """
+  check_answer("--no-shares --lots 3", "80,10\n100,0\n120,10\n", quotes_csv, CommandResult {
+    stdout: expected,
+  })
+}
+
+test "the lot traded is given even for one lot" with scenarios {
+  expected = """
+    Smallest whole lot: 10
+    Lot traded: 10
+    Shares per contract: 10
+
+    Trade                      Cost
+    sell 1 call at $100.00  -$44.00
+
+    Final price   Pays  From there up
+          $0.00  $0.00  stays level
+        $100.00  $0.00  falls $10.00 per $1, an unlimited loss
+
+    Cost: -$44.00 (you're paid this)
+    Breaks even: at $104.40
+    Worst loss: unlimited
+
+    """
+  check_answer("--lots 1 --contract-size 10", "90,0\n100,0\n110,-10\n", quotes_csv, CommandResult {
+    stdout: expected,
+  })
+}
+
+test "a hundred lots don't trade 200 contracts where two would do" with scenarios {
+  expected = """
+    Smallest whole lot: 2
+    Lot traded: 200
+    Shares per contract: 100
+
+    Trade                       Cost
+    sell 1 call at $100.00  -$440.00
+    buy 1 put at $100.00     $450.00
+
+    Final price        Pays  From there up
+          $0.00  $10,000.00  falls $100.00 per $1, an unlimited loss
+
+    Cost: $10.00
+    Breaks even: at $99.90
+    Worst loss: unlimited
+    The plain match costs $5.00 for this lot.
+
+    """
+  check_answer("--no-short-shares --lots 100", "0,50\n100,0\n", quotes_csv, CommandResult {
+    stdout: expected,
+  })
+}
+
+test "with no match, --lots makes no difference" with scenarios {
+  expected = """
+    No match.
+    The payoff bends at $102.00, where no contract is listed.
+    From $102.00 up the drawing keeps falling, an unlimited loss.
+
+    """
+  flags = each("--lots 1000000", "--lots 1000000 --no-shares")
+  check_answer(flags, "90,0\n102,10\n110,0\n", quotes_csv, CommandResult {
+    exit_code: 1,
+    stdout: expected,
+  })
+}
+
+test "--lots is refused by name, unless it's a whole number from 1 to 1,000,000" with scenarios {
+  command = each("build tent quotes", "compare positions")
+  count = each("0", "-1", "1000001", "99999999999999999999", "2.5", "1e3", "five", "")
+  with_tool(() => {
+    run = run_command("{command} --lots {count}")
+    expect run.exit_code == 2 and run.stdout.is_empty() and run.stderr.contains("--lots")
+  })
+}
+
+test "the help has --lots, and compare refuses even one lot" with scenarios {
+  with_tool(() => {
+    expect run_command("--help").stdout.contains("  --lots N  ")
+    expect run_command("compare --lots {each(1, 5)} positions")
+      == refused("--lots is only for build (see --help)")
   })
 }
 

@@ -13,24 +13,31 @@ import ./share_limit { ShareLimit }
 import ./twins { CashGap, Named, find_cash_gaps, group_twins, is_gap_of }
 import ./wording
 
-pub fn describe_match(found: Match, quotes: Quotes) -> Text {
+pub fn describe_match(found: Match, quotes: Quotes, shows_lot_traded: Bool) -> Text {
   proved require quotes.lists_all(found.position)
 
-  claim wording.says_match(result, found, quotes)
+  claim wording.says_match(result, found, quotes, shows_lot_traded)
 
-  var text = "Smallest whole lot: {with_commas(found.lot)}\n"
+  var text = "Smallest whole lot: {with_commas(found.smallest_lot)}\n"
+  if shows_lot_traded { text += "Lot traded: {with_commas(found.lot)}\n" }
   text += "Shares per contract: {quotes.contract_size.with_commas()}\n\n"
   text += trade_table(found.position, quotes) + "\n"
   text += payoff_table(trace_payoff(found.position)) + "\n"
   text + cost_and_risk(found.position, quotes)
 }
 
-pub fn describe_cheapest(found: Match, plain_cost: Integer, quotes: Quotes) -> Text {
+pub fn describe_cheapest(
+  found: Match,
+  plain_cost: Integer,
+  quotes: Quotes,
+  shows_lot_traded: Bool,
+) -> Text {
   proved require quotes.lists_all(found.position)
 
-  claim wording.says_cheapest(result, found, plain_cost, quotes)
+  claim wording.says_cheapest(result, found, plain_cost, quotes, shows_lot_traded)
 
-  describe_match(found, quotes) + "The plain match costs {dollars(plain_cost)} for this lot.\n"
+  describe_match(found, quotes, shows_lot_traded)
+    + "The plain match costs {dollars(plain_cost)} for this lot.\n"
 }
 
 pub fn describe_no_match(unlisted: [Price], drawing: Drawing) -> Text {

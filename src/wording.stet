@@ -147,7 +147,7 @@ pub spec fn slope_words(slope: Int, is_unlimited: Bool) -> [u8] {
 }
 
 // All that build prints for a match. Every figure is for the one position whose trades are listed.
-pub spec fn says_match(text: [u8], found: Match, quotes: Quotes) -> Bool {
+pub spec fn says_match(text: [u8], found: Match, quotes: Quotes, shows_lot_traded: Bool) -> Bool {
   opaque
   any trades: Text {
     any payoff: Text {
@@ -156,7 +156,7 @@ pub spec fn says_match(text: [u8], found: Match, quotes: Quotes) -> Bool {
           and says_payoff(payoff, found.position)
           and says_risk(risk, found.position, quotes)
           and text
-            == lot_lines(found.lot.value(), quotes.contract_size)
+            == lot_lines(found, quotes.contract_size, shows_lot_traded)
               + trades
               + "\n"
               + payoff
@@ -168,18 +168,29 @@ pub spec fn says_match(text: [u8], found: Match, quotes: Quotes) -> Bool {
 }
 
 // All that build prints for the cheapest match.
-pub spec fn says_cheapest(text: [u8], found: Match, plain_cost: Integer, quotes: Quotes) -> Bool {
+pub spec fn says_cheapest(
+  text: [u8],
+  found: Match,
+  plain_cost: Integer,
+  quotes: Quotes,
+  shows_lot_traded: Bool,
+) -> Bool {
   opaque
   any answer: Text {
-    says_match(answer, found, quotes)
+    says_match(answer, found, quotes, shows_lot_traded)
       and text
         == answer + "The plain match costs " + in_dollars(plain_cost.value()) + " for this lot.\n"
   }
 }
 
-pub spec fn lot_lines(lot: Int, contract_size: Int) -> [u8] {
+pub spec fn lot_lines(found: Match, contract_size: Int, shows_lot_traded: Bool) -> [u8] {
   "Smallest whole lot: "
-    + decimal_with_commas(lot)
+    + decimal_with_commas(found.smallest_lot.value())
+    + (if shows_lot_traded {
+      "\nLot traded: " + decimal_with_commas(found.lot.value())
+    } else {
+      ""
+    })
     + "\nShares per contract: "
     + decimal_with_commas(contract_size)
     + "\n\n"
