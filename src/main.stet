@@ -242,6 +242,19 @@ fn run(options: Options) -> Answer {
   }
 }
 
+// If N is forgotten, --lots takes the next word for it, and cli would only say that a file or the
+// command is missing.
+fn report_command_line(fault: cli.Error) -> u8 {
+  words = Env.args()
+  for at in 1..words.size {
+    if words[at - 1] == "--lots" and words[at].to_int() is none {
+      return cli.report(cli.invalid("payoff", "--lots needs a whole number from 1 to 1,000,000"))
+    }
+  }
+
+  cli.report(fault)
+}
+
 fn main() -> u8 {
   // A command line that's accepted is run as it was given.
   claim after cli.read returned _ { run called }
@@ -261,7 +274,7 @@ fn main() -> u8 {
   // Bad input gets no part of an answer.
   claim if run failed _ { result == 2 and io.printed() == "".bytes }
 
-  options = cli.read<Options>("payoff") catch e { return cli.report(e) }
+  options = cli.read<Options>("payoff") catch e { return report_command_line(e) }
   answer = run(options) catch e {
     return io.report(exit_bad_input, "payoff: {system.unquoted_line(e.message)}")
   }

@@ -575,6 +575,14 @@ test "--lots is refused by name, unless it's a whole number from 1 to 1,000,000"
   })
 }
 
+test "--lots is named even if it took a file or the command for its number" with scenarios {
+  command = each("build --lots tent quotes", "--lots build tent quotes", "compare --lots positions")
+  with_tool(() => {
+    expect run_command(command)
+      == refused("--lots needs a whole number from 1 to 1,000,000 (see --help)")
+  })
+}
+
 test "the help has --lots, and compare refuses even one lot" with scenarios {
   with_tool(() => {
     expect run_command("--help").stdout.contains("  --lots N  ")
