@@ -3,7 +3,7 @@ import server/scenarios { CommandResult, run_command, start_command, write_file 
 import ./drawing { Drawing }
 import ./plain {
   Market, payoffs_to, plain_comparison, plain_dollars, plain_lot, plain_risk, plain_table,
-  slope_changes,
+  scaled_payoffs, slope_changes,
 }
 import ./position { Asset, Holding, Kind }
 import ./samples { Count, Sample, Sketch, cash, holdings, options, shares, small }
@@ -799,10 +799,28 @@ fn read_trade(row: Str, size: Int) -> (Holding, Int) {
   (holding, figure(words[words.size - 1]))
 }
 
+fn lots_option(lots: Int?) -> Text {
+  if lots is some(count) { "--lots {count}" } else { "" }
+}
+
+fn heading(lot_traded: Int, lots: Int?, size: Int) -> Text {
+  var text = "Smallest whole lot: {(lot_traded / (lots else 1)).with_commas()}\n"
+  if lots is not none { text += "Lot traded: {lot_traded.with_commas()}\n" }
+  text + "Shares per contract: {size}\n\n"
+}
+
 // The model leaves the choice of calls or puts open, so the trades are read back and tried.
-fn check_build(run: CommandResult, drawing: Drawing, listed: [Asset], size: Int, market: Market) {
+fn check_build(
+  run: CommandResult,
+  drawing: Drawing,
+  listed: [Asset],
+  size: Int,
+  lots: Int?,
+  market: Market,
+) {
   top = drawing.points[drawing.points.size - 1].price
-  (lot, payoffs) = plain_lot(drawing, size, top)
+  lot = plain_lot(drawing, size, top).0 * (lots else 1)
+  payoffs = scaled_payoffs(drawing, lot, top) else panic("one lot is whole")
   falls = payoffs[top + 2] < payoffs[top + 1]
   expect run.stdout.contains("unlimited") == falls
 
@@ -832,7 +850,7 @@ fn check_build(run: CommandResult, drawing: Drawing, listed: [Asset], size: Int,
   }
 
   expect run == CommandResult {
-    stdout: "Smallest whole lot: {lot.with_commas()}\nShares per contract: {size}\n\n"
+    stdout: heading(lot, lots, size)
       + "{trade_table}\n\n{plain_table(payoffs)}\n"
       + plain_risk(payoffs, trades.sum(trade => trade.1)),
   }
@@ -845,6 +863,7 @@ test "build prints what the plain model does" (
   market: Market,
 ) with scenarios {
   size = each(1, 6, 100)
+  lots: Int? = each(none, 2, 1_000_000)
   drawing = sketch.drawing()
   var listed = List<Asset>()
   for at, point in drawing.points {
@@ -856,8 +875,8 @@ test "build prints what the plain model does" (
   with_tool(() => {
     write_file("drawn", drawing_file(drawing))
     write_file("market", quotes_file(market, listed))
-    run = run_command("build drawn market --contract-size {size}")
-    check_build(run, drawing, listed, size, market)
+    run = run_command("build drawn market --contract-size {size} {lots_option(lots)}")
+    check_build(run, drawing, listed, size, lots, market)
   })
 }
 
@@ -868,9 +887,16 @@ fn plain_cost(run: CommandResult, lot: Int) -> Int {
   figure(cost) * lot / figure(lines[0].trim_prefix("Smallest whole lot: "))
 }
 
-fn check_cheapest(run: CommandResult, plain_run: CommandResult, puzzle: Puzzle, limit: ShareLimit) {
+fn check_cheapest(
+  run: CommandResult,
+  plain_run: CommandResult,
+  puzzle: Puzzle,
+  limit: ShareLimit,
+  lots: Int?,
+) {
   (drawing, top) = (puzzle.drawing(), puzzle.top())
-  (lot, best) = puzzle.solve(limit) else {
+  solution = if lots is some(count) { puzzle.solve_lots(limit, count) } else { puzzle.solve(limit) }
+  (lot, best) = solution else {
     (_, payoffs) = plain_lot(drawing, puzzle.size, top)
     ruled_out = if limit is :no_shares { "shares" } else { "selling shares short" }
     var stdout = "No match.\nThe listed contracts can't match this payoff without {ruled_out}.\n"
@@ -890,7 +916,7 @@ fn check_cheapest(run: CommandResult, plain_run: CommandResult, puzzle: Puzzle, 
 
   payoffs = payoffs_to(best, top)
   expect run == CommandResult {
-    stdout: "Smallest whole lot: {lot}\nShares per contract: {puzzle.size}\n\n"
+    stdout: heading(lot, lots, puzzle.size)
       + "{trade_table}\n\n{plain_table(payoffs)}\n"
       + plain_risk(payoffs, trades.sum(trade => trade.1))
       + "The plain match costs {plain_dollars(plain_cost(plain_run, lot))} for this lot.\n",
@@ -904,11 +930,13 @@ test "build with any of its options prints what a search finds" (puzzle: Puzzle)
     ("--no-shares", :no_shares),
     ("--no-shares --no-short-shares --cheapest", :no_shares),
   )
+  lots: Int? = each(none, 4)
   with_tool(() => {
     write_file("drawn", drawing_file(puzzle.drawing()))
     write_file("market", quotes_file(puzzle.market, puzzle.listed()))
     command = "build drawn market --contract-size {puzzle.size}"
-    check_cheapest(run_command("{command} {flags}"), run_command(command), puzzle, limit)
+    run = run_command("{command} {flags} {lots_option(lots)}")
+    check_cheapest(run, run_command(command), puzzle, limit, lots)
   })
 }
 

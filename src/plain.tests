@@ -86,8 +86,8 @@ fn plain_break_evens(gains: [Int]) -> Text {
       )
     } else if price == last {
       slope = final_slope(gains)
-      if gain * slope < 0 { found.push(crossing(price, gain.abs(), slope.abs())) }
-    } else if gain * gains[price + 1] < 0 {
+      if gain.sign() * slope < 0 { found.push(crossing(price, gain.abs(), slope.abs())) }
+    } else if gain.sign() * gains[price + 1] < 0 {
       found.push(crossing(price, gain.abs(), (gains[price + 1] - gain).abs()))
     }
   }

@@ -33,6 +33,16 @@ grep -q '^sell short 100,000,000,000 shares ' shares--cheapest
 [ ! -s shares--no-short-shares ]
 [ ! -s shares--no-shares ]
 
+# A million lots have more contracts in all than 64 bits can count. Each trade gains six zeros.
+for option in '' --cheapest; do
+  timeout 30 "$PROGRAM" build $option saw quotes > one
+  timeout 30 "$PROGRAM" build $option --lots 1000000 saw quotes > many
+  [ "$(sed -n 2p many)" = 'Lot traded: 1,000,000' ]
+  sed -nE '/^(buy|sell) /{ s/ +[^ ]+$//; s/ (call|put|share)/,000,000&/; p; }' one > multiplied
+  [ "$(wc -l < multiplied)" -ge 200000 ]
+  sed -nE '/^(buy|sell) /s/ +[^ ]+$//p' many | cmp - multiplied
+done
+
 # A straight fall needs billions of stand-ins, and has all of those strikes to choose from.
 printf 'price,payoff\n0,0\n1,-500000000000\n' > slide
 timeout 30 "$PROGRAM" build --no-shares slide quotes > out
