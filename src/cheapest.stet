@@ -11,8 +11,8 @@ import ./loss { has_unlimited_loss, is_bottomless }
 import ./lot {
   a_match_is_whole, is_whole_lot, lot_without_shares, scale, starts_whole, starts_with_blocks,
 }
-import ./lots { Lots, multiply }
-import ./matching { Match, find_match, unlisted_bends }
+import ./lots { Lots, is_multiplied, matches_multiplied, multiply }
+import ./matching { Match, find_match, has_strike, unlisted_bends }
 import ./money { Price }
 import ./position { Holding, contract_count, count_contracts }
 import ./proofs/alike { are_alike, first_slope, matches_are_alike, net_blocks, net_shares }
@@ -132,6 +132,29 @@ pub fn find_cheapest(
   :chosen(Match { smallest_lot: smallest, lot, position }, plain_cost)
 }
 
+// Whether the quotes can make every bend and keep the limit, in whole numbers at this lot.
+spec fn can_build(drawing: Drawing, lot: Int, limit: ShareLimit, quotes: Quotes) -> Bool {
+  lot >= 1
+    and is_whole_lot(drawing, lot, quotes.contract_size)
+    and (limit is not :no_shares or starts_whole(drawing, lot, quotes.contract_size))
+    and holds_for_forced(true, drawing, limit, quotes)
+    and every price: Price {
+      if drawing.bends_at(price) { has_strike(quotes, price) }
+    }
+}
+
+spec fn is_cheapest(
+  position: [Holding],
+  drawing: Drawing,
+  lot: Int,
+  limit: ShareLimit,
+  quotes: Quotes,
+) -> Bool {
+  is_match(position, drawing, lot, limit, quotes) and every other: List<Holding> {
+    if is_match(other, drawing, lot, limit, quotes) { not beats(other, position, quotes) }
+  }
+}
+
 // Multiplies the cheapest trades for one lot, unless another match beats them. One can, since the
 // odd shares of several lots may add up to what a contract covers.
 fn cheapest_for_lots(
@@ -141,10 +164,21 @@ fn cheapest_for_lots(
   limit: ShareLimit,
   quotes: Quotes,
 ) -> List<Holding> {
+  proved require can_build(drawing, smallest.value(), limit, quotes)
+
+  claim is_cheapest(result, drawing, smallest.value() * lots, limit, quotes)
+
+  // A match that only ties with the multiplied trades doesn't replace them.
+  claim if cheapest_position(drawing, smallest, limit, quotes) returns one {
+    is_multiplied(result, one, lots) or beats(result, multiply(one, lots), quotes)
+  }
+
   one_lot = cheapest_position(drawing, smallest, limit, quotes)
   if lots == 1 { return one_lot }
 
   multiplied = multiply(one_lot, lots)
+  proof multiplied_is_match(multiplied, one_lot, drawing, smallest.value(), lots, limit, quotes)
+  proof needs_a_whole_lot(drawing, multiplied, smallest.value() * lots, limit, quotes)
   all_at_once = cheapest_position(drawing, smallest.mul_int(lots), limit, quotes)
   if is_better(all_at_once, multiplied, quotes) { all_at_once } else { multiplied }
 }
@@ -164,6 +198,10 @@ fn cheapest_position(
   limit: ShareLimit,
   quotes: Quotes,
 ) -> List<Holding> {
+  proved require can_build(drawing, lot.value(), limit, quotes)
+
+  claim is_cheapest(result, drawing, lot.value(), limit, quotes)
+
   (line, bends) = scale(drawing, lot, proof_only(quotes.contract_size))
   closest = cheapest_draft(line, bends, limit, quotes)
   spec before = closest

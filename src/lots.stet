@@ -1,4 +1,6 @@
 // Trades a position several times over.
+import ./drawing { Drawing, Point, is_on_line }
+import ./money { FinalPrice }
 import ./position { Holding, pays }
 
 // How many of the smallest whole lot are traded.
@@ -15,4 +17,44 @@ pub fn multiply(position: [Holding], lots: Lots) -> List<Holding> {
   claim is_multiplied(result, position, lots)
 
   position.map(holding => Holding { ..holding, quantity: holding.quantity.mul_int(lots) })
+}
+
+pub proof fn matches_multiplied(
+  drawing: Drawing,
+  many: [Holding],
+  one: [Holding],
+  lot: Int,
+  lots: Int,
+) {
+  require drawing.is_matched_by(one, lot), is_multiplied(many, one, lots)
+
+  claim drawing.is_matched_by(many, lot * lots)
+
+  spec points = drawing.points
+  prove every price: FinalPrice {
+    every end in 1..points.size { drawing.is_met(end, lot * lots, price, pays(many, price)) }
+  } by {
+    pays_multiplied(many, one, lots, price)
+    if drawing.covers(end, price) {
+      stays_on_line(points[end - 1], points[end], lot, price, pays(one, price), lots)
+    }
+  }
+}
+
+proof fn pays_multiplied(many: [Holding], one: [Holding], lots: Int, price: FinalPrice) {
+  require is_multiplied(many, one, lots)
+
+  claim pays(many, price) == pays(one, price) * lots
+
+  if not many.is_empty() {
+    spec last = many.size - 1
+    pays_multiplied(many[..last], one[..last], lots, price)
+    prove many[last].pays(price) == one[last].pays(price) * lots
+  }
+}
+
+proof fn stays_on_line(a: Point, b: Point, lot: Int, price: FinalPrice, amount: Int, lots: Int) {
+  require is_on_line(a, b, lot, price, amount)
+
+  claim is_on_line(a, b, lot * lots, price, amount * lots)
 }

@@ -6,7 +6,7 @@ import ./drawing { Drawing, is_ascending, match_loses_as_drawn }
 import ./line { Bend, Line, bends_pay }
 import ./loss { has_unlimited_loss, is_bottomless }
 import ./lot { is_whole_lot, scale, smallest_lot }
-import ./lots { Lots, multiply }
+import ./lots { Lots, matches_multiplied, multiply }
 import ./money { FinalPrice, Price }
 import ./position { Holding, Kind, pays }
 import ./quotes { Quotes }
@@ -73,6 +73,7 @@ pub fn find_match(drawing: Drawing, quotes: Quotes, lots: Lots = 1) -> Outcome {
   (line, bends) = scale(drawing, smallest, proof_only(quotes.contract_size))
   one_lot = choose_holdings(line, bends, quotes)
   (lot, position) = (smallest.mul_int(lots), multiply(one_lot, lots))
+  proof matches_multiplied(drawing, position, one_lot, smallest.value(), lots)
   proof match_loses_as_drawn(drawing, position, lot)
   :matched(Match { smallest_lot: smallest, lot, position })
 }

@@ -20,6 +20,22 @@ proof fn needs_a_whole_lot(
   }
 }
 
+proof fn multiplied_is_match(
+  many: [Holding],
+  one: [Holding],
+  drawing: Drawing,
+  lot: Int,
+  lots: Lots,
+  limit: ShareLimit,
+  quotes: Quotes,
+) {
+  require is_match(one, drawing, lot, limit, quotes), is_multiplied(many, one, lots)
+
+  claim is_match(many, drawing, lot * lots, limit, quotes)
+
+  matches_multiplied(drawing, many, one, lot, lots)
+}
+
 proof fn nothing_keeps_limit(drawing: Drawing, limit: ShareLimit, quotes: Quotes) {
   require holds_for_forced(false, drawing, limit, quotes),
     every strike: Price { not can_stand_in(quotes, strike) }
