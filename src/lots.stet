@@ -35,9 +35,6 @@ pub proof fn matches_multiplied(
     every end in 1..points.size { drawing.is_met(end, lot * lots, price, pays(many, price)) }
   } by {
     pays_multiplied(many, one, lots, price)
-    if drawing.covers(end, price) {
-      stays_on_line(points[end - 1], points[end], lot, price, pays(one, price), lots)
-    }
   }
 }
 
@@ -51,10 +48,4 @@ proof fn pays_multiplied(many: [Holding], one: [Holding], lots: Int, price: Fina
     pays_multiplied(many[..last], one[..last], lots, price)
     prove many[last].pays(price) == one[last].pays(price) * lots
   }
-}
-
-proof fn stays_on_line(a: Point, b: Point, lot: Int, price: FinalPrice, amount: Int, lots: Int) {
-  require is_on_line(a, b, lot, price, amount)
-
-  claim is_on_line(a, b, lot * lots, price, amount * lots)
 }
