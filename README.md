@@ -113,6 +113,42 @@ $0 does that by itself. If every bend has a contract, but no lot can be matched 
 For `--no-short-shares`, that ends "without selling shares short." The line about an unlimited loss
 follows if the last segment falls, and gives $0.00 if the drawing has no bend.
 
+## Trade several lots
+
+`build --lots N` trades N times the smallest whole lot, where N is a whole number from 1 to
+1,000,000, typed without commas. A second line gives the lot traded, and every figure is for that
+lot. If there's no match, the option makes no difference. `compare` refuses it.
+
+    $ tmp/main build --lots 5 examples/tent.csv examples/quotes.csv
+    Smallest whole lot: 100
+    Lot traded: 500
+    Shares per contract: 100
+
+    Trade                           Cost
+    buy 5 calls at $90.00      $5,650.00
+    sell 10 calls at $100.00  -$4,400.00
+    buy 5 calls at $110.00       $600.00
+
+    Final price       Pays  From there up
+          $0.00      $0.00  stays level
+         $90.00      $0.00  rises $500.00 per $1
+        $100.00  $5,000.00  falls $500.00 per $1
+        $110.00      $0.00  stays level
+
+    Cost: $1,850.00
+    Breaks even: at $93.70 and at $106.30
+    Worst loss: $1,850.00, reached at $0.00
+
+It goes with any of `build`'s other options. The trades, their costs, the payoffs, the worst loss and
+the plain match's cost are multiplied by N, and the break-even prices stay where they are.
+
+**There's one exception, so that the cheapest match is still the cheapest.** The odd shares of
+several lots can add up to what a contract covers. So with `--cheapest` or `--no-short-shares`,
+another match for the lot traded may have fewer contracts than the multiplied trades, or as many for
+less. `build` then chooses for the lot traded by the four rules above. The payoff is the same, but
+the cost, the break-even prices and the worst loss are that match's own. For example, where one lot
+is a put, 50 shares and a loan for $452.50, two may be just a call and a put for $900.00.
+
 ## Compare positions
 
 Rows with the same name make up one position. A negative quantity is sold or borrowed, and cash is
@@ -152,11 +188,13 @@ written. If its reader closes the pipe, as `head` may, the command ends quietly 
 These are proved, from the drawing, quotes and positions as they were read. "Every final price"
 includes any fraction of a cent, and has no upper limit.
 
-- A match pays exactly the lot times the drawing at every final price. The lot is at least 1, and
-  the match holds only whole shares, whole cents and whole listed contracts.
-- A match keeps the strictest limit that was given, if any. No smaller lot can be matched within
-  that limit, by any position that the quotes list.
-- With any of the three options, no position that the quotes list matches the same lot within the
+- A match pays exactly the lot traded times the drawing at every final price. That lot is at least
+  1, and the match holds only whole shares, whole cents and whole listed contracts.
+- The lot traded is exactly N times the smallest whole lot. Without `--lots`, N is 1 and there's no
+  line for it.
+- A match keeps the strictest limit that was given, if any. No lot below the stated smallest can be
+  matched within that limit, by any position that the quotes list.
+- With `--cheapest` or a limit, no position that the quotes list matches the lot traded within the
   limit with fewer contracts, or with as many for less. The last line gives the plain match's cost,
   multiplied up to that lot.
 - A drawing that bends where no contract is listed gets no match, and the prices named are just
@@ -180,11 +218,12 @@ includes any fraction of a cent, and has no upper limit.
   group that differs only by cash from an earlier one, and names the first such.
 - The cost adds up purchases at the ask and sales at the bid, each by the quote for its own kind and
   strike.
-- What's printed is those answers: the lot, each trade and its cost, the total, the break-even
+- What's printed is those answers: the lots, each trade and its cost, the total, the break-even
   prices and the worst loss, digit for digit, in the words that src/wording.stet sets out. Unless
   a write fails, an answer's exit code is 1 for no match and otherwise 0.
-- Once the command line is accepted, its command is run, and the readers are given its contract
-  size. It's then only refused if a file is, and exits with 2 and prints no part of an answer.
+- Once the command line is accepted, its command is run for its N lots, and the readers are given
+  its contract size. It's then only refused if a file is, and exits with 2 and prints no part of an
+  answer.
 - Everything that's priced has a quote, a drawing's prices rise, and no bid is above its ask.
 - No index or arithmetic in src/ goes out of range, apart from counters, which aren't covered.
 
@@ -196,10 +235,12 @@ The proofs stop at these places, which are only tested:
 - Lining up a table's cells in columns, which a library does. The cells themselves are proved.
 - The plain match's choice between calls and puts. Nothing says that it's the cheapest.
 - Rules 3 and 4, which choose among matches that tie in contracts and in cost.
+- That a run with `--lots` gives the same smallest lot as a run without it, and N times its trades
+  unless a better match exists.
 - That no trade is needless or listed twice, and the order of the trades and of the groups.
 - That a run finishes, has enough memory, and doesn't crash in a library or at one of the eight
   `panic` calls in src/. The proofs of the answers are about the runs that do finish.
 
 The tests also compare all that both commands print with a slow model in src/plain.tests, on small
-generated files. For the three options, src/search.tests tries each mix of calls and puts. The
-scripts in test/ run the built program on drawings of up to 200,000 bends.
+generated files. For `--cheapest` and the limits, src/search.tests tries each mix of calls and puts.
+The scripts in test/ run the built program on drawings of up to 200,000 bends.
