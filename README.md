@@ -185,58 +185,63 @@ written. If its reader closes the pipe, as `head` may, the command ends quietly 
 
 ## What's proved, and what's tested
 
-These are proved, from the drawing, quotes and positions as they were read. "Every final price"
-includes any fraction of a cent, and has no upper limit.
+The proofs start from the drawing, quotes and positions as they were read. "Every final price"
+includes any fraction of a cent, and has no upper limit. Every figure assumes that you trade at the
+quotes and hold until expiry, with no fees, interest, dividends, margin calls or early exercise. So
+a real account can lose more than the worst loss.
 
-- A match pays exactly the lot traded times the drawing at every final price. That lot is at least
+Proved of `build`:
+
+- A match pays exactly the lot traded times the drawing, at every final price. That lot is at least
   1, and the match holds only whole shares, whole cents and whole listed contracts.
-- The lot traded is exactly N times the smallest whole lot. Without `--lots`, N is 1 and there's no
-  line for it.
-- A match keeps the strictest limit that was given, if any. No lot below the stated smallest can be
-  matched within that limit, by any position that the quotes list.
-- With `--cheapest` or a limit, no position that the quotes list matches the lot traded within the
-  limit with fewer contracts, or with as many for less. The last line gives the plain match's cost,
-  multiplied up to that lot.
-- A drawing that bends where no contract is listed gets no match, and the prices named are just
-  those bends, from the lowest up and once each. Any other drawing gets a match, unless a limit was
-  given and no position that the quotes list matches it within that limit, at any lot.
-- Whether or not there's a match, `build` calls the loss unlimited exactly when the drawing passes
-  every limit below $0. With no match, the price that it gives for that is the drawing's last bend,
-  or $0.00 if it has none.
-- The worst loss is called unlimited exactly when the loss passes every limit. Otherwise no final
-  price loses more than the worst loss, and the price that's given is the lowest that loses that
-  much.
-- A payoff table has a row for $0 and for each bend, with what the position pays there and its
-  slope. Its last row calls the loss unlimited exactly when it is, with or without quotes.
-- The break-even prices are all the prices where the payoff equals the cost, and no others. Each is
-  a price that a share could have, and they come from the lowest up with none repeated. One is
-  marked "about" exactly when it's between two cents, and is then rounded to the nearest. So two
-  that are less than a cent apart can be printed alike.
+- The lot traded is exactly N times the stated smallest lot. Without `--lots`, N is 1.
+- A match keeps the strictest limit on shares that you gave. No lot below the stated smallest can be
+  matched from the quotes within that limit.
+- With `--cheapest` or a limit, no other match for the lot traded, within the limit, has fewer
+  contracts, or has as many and costs less. One with more contracts may cost less. The last line
+  gives the plain match's cost for the same lot.
+- A drawing that bends where no contract is listed gets no match. Just those bends are named, from
+  the lowest up and once each.
+- Any other drawing gets a match, unless your limit rules out every match, at every lot.
+- Whether or not there's a match, the loss is called unlimited exactly when the drawing keeps falling
+  for ever. With no match, the price that's given is the drawing's last bend, or $0.00 if it has
+  none.
+
+Proved of `compare`:
+
 - Two positions are grouped together exactly when they pay the same at every final price. Each is in
-  just one group, no group is empty, and a group's table is the payoff of each of its members.
+  just one group, and a group's table is the payoff of each of its members.
 - "Always pays exactly ... more than" (or less) is true at every final price. It's said of each
   group that differs only by cash from an earlier one, and names the first such.
-- The cost adds up purchases at the ask and sales at the bid, each by the quote for its own kind and
-  strike.
-- What's printed is those answers: the lots, each trade and its cost, the total, the break-even
-  prices and the worst loss, digit for digit, in the words that src/wording.stet sets out. Unless
-  a write fails, an answer's exit code is 1 for no match and otherwise 0.
-- Once the command line is accepted, its command is run for its N lots, and the readers are given
-  its contract size. It's then only refused if a file is, and exits with 2 and prints no part of an
-  answer.
-- Everything that's priced has a quote, a drawing's prices rise, and no bid is above its ask.
-- No index or arithmetic in src/ goes out of range, apart from counters, which aren't covered.
 
-The proofs stop at these places, which are only tested:
+Proved of both:
 
-- Reading the command line and the files, which files are refused, and the messages for bad input.
-  That includes which rows make up a position, and refusing names that look alike or differ only in
+- The cost adds up purchases at the ask and sales at the bid, each at its own quote. Nothing is
+  priced without a quote.
+- The worst loss is called unlimited exactly when there's no most that you could lose. Otherwise no
+  final price loses more, and the price that's given is the lowest that loses that much.
+- A payoff table has a row for $0 and for each bend, with what the position pays there and its
+  slope. Its last row calls the loss unlimited exactly when it is, with or without quotes.
+- The break-even prices are all the final prices where the payoff equals the cost, and no others,
+  from the lowest up and once each. One that's between two cents is rounded to the nearest and marked
+  "about", so two that are less than a cent apart can be printed alike.
+- What's printed is those answers, digit for digit, for the options that were read. Unless a write
+  fails, the exit code is 1 for no match and 0 for any other answer.
+- Once the command line is accepted, only a file can be refused. The command then exits with 2, and
+  prints no part of an answer.
+- A drawing is only used if its prices rise, and a quote only if its bid isn't above its ask.
+- No amount overflows, and no index in src/ is out of range. Counters aren't covered.
+
+These are only tested:
+
+- Reading the command line and the files, what's refused, and the messages for bad input. That
+  includes which rows make up a position, and refusing names that look alike or differ only in
   capitals.
 - Lining up a table's cells in columns, which a library does. The cells themselves are proved.
-- The plain match's choice between calls and puts. Nothing says that it's the cheapest.
-- Rules 3 and 4, which choose among matches that tie in contracts and in cost.
-- That a run with `--lots` gives the same smallest lot as a run without it, and N times its trades
-  unless a better match exists.
+- The plain match's choice between calls and puts, which needn't be the cheapest.
+- Choosing the fewest shares, and then fewer calls, among matches that tie in contracts and in cost.
+- That `--lots N` leaves the smallest lot as it was, and multiplies each trade by N, apart from the
+  exception under "Trade several lots".
 - That no trade is needless or listed twice, and the order of the trades and of the groups.
 - That a run finishes, has enough memory, and doesn't crash in a library or at one of the eight
   `panic` calls in src/. The proofs of the answers are about the runs that do finish.
