@@ -207,6 +207,36 @@ test "the cheapest match may hold shares" with scenarios {
   })
 }
 
+test "a match that borrows says that the interest is left out" with scenarios {
+  quotes = """
+    kind,strike,bid,ask
+    share,,99.95,100.05
+    call,120.00,3.20,3.30
+    put,120.00,17.30,17.50
+    """
+  expected = """
+    Smallest whole lot: 100
+    Shares per contract: 100
+
+    Trade                             Cost
+    buy 1 put at $120.00         $1,750.00
+    buy 100 shares              $10,005.00
+    borrow $12,000.00 in cash  -$12,000.00
+
+    Final price   Pays  From there up
+          $0.00  $0.00  stays level
+        $120.00  $0.00  rises $100.00 per $1
+
+    Cost: -$245.00 (you're paid this)
+    Breaks even: never
+    Worst loss: none (it gains at least $245.00)
+    These figures leave out the interest on a loan of $12,000.00.
+    The plain match costs $330.00 for this lot.
+
+    """
+  check_answer("--cheapest", "110,0\n120,0\n130,10\n", quotes, CommandResult { stdout: expected })
+}
+
 test "billions of contracts are split between calls and puts" with scenarios {
   expected = """
     Smallest whole lot: 1
@@ -329,6 +359,7 @@ test "a sold call and a bought put stand in for a short sale, even where there's
     Cost: $14.95
     Breaks even: at $85.05
     Worst loss: unlimited
+    These figures leave out the interest on a loan of $9,900.00.
     The plain match costs $0.05 for this lot.
 
     """
@@ -631,6 +662,57 @@ test "with quotes, each position has its own cost and risk" with scenarios {
     write_file("few", "kind,strike,bid,ask\nshare,,1,1\n")
     expect run_command("compare positions few")
       == refused("positions, line 3: this contract isn't in the quotes")
+  })
+}
+
+test "a position's loan is what its cash rows fall short by" with scenarios {
+  // The third name ends with a Cyrillic letter.
+  positions = """
+    name,quantity,kind,strike
+    buy-write,100,share,
+    buy-write,-7000.00,cash,
+    buy-write,-1,call,100.00
+    buy-write,2000.00,cash,
+    buy write,-1000.00,cash,
+    buy write,-1,put,100.00
+    buy write,6000.00,cash,
+    buy-writ\u{435},-500.00,cash,
+    buy-writ\u{435},1,call,100.00
+    buy-writ\u{435},500.00,cash,
+    """
+  expected = """
+    "buy-write" and "buy write" pay exactly the same at every final price.
+
+    Final price        Pays  From there up
+          $0.00  -$5,000.00  rises $100.00 per $1
+        $100.00   $5,000.00  stays level
+
+    "buy-write"
+    Cost: $4,565.00
+    Breaks even: at $95.65
+    Worst loss: $9,565.00, reached at $0.00
+    These figures leave out the interest on a loan of $5,000.00.
+
+    "buy write"
+    Cost: $4,560.00
+    Breaks even: at $95.60
+    Worst loss: $9,560.00, reached at $0.00
+
+    No other position pays the same as "buy-writ\u{435}".
+
+    Final price   Pays  From there up
+          $0.00  $0.00  stays level
+        $100.00  $0.00  rises $100.00 per $1
+
+    "buy-writ\u{435}"
+    Cost: $450.00
+    Breaks even: at $104.50
+    Worst loss: $450.00, reached at $0.00
+
+    """
+  with_tool(() => {
+    write_file("held", positions)
+    expect run_command("compare held quotes") == CommandResult { stdout: expected }
   })
 }
 
