@@ -934,7 +934,7 @@ fn check_build(
   expect run == CommandResult {
     stdout: heading(lot, lots, size)
       + "{trade_table}\n\n{plain_table(payoffs)}\n"
-      + plain_risk(payoffs, trades.sum(trade => trade.1)),
+      + plain_risk(trades.map(trade => trade.0), payoffs, trades.sum(trade => trade.1)),
   }
 }
 
@@ -965,7 +965,8 @@ test "build prints what the plain model does" (
 // The cost of the plain match that build printed, for a lot of `lot`.
 fn plain_cost(run: CommandResult, lot: Int) -> Int {
   lines = run.stdout.lines()
-  cost = lines[lines.size - 3].words().get(1) else panic("there's no cost")
+  cost_line = lines.first_where(line => line.starts_with("Cost: ")) else panic("there's no cost")
+  cost = cost_line.words().get(1) else panic("the cost has no figure")
   figure(cost) * lot / figure(lines[0].trim_prefix("Smallest whole lot: "))
 }
 
@@ -1000,7 +1001,7 @@ fn check_cheapest(
   expect run == CommandResult {
     stdout: heading(lot, lots, puzzle.size)
       + "{trade_table}\n\n{plain_table(payoffs)}\n"
-      + plain_risk(payoffs, trades.sum(trade => trade.1))
+      + plain_risk(best, payoffs, trades.sum(trade => trade.1))
       + "The plain match costs {plain_dollars(plain_cost(plain_run, lot))} for this lot.\n",
   }
 }

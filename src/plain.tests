@@ -106,11 +106,18 @@ fn plain_worst_loss(gains: [Int]) -> Text {
   "{plain_dollars(-gains[price])}, reached at {plain_dollars(price)}"
 }
 
-pub fn plain_risk(payoffs: [Int], cost: Int) -> Text {
+fn plain_loan(position: [Holding]) -> Text {
+  cash = plain_payoff(position.filter(holding => holding.asset is :cash), 0)
+  if cash >= 0 { return "" }
+  "These figures leave out the interest on a loan of {plain_dollars(-cash)}.\n"
+}
+
+pub fn plain_risk(position: [Holding], payoffs: [Int], cost: Int) -> Text {
   gains = payoffs.map(payoff => payoff - cost)
   "Cost: {plain_dollars(cost)}{if cost < 0 { " (you're paid this)" } else { "" }}\n"
     + "Breaks even: {plain_break_evens(gains)}\n"
     + "Worst loss: {plain_worst_loss(gains)}\n"
+    + plain_loan(position)
 }
 
 // The positions are called p0, p1 and so on. No strike may be above `top`.
@@ -140,7 +147,7 @@ pub fn plain_comparison(positions: [List<Holding>], top: Int, market: Market?) -
     if market is some(listed) {
       for number in twins {
         cost = positions[number].sum(holding => listed.cost(holding))
-        text += "\n\"p{number}\"\n{plain_risk(own, cost)}"
+        text += "\n\"p{number}\"\n{plain_risk(positions[number], own, cost)}"
       }
     }
 

@@ -37,6 +37,11 @@ pub spec fn pays(position: [Holding], price: FinalPrice) -> Int {
   position.sum(holding => holding.pays(price))
 }
 
+// What's held in cash, less what's borrowed, in cents.
+pub spec fn net_cash(position: [Holding]) -> Int {
+  position.sum(holding => if holding.asset is :cash { holding.quantity.value() } else { 0 })
+}
+
 pub spec fn contracts_held(holding: Holding) -> Int {
   if holding.asset is :option(_) { holding.quantity.value().abs() } else { 0 }
 }

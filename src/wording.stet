@@ -10,12 +10,13 @@ import ./drawing { Drawing }
 import ./loss { has_unlimited_loss, is_bottomless, is_first_at, loss }
 import ./matching { Match }
 import ./money { FinalPrice, Price, exactly, in_dollars }
-import ./position { Holding, pays }
+import ./position { Holding, net_cash, pays }
 import ./quotes { Quotes }
 import ./share_limit { ShareLimit }
 import ./twins { CashGap, Named, is_gap_of }
 
-// The lines "Cost", "Breaks even" and "Worst loss", which all go by the same cost.
+// The lines "Cost", "Breaks even" and "Worst loss", which all go by the same cost, and then any
+// loan whose interest they leave out.
 pub spec fn says_risk(text: [u8], position: [Holding], quotes: Quotes) -> Bool {
   opaque
   any cost: Integer {
@@ -24,7 +25,7 @@ pub spec fn says_risk(text: [u8], position: [Holding], quotes: Quotes) -> Bool {
         cost.value() == position.sum(holding => quotes.charge(holding))
           and says_break_evens(evens, position, cost)
           and says_worst_loss(worst, position, cost)
-          and text == risk_lines(cost.value(), evens, worst)
+          and text == risk_lines(cost.value(), evens, worst) + loan_words(position)
       }
     }
   }
@@ -39,6 +40,12 @@ pub spec fn risk_lines(cost: Int, evens: [u8], worst: [u8]) -> [u8] {
     + "\nWorst loss: "
     + worst
     + "\n"
+}
+
+pub spec fn loan_words(position: [Holding]) -> [u8] {
+  opaque
+  if net_cash(position) >= 0 { return "" }
+  "These figures leave out the interest on a loan of " + in_dollars(-net_cash(position)) + ".\n"
 }
 
 pub spec fn says_worst_loss(text: [u8], position: [Holding], cost: Integer) -> Bool {
