@@ -31,6 +31,8 @@
     do, at any lot.
 12. `--lots N` multiplies each of the smallest lot's trades by N, unless that would break rule 10. It
     makes no difference when there's no match.
+13. Wherever I'm shown a worst loss, I'm told of a loan, and its amount, exactly when that match or
+    position borrows.
 
 ## Other rules
 - A drawing's first segment carries on down to a price of 0, and its last carries on for ever. So a

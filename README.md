@@ -45,7 +45,12 @@ call and put. Prices are per share, and every contract has the same expiry. exam
     Worst loss: $370.00, reached at $0.00
 
 The trades pay 100 times the drawing, and every figure is for that whole lot. A contract covers 100
-shares, unless you pass `--contract-size`. Where a bend has no contract, there's no match:
+shares, unless you pass `--contract-size`. Any match that borrows cash says so, right after its worst
+loss:
+
+    These figures leave out the interest on a loan of $12,000.00.
+
+Where a bend has no contract, there's no match:
 
     $ tmp/main build examples/lopsided.csv examples/quotes.csv
     No match.
@@ -79,7 +84,7 @@ match's. Of all the matches for that lot within the limit, `build` takes:
 4. of those, the one with fewer calls, bought or sold, at the lowest strike where they differ.
 
 **A loan is counted as free.** There's no interest, so a match that borrows can look cheapest when
-it wouldn't be at a real broker.
+it wouldn't be at a real broker, and can even look free of risk. The answer gives the loan's amount.
 
     $ tmp/main build --cheapest examples/tent.csv examples/quotes.csv
     Smallest whole lot: 100
@@ -178,7 +183,8 @@ Two names that look alike, or differ only in capitals, are refused with both lin
 they could be one position or two. Names that differ in an accent are two names.
 
 `compare` also points out positions that differ only by a fixed amount of cash. Name a file of
-quotes after the positions to see each one's cost, break-even prices and worst loss.
+quotes after the positions to see each one's cost, break-even prices and worst loss. If a
+position's cash rows add up to less than zero, that shortfall is then given as a loan, as for a match.
 
 The exit code is 0 for an answer, 1 for no match, 2 for bad input and 3 if the answer couldn't be
 written. If its reader closes the pipe, as `head` may, the command ends quietly with 141.
@@ -220,6 +226,8 @@ Proved of both:
   priced without a quote.
 - The worst loss is called unlimited exactly when there's no most that you could lose. Otherwise no
   final price loses more, and the price that's given is the lowest that loses that much.
+- Each worst loss is followed by the line about a loan exactly when the cash of that match or
+  position adds up to less than zero, and the amount is that shortfall.
 - A payoff table has a row for $0 and for each bend, with what the position pays there and its
   slope. Its last row calls the loss unlimited exactly when it is, with or without quotes.
 - The break-even prices are all the final prices where the payoff equals the cost, and no others,

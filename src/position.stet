@@ -42,6 +42,17 @@ pub spec fn net_cash(position: [Holding]) -> Int {
   position.sum(holding => if holding.asset is :cash { holding.quantity.value() } else { 0 })
 }
 
+pub fn count_cash(position: [Holding]) -> Integer {
+  claim result.value() == net_cash(position)
+
+  var cents = Integer.from_int(0)
+  for holding in position {
+    if holding.asset is :cash { cents = cents.add(holding.quantity) }
+  }
+
+  cents
+}
+
 pub spec fn contracts_held(holding: Holding) -> Int {
   if holding.asset is :option(_) { holding.quantity.value().abs() } else { 0 }
 }

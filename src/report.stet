@@ -7,7 +7,7 @@ import ./drawing { Drawing }
 import ./loss { has_unlimited_loss, is_bottomless, last_piece_decides, worst_loss }
 import ./matching { Match }
 import ./money { Price, dollars, exactly, in_dollars, with_commas }
-import ./position { Holding, pays }
+import ./position { Holding, count_cash, pays }
 import ./quotes { Quotes }
 import ./share_limit { ShareLimit }
 import ./twins { CashGap, Named, find_cash_gaps, group_twins, is_gap_of }
@@ -264,7 +264,15 @@ fn cost_and_risk(position: [Holding], quotes: Quotes) -> Text {
   cost = quotes.total_cost(position)
   (evens, worst) = (break_evens_text(position, cost), worst_loss_text(position, cost))
   var text = "Cost: {dollars(cost)}{if cost.sign() < 0 { " (you're paid this)" } else { "" }}\n"
-  text + "Breaks even: {evens}\nWorst loss: {worst}\n"
+  text + "Breaks even: {evens}\nWorst loss: {worst}\n" + loan_line(position)
+}
+
+fn loan_line(position: [Holding]) -> Text {
+  claim result == wording.loan_words(position)
+
+  cash = count_cash(position)
+  if cash.sign() >= 0 { return "" }
+  "These figures leave out the interest on a loan of {dollars(cash.neg())}.\n"
 }
 
 fn break_evens_text(position: [Holding], cost: Integer) -> Text {
