@@ -826,6 +826,29 @@ test "a slip of the shift key doesn't split a spread" with scenarios {
   })
 }
 
+test "a curly apostrophe or a pasted hyphen doesn't split a covered call" with scenarios {
+  (typed, pasted) = each(("Bob's call", "Bob\u{2019}s call"), ("buy-write", "buy\u{2011}write"))
+  with_tool(() => {
+    write_file("pasted", "name,quantity,kind,strike\n{typed},100,share,\n{pasted},-1,call,100\n")
+    expect run_command("compare pasted quotes")
+      == refused("pasted, line 3: the name looks like the one on line 2, but is typed differently")
+  })
+}
+
+test "nor does a mix of full-width letters, capitals and punctuation" with scenarios {
+  positions = """
+    name,quantity,kind,strike
+    "ABC ""buy-write""...",100,share,
+    long put,1,put,100
+    \u{ff41}\u{ff42}\u{ff43} \u{201c}Buy\u{2011}write\u{201d}\u{2026},-1,call,100
+    """
+  with_tool(() => {
+    write_file("pasted", positions)
+    expect run_command("compare pasted")
+      == refused("pasted, line 4: the name looks like the one on line 2, but is typed differently")
+  })
+}
+
 test "names that differ in an accent are two names, and are printed as typed" with scenarios {
   expected = """
     "Cote" and "côte" pay exactly the same at every final price.
