@@ -22,7 +22,8 @@
 5. I break even at the prices that I'm shown, and at no others.
 6. Two positions are called the same exactly when they pay the same at every final price.
 7. The cost is what I'd pay at the quotes: buying at the ask, and selling at the bid.
-8. No answer has two positions whose names differ only in capitals.
+8. No answer has two positions whose names differ only in capitals, or in the other ways that
+   README.md says are refused.
 9. Whether or not there's a match, `build` says "unlimited" exactly when my drawing loses without
    limit.
 10. If I ask for the cheapest match, or give a limit, no match for the same lot within my limit has
@@ -59,9 +60,6 @@
 - A drawing with two payoffs at one price is bad input, and the message names that price. A point
   that's simply repeated counts once.
 - A file has just its own columns, in any order. Capitals in headers and kinds don't matter.
-- Two names are refused if they differ only in capitals, in their spaces between words, in invisible
-  characters, in how an accent was typed, or in any mix of those. A different accent still makes two
-  names, and so do letters of two alphabets that look alike.
 - Capitals are Unicode's, in any alphabet. So ß counts as ss and ﬁ as fi, and "Maße" clashes with
   "Masse". Turkish capitals count too, so "KIR" clashes with "kir" and with "kır", though those are
   two names.

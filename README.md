@@ -179,8 +179,20 @@ in dollars. examples/positions.csv is:
           $0.00  $0.00  stays level
         $100.00  $0.00  falls $100.00 per $1, an unlimited loss
 
-Two names that look alike, or differ only in capitals, are refused with both line numbers, since
-they could be one position or two. Names that differ in an accent are two names.
+Two names could be one position or two if they differ only in these ways, or in any mix of them. So
+they're refused, with both line numbers:
+
+- capitals;
+- the kind and number of spaces between words, and invisible characters;
+- whether an accent was typed as a character of its own;
+- the kind of hyphen: `-`, U+2010 to U+2015, and U+2212;
+- the kind of apostrophe: `'`, U+2018 to U+201B, and U+02BC;
+- the kind of quotation mark: `"`, and U+201C to U+201F;
+- Unicode's compatibility forms and what they stand for, such as `…` and `...`, or `ＡＢＣ` and `ABC`.
+
+**That's the whole rule.** Any other difference makes two positions, with no warning, however alike
+the names look. So "buy-write" and "buy write" are two names. So are names that differ in an accent,
+or in look-alike letters of two alphabets, such as the Latin `c` and the Cyrillic `с`.
 
 `compare` also points out positions that differ only by a fixed amount of cash. Name a file of
 quotes after the positions to see each one's cost, break-even prices and worst loss. If a
@@ -243,8 +255,8 @@ Proved of both:
 These are only tested:
 
 - Reading the command line and the files, what's refused, and the messages for bad input. That
-  includes which rows make up a position, and refusing names that look alike or differ only in
-  capitals.
+  includes which rows make up a position, and refusing names that differ only in the ways that are
+  listed above.
 - Lining up a table's cells in columns, which a library does. The cells themselves are proved.
 - The plain match's choice between calls and puts, which needn't be the cheapest.
 - Choosing the fewest shares, and then fewer calls, among matches that tie in contracts and in cost.

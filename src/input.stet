@@ -129,15 +129,25 @@ table is_one_letter(a: Char, b: Char) -> Bool {
   _          | _          => false
 }
 
-// Leaves out what can't be seen: invisible characters, the kind and number of spaces between words,
-// and whether an accent was typed as a character of its own.
+// Leaves out what a reader would miss: invisible characters, the kind and number of spaces between
+// words, how an accent was typed, compatibility forms, and the kind of hyphen or quote.
 fn look_of(name: Str) -> Text {
   var visible = ""
   for char in name.chars {
     if not unicode.is_default_ignorable(char) { visible.push_char(char) }
   }
 
-  unicode.nfc(unicode.words(visible).join(" "))
+  // NFKC comes before the marks and the spaces, since a compatibility form may stand for either.
+  var plain = ""
+  for char in unicode.nfkc(visible).chars { plain.push_char(keyboard_mark(char)) }
+  unicode.words(plain).join(" ")
+}
+
+table keyboard_mark(char: Char) -> Char {
+  '\u{2010}'..='\u{2015}' or '\u{2212}' => '-'
+  '\u{2018}'..='\u{201b}' or '\u{2bc}'  => '\''
+  '\u{201c}'..='\u{201f}'               => '"'
+  else                                  => char
 }
 
 fn read_asset(row: Row, size: ContractSize) -> Asset {
