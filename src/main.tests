@@ -576,9 +576,71 @@ test "a hundred lots don't trade 200 contracts where two would do" with scenario
     Breaks even: at $99.90
     Worst loss: unlimited
     The plain match costs $5.00 for this lot.
+    These trades aren't 100 times the smallest lot's, which would take 200 contracts and cost $1,495.00.
 
     """
   check_answer("--no-short-shares --lots 100", "0,50\n100,0\n", quotes_csv, CommandResult {
+    stdout: expected,
+  })
+}
+
+test "lots that aren't multiplied say so, with what the multiplied trades would pay"
+    with scenarios {
+  quotes = """
+    kind,strike,bid,ask
+    share,,99.99,100.01
+    call,100.00,6.40,6.50
+    put,100.00,5.40,5.50
+    """
+  expected = """
+    Smallest whole lot: 2
+    Lot traded: 200
+    Shares per contract: 100
+
+    Trade                       Cost
+    sell 1 call at $100.00  -$640.00
+    buy 1 put at $100.00     $550.00
+
+    Final price        Pays  From there up
+          $0.00  $10,000.00  falls $100.00 per $1, an unlimited loss
+
+    Cost: -$90.00 (you're paid this)
+    Breaks even: at $100.90
+    Worst loss: unlimited
+    The plain match costs $1.00 for this lot.
+    These trades aren't 100 times the smallest lot's, which would take 200 contracts and cost -$8,901.00.
+
+    """
+  check_answer("--no-short-shares --lots 100", "0,50\n100,0\n", quotes, CommandResult {
+    stdout: expected,
+  })
+}
+
+test "lots that aren't multiplied say so last, after any loan" with scenarios {
+  expected = """
+    Smallest whole lot: 100
+    Lot traded: 300
+    Shares per contract: 100
+
+    Trade                           Cost
+    buy 1 call at $100.00        $450.00
+    buy 2 puts at $100.00        $900.00
+    buy 50 shares              $5,002.50
+    borrow $5,000.00 in cash  -$5,000.00
+
+    Final price        Pays  From there up
+          $0.00  $15,000.00  falls $150.00 per $1
+        $100.00       $0.00  rises $150.00 per $1
+
+    Cost: $1,352.50
+    Breaks even: at about $90.98 and at about $109.02
+    Worst loss: $1,352.50, reached at $100.00
+    These figures leave out the interest on a loan of $5,000.00.
+    The plain match costs $1,357.50 for this lot.
+    These trades aren't 3 times the smallest lot's, which would take 3 contracts and cost $1,357.50.
+
+    """
+  check_answer("--cheapest --lots 3", "80,10\n100,0\n120,10\n", quotes_csv, CommandResult {
     stdout: expected,
   })
 }
