@@ -2,8 +2,8 @@
 import server/scenarios { CommandResult, run_command, start_command, write_file }
 import ./drawing { Drawing }
 import ./plain {
-  Market, payoffs_to, plain_comparison, plain_dollars, plain_lot, plain_risk, plain_table,
-  scaled_payoffs, slope_changes,
+  Market, payoffs_to, plain_comparison, plain_dollars, plain_lot, plain_lots_line, plain_risk,
+  plain_table, scaled_payoffs, slope_changes,
 }
 import ./position { Asset, Holding, Kind }
 import ./samples { Count, Sample, Sketch, cash, holdings, options, shares, small }
@@ -966,6 +966,14 @@ fn read_trade(row: Str, size: Int) -> (Holding, Int) {
   (holding, figure(words[words.size - 1]))
 }
 
+fn trade_table(run: CommandResult) -> Text {
+  run.stdout.split_text("\n\n").get(1) else panic("there are no trades")
+}
+
+fn read_trades(run: CommandResult, size: Int) -> List<(Holding, Int)> {
+  trade_table(run).lines()[1..].map(row => read_trade(row, size))
+}
+
 fn lots_option(lots: Int?) -> Text {
   if lots is some(count) { "--lots {count}" } else { "" }
 }
@@ -1008,8 +1016,7 @@ fn check_build(
     return
   }
 
-  trade_table = run.stdout.split_text("\n\n").get(1) else panic("there are no trades")
-  trades = trade_table.lines()[1..].map(row => read_trade(row, size))
+  trades = read_trades(run, size)
   expect payoffs_to(trades.map(trade => trade.0), top) == payoffs
   for (holding, cost) in trades {
     expect holding.asset is not :option(_) or listed.has(holding.asset)
@@ -1018,7 +1025,7 @@ fn check_build(
 
   expect run == CommandResult {
     stdout: heading(lot, lots, size)
-      + "{trade_table}\n\n{plain_table(payoffs)}\n"
+      + "{trade_table(run)}\n\n{plain_table(payoffs)}\n"
       + plain_risk(trades.map(trade => trade.0), payoffs, trades.sum(trade => trade.1)),
   }
 }
@@ -1078,16 +1085,17 @@ fn check_cheapest(
     return
   }
 
-  trade_table = run.stdout.split_text("\n\n").get(1) else panic("there are no trades")
-  trades = trade_table.lines()[1..].map(row => read_trade(row, puzzle.size))
+  trades = read_trades(run, puzzle.size)
   expect trades == best.map(holding => (holding, puzzle.market.cost(holding)))
 
   payoffs = payoffs_to(best, top)
+  (_, one_lot) = puzzle.solve(limit) else panic("several lots have a match")
   expect run == CommandResult {
     stdout: heading(lot, lots, puzzle.size)
-      + "{trade_table}\n\n{plain_table(payoffs)}\n"
+      + "{trade_table(run)}\n\n{plain_table(payoffs)}\n"
       + plain_risk(best, payoffs, trades.sum(trade => trade.1))
-      + "The plain match costs {plain_dollars(plain_cost(plain_run, lot))} for this lot.\n",
+      + "The plain match costs {plain_dollars(plain_cost(plain_run, lot))} for this lot.\n"
+      + plain_lots_line(best, one_lot, lots else 1, puzzle.market),
   }
 }
 
@@ -1105,6 +1113,33 @@ test "build with any of its options prints what a search finds" (puzzle: Puzzle)
     command = "build drawn market --contract-size {puzzle.size}"
     run = run_command("{command} {flags} {lots_option(lots)}")
     check_cheapest(run, run_command(command), puzzle, limit, lots)
+  })
+}
+
+test "the trades for several lots are those for one, multiplied, or else the answer says not" (
+  puzzle: Puzzle,
+) with scenarios {
+  flag = each([""] + choosing_flags)
+  with_tool(() => {
+    write_file("drawn", drawing_file(puzzle.drawing()))
+    write_file("market", quotes_file(puzzle.market, puzzle.listed()))
+    command = "build drawn market --contract-size {puzzle.size} {flag}"
+    one = run_command(command)
+    for lots in [1, 3, 1_000_000] {
+      many = run_command("{command} --lots {lots}")
+      if one.exit_code != 0 {
+        expect many == one
+        continue
+      }
+
+      line = plain_lots_line(
+        read_trades(many, puzzle.size).map(trade => trade.0),
+        read_trades(one, puzzle.size).map(trade => trade.0),
+        lots,
+        puzzle.market,
+      )
+      expect many.stdout.ends_with(line) and many.stdout.contains("aren't") == not line.is_empty()
+    }
   })
 }
 

@@ -120,6 +120,20 @@ pub fn plain_risk(position: [Holding], payoffs: [Int], cost: Int) -> Text {
     + plain_loan(position)
 }
 
+// The last line of an answer with these trades, where the answer without --lots has `one_lot`.
+pub fn plain_lots_line(trades: [Holding], one_lot: [Holding], lots: Int, market: Market) -> Text {
+  if trades.map(holding => (holding.asset, small(holding.quantity)))
+      == one_lot.map(holding => (holding.asset, small(holding.quantity) * lots)) {
+    return ""
+  }
+
+  options = one_lot.filter(holding => holding.asset is :option(_))
+  contracts = lots * options.sum(holding => small(holding.quantity).abs())
+  cost = lots * one_lot.sum(holding => market.cost(holding))
+  "These trades aren't {lots.with_commas()} times the smallest lot's, which would take "
+    + "{contracts.with_noun("contract", "contracts")} and cost {plain_dollars(cost)}.\n"
+}
+
 // The positions are called p0, p1 and so on. No strike may be above `top`.
 pub fn plain_comparison(positions: [List<Holding>], top: Int, market: Market?) -> Text {
   payoffs = positions.map(position => payoffs_to(position, top))
