@@ -1,16 +1,7 @@
 # Notes
 
 ## Open questions
-- **Should `--lots` multiply the cheapest trades even where a better match exists for the lot
-  traded?** The ticket says that the trades are multiplied by N, but that can break rule 10, since
-  the odd shares of several lots can add up to what a contract covers. With examples/quotes.csv:
-  - The V (80, 10), (100, 0), (120, 10) with `--cheapest --lots 2` would be 2 puts, 100 shares and a
-    loan, for $905. A call and a put pay the same, for $900.
-  - The line (0, 50), (100, 0) with `--no-short-shares --lots 100` would be 200 contracts, 9,900
-    shares and a loan, for $1,495. Two contracts pay the same, for $10.
-
-  The ticket doesn't name rule 10, so it's kept. In just such cases `build` gives the better match,
-  with its own cost, break-even prices and worst loss. Everywhere else it multiplies.
+None.
 
 ## Rules that must always hold
 1. A match pays exactly what I drew, times the lot traded, at every final price. That's the smallest
@@ -34,6 +25,8 @@
     makes no difference when there's no match.
 13. Wherever I'm shown a worst loss, I'm told of a loan, and its amount, exactly when that match or
     position borrows.
+14. With `--lots N`, either the trades are exactly N times the smallest lot's, or I'm told that they
+    aren't, and what those would take and cost. Never both.
 
 ## Other rules
 - A drawing's first segment carries on down to a price of 0, and its last carries on for ever. So a

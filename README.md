@@ -154,6 +154,11 @@ less. `build` then chooses for the lot traded by the four rules above. The payof
 the cost, the break-even prices and the worst loss are that match's own. For example, where one lot
 is a put, 50 shares and a loan for $452.50, two may be just a call and a put for $900.00.
 
+Fewer contracts count first, so the other match can also cost more than the multiplied trades.
+Whenever the trades aren't N times those that you'd get without `--lots`, the answer ends by saying so:
+
+    These trades aren't 2 times the smallest lot's, which would take 2 contracts and cost $905.00.
+
 ## Compare positions
 
 Rows with the same name make up one position. A negative quantity is sold or borrowed, and cash is
@@ -216,8 +221,8 @@ Proved of `build`:
 - A match keeps the strictest limit on shares that you gave. No lot below the stated smallest can be
   matched from the quotes within that limit.
 - With `--cheapest` or a limit, no other match for the lot traded, within the limit, has fewer
-  contracts, or has as many and costs less. One with more contracts may cost less. The last line
-  gives the plain match's cost for the same lot.
+  contracts, or has as many and costs less. One with more contracts may cost less. The plain match's
+  cost is given for the same lot.
 - A drawing that bends where no contract is listed gets no match. Just those bends are named, from
   the lowest up and once each.
 - Any other drawing gets a match, unless your limit rules out every match, at every lot.

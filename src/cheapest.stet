@@ -11,7 +11,7 @@ import ./loss { has_unlimited_loss, is_bottomless }
 import ./lot {
   a_match_is_whole, is_whole_lot, lot_without_shares, scale, starts_whole, starts_with_blocks,
 }
-import ./lots { Lots, is_multiplied, matches_multiplied, multiply }
+import ./lots { Lots, PassedOver, is_multiplied, matches_multiplied, multiply }
 import ./matching { Match, find_match, has_strike, unlisted_bends }
 import ./money { Price }
 import ./position { Holding, contract_count, count_contracts }
@@ -24,7 +24,10 @@ import ./stand_in { can_stand_in, is_stood_in, keep_limit }
 import ./swaps { cheapest_draft }
 
 // `plain_cost` is what the plain match costs for the chosen one's lot.
-pub type Choice = chosen(found: Match, plain_cost: Integer) | unlisted(List<Price>) | beyond_limit
+pub type Choice =
+  | chosen(found: Match, plain_cost: Integer, passed_over: PassedOver?)
+  | unlisted(List<Price>)
+  | beyond_limit
 
 // Whether the position pays the lot times the drawing at every final price, can be traded, and
 // keeps the limit.
@@ -54,14 +57,14 @@ pub fn find_cheapest(
   limit: ShareLimit,
   lots: Lots = 1,
 ) -> Choice {
-  claim if result is :chosen(found, _) { found.lot.value() == found.smallest_lot.value() * lots }
+  claim if result is :chosen(found, _, _) { found.lot.value() == found.smallest_lot.value() * lots }
 
-  claim if result is :chosen(found, _) {
+  claim if result is :chosen(found, _, _) {
     is_match(found.position, drawing, found.lot.value(), limit, quotes)
   }
 
   // No match for the same lot, within the limit, has fewer contracts, or as many and a lower cost.
-  claim if result is :chosen(found, _) {
+  claim if result is :chosen(found, _, _) {
     every other: List<Holding> {
       if is_match(other, drawing, found.lot.value(), limit, quotes) {
         not beats(other, found.position, quotes)
@@ -70,7 +73,7 @@ pub fn find_cheapest(
   }
 
   // No smaller lot can be matched within the limit, by any position at all that the quotes list.
-  claim if result is :chosen(found, _) {
+  claim if result is :chosen(found, _, _) {
     every lot: Integer {
       every other: List<Holding> {
         if is_match(other, drawing, lot.value(), limit, quotes) {
@@ -88,7 +91,7 @@ pub fn find_cheapest(
   }
 
   // Whatever a match costs, its loss is unlimited exactly when the drawing's is.
-  claim if result is :chosen(found, _) {
+  claim if result is :chosen(found, _, _) {
     has_unlimited_loss(found.position) == drawing.loses_without_limit() and every cost: Integer {
       is_bottomless(found.position, cost) == drawing.loses_without_limit()
     }
@@ -99,7 +102,7 @@ pub fn find_cheapest(
     match outcome {
       :unlisted(prices) => result is :unlisted(named) and named == prices
       :matched(plain) => result is not :unlisted(_)
-        and if result is :chosen(found, plain_cost) {
+        and if result is :chosen(found, plain_cost, _) {
           plain_cost.value() * plain.lot.value()
             == quotes.charge_all(plain.position) * found.lot.value()
         }
@@ -125,11 +128,11 @@ pub fn find_cheapest(
 
   smallest = lot_within(limit, drawing, plain.smallest_lot, quotes)
   lot = smallest.mul_int(lots)
-  position = cheapest_for_lots(drawing, smallest, lots, limit, quotes)
+  (position, passed_over) = cheapest_for_lots(drawing, smallest, lots, limit, quotes)
   plain_lots = divide_exactly(smallest, plain.smallest_lot).mul_int(lots)
   plain_cost = quotes.total_cost(plain.position).mul(plain_lots)
   proof match_loses_as_drawn(drawing, position, lot)
-  :chosen(Match { smallest_lot: smallest, lot, position }, plain_cost)
+  :chosen(Match { smallest_lot: smallest, lot, position }, plain_cost, passed_over)
 }
 
 // Whether the quotes can make every bend and keep the limit, in whole numbers at this lot.
@@ -163,24 +166,27 @@ fn cheapest_for_lots(
   lots: Lots,
   limit: ShareLimit,
   quotes: Quotes,
-) -> List<Holding> {
+) -> (List<Holding>, PassedOver?) {
   proved require can_build(drawing, smallest.value(), limit, quotes)
 
-  claim is_cheapest(result, drawing, smallest.value() * lots, limit, quotes)
+  claim is_cheapest(result.0, drawing, smallest.value() * lots, limit, quotes)
 
   // A match that only ties with the multiplied trades doesn't replace them.
   claim if cheapest_position(drawing, smallest, limit, quotes) returns one {
-    is_multiplied(result, one, lots) or beats(result, multiply(one, lots), quotes)
+    is_multiplied(result.0, one, lots) or beats(result.0, multiply(one, lots), quotes)
   }
 
   one_lot = cheapest_position(drawing, smallest, limit, quotes)
-  if lots == 1 { return one_lot }
+  if lots == 1 { return (one_lot, none) }
 
   multiplied = multiply(one_lot, lots)
   proof multiplied_is_match(multiplied, one_lot, drawing, smallest.value(), lots, limit, quotes)
   proof needs_a_whole_lot(drawing, multiplied, smallest.value() * lots, limit, quotes)
   all_at_once = cheapest_position(drawing, smallest.mul_int(lots), limit, quotes)
-  if is_better(all_at_once, multiplied, quotes) { all_at_once } else { multiplied }
+  if not is_better(all_at_once, multiplied, quotes) { return (multiplied, none) }
+
+  (contracts, cost) = (count_contracts(multiplied), quotes.total_cost(multiplied))
+  (all_at_once, PassedOver { lots, contracts, cost })
 }
 
 fn is_better(a: [Holding], b: [Holding], quotes: Quotes) -> Bool {

@@ -21,7 +21,7 @@ fn fair(strike: Int) -> List<(Kind, Int, Int, Int)> {
 }
 
 fn chosen(choice: Choice) -> (Int, List<Holding>)? {
-  :chosen(found, _) = choice else return none
+  :chosen(found, _, _) = choice else return none
   (small(found.lot), found.position)
 }
 

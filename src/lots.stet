@@ -1,10 +1,14 @@
 // Trades a position several times over.
+import big { Integer }
 import ./drawing { Drawing, Point, is_on_line }
 import ./money { FinalPrice }
 import ./position { Holding, pays }
 
 // How many of the smallest whole lot are traded.
 pub type Lots = Int where 1 <= it <= 1_000_000
+
+// What `lots` times the smallest lot's trades would take and cost, where other trades were chosen.
+pub data PassedOver { lots: Lots, contracts: Integer, cost: Integer }
 
 // Whether `many` has the trades of `one`, in the same order, with each multiplied by `lots`.
 pub spec fn is_multiplied(many: [Holding], one: [Holding], lots: Int) -> Bool {

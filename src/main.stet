@@ -137,8 +137,8 @@ spec fn Answer.tells_choice(
   quotes: Quotes,
 ) -> Bool {
   match choice {
-    :chosen(found, plain_cost) =>
-      @exit_code == 0 and wording.says_cheapest(@text, found, plain_cost, quotes, lots is not none)
+    :chosen(found, plain_cost, passed_over) => @exit_code == 0
+      and wording.says_cheapest(@text, found, plain_cost, passed_over, quotes, lots is not none)
     :unlisted(prices) => @exit_code == 1 and wording.says_no_match(@text, prices, drawing)
     :beyond_limit => @exit_code == 1 and wording.says_beyond_limit(@text, limit, drawing)
   }
@@ -169,8 +169,8 @@ fn build_cheapest(
   drawing = load(drawing_file, text => input.read_drawing(text))
   quotes = load_quotes(quotes_file, contract_size)
   match cheapest.find_cheapest(drawing, quotes, limit, lots else 1) {
-    :chosen(found, plain_cost) => Answer {
-      text: report.describe_cheapest(found, plain_cost, quotes, lots is not none),
+    :chosen(found, plain_cost, passed_over) => Answer {
+      text: report.describe_cheapest(found, plain_cost, passed_over, quotes, lots is not none),
     }
     :unlisted(prices) => Answer {
       text: report.describe_no_match(prices, drawing),

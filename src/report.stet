@@ -5,6 +5,7 @@ import ./break_even { BreakEven, break_evens }
 import ./curve { Piece, is_payoff_of, trace_payoff }
 import ./drawing { Drawing }
 import ./loss { has_unlimited_loss, is_bottomless, last_piece_decides, worst_loss }
+import ./lots { PassedOver }
 import ./matching { Match }
 import ./money { Price, dollars, exactly, in_dollars, with_commas }
 import ./position { Holding, count_cash, pays }
@@ -29,15 +30,26 @@ pub fn describe_match(found: Match, quotes: Quotes, shows_lot_traded: Bool) -> T
 pub fn describe_cheapest(
   found: Match,
   plain_cost: Integer,
+  passed_over: PassedOver?,
   quotes: Quotes,
   shows_lot_traded: Bool,
 ) -> Text {
   proved require quotes.lists_all(found.position)
 
-  claim wording.says_cheapest(result, found, plain_cost, quotes, shows_lot_traded)
+  claim wording.says_cheapest(result, found, plain_cost, passed_over, quotes, shows_lot_traded)
 
   describe_match(found, quotes, shows_lot_traded)
     + "The plain match costs {dollars(plain_cost)} for this lot.\n"
+    + passed_over_line(passed_over)
+}
+
+// It's never just one contract, since they're those of several lots.
+fn passed_over_line(passed_over: PassedOver?) -> Text {
+  claim result == wording.passed_over_words(passed_over)
+
+  PassedOver { lots, contracts, cost } = passed_over else return ""
+  "These trades aren't {lots.with_commas()} times the smallest lot's, which would take "
+    + "{with_commas(contracts)} contracts and cost {dollars(cost)}.\n"
 }
 
 pub fn describe_no_match(unlisted: [Price], drawing: Drawing) -> Text {

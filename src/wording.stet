@@ -8,6 +8,7 @@ import ./break_even { BreakEven, is_among, is_rising }
 import ./curve { Piece, is_payoff_of }
 import ./drawing { Drawing }
 import ./loss { has_unlimited_loss, is_bottomless, is_first_at, loss }
+import ./lots { PassedOver }
 import ./matching { Match }
 import ./money { FinalPrice, Price, exactly, in_dollars }
 import ./position { Holding, net_cash, pays }
@@ -179,6 +180,7 @@ pub spec fn says_cheapest(
   text: [u8],
   found: Match,
   plain_cost: Integer,
+  passed_over: PassedOver?,
   quotes: Quotes,
   shows_lot_traded: Bool,
 ) -> Bool {
@@ -186,8 +188,24 @@ pub spec fn says_cheapest(
   any answer: Text {
     says_match(answer, found, quotes, shows_lot_traded)
       and text
-        == answer + "The plain match costs " + in_dollars(plain_cost.value()) + " for this lot.\n"
+        == answer
+          + "The plain match costs "
+          + in_dollars(plain_cost.value())
+          + " for this lot.\n"
+          + passed_over_words(passed_over)
   }
+}
+
+pub spec fn passed_over_words(passed_over: PassedOver?) -> [u8] {
+  opaque
+  PassedOver { lots, contracts, cost } = passed_over else return ""
+  "These trades aren't "
+    + decimal_with_commas(lots)
+    + " times the smallest lot's, which would take "
+    + decimal_with_commas(contracts.value())
+    + " contracts and cost "
+    + in_dollars(cost.value())
+    + ".\n"
 }
 
 pub spec fn lot_lines(found: Match, contract_size: Int, shows_lot_traded: Bool) -> [u8] {
