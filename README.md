@@ -218,6 +218,10 @@ Proved of `build`:
 - A match pays exactly the lot traded times the drawing, at every final price. That lot is at least
   1, and the match holds only whole shares, whole cents and whole listed contracts.
 - The lot traded is exactly N times the stated smallest lot. Without `--lots`, N is 1.
+- With `--lots N`, the smallest lot is the same as without it. Either each trade is N times the one
+  that you'd get without it, or the trades differ from those in contracts or in cost. In just that
+  case the answer says so, with the contracts and the cost of the multiplied trades. The plain match
+  is always multiplied.
 - A match keeps the strictest limit on shares that you gave. No lot below the stated smallest can be
   matched from the quotes within that limit.
 - With `--cheapest` or a limit, no other match for the lot traded, within the limit, has fewer
@@ -265,8 +269,6 @@ These are only tested:
 - Lining up a table's cells in columns, which a library does. The cells themselves are proved.
 - The plain match's choice between calls and puts, which needn't be the cheapest.
 - Choosing the fewest shares, and then fewer calls, among matches that tie in contracts and in cost.
-- That `--lots N` leaves the smallest lot as it was, and multiplies each trade by N, apart from the
-  exception under "Trade several lots".
 - That no trade is needless or listed twice, and the order of the trades and of the groups.
 - That a run finishes, has enough memory, and doesn't crash in a library or at one of the eight
   `panic` calls in src/. The proofs of the answers are about the runs that do finish.

@@ -11,7 +11,7 @@ import ./loss { has_unlimited_loss, is_bottomless }
 import ./lot {
   a_match_is_whole, is_whole_lot, lot_without_shares, scale, starts_whole, starts_with_blocks,
 }
-import ./lots { Lots, PassedOver, is_multiplied, matches_multiplied, multiply }
+import ./lots { Lots, PassedOver, is_multiplied, matches_multiplied, multiply, totals_multiplied }
 import ./matching { Match, find_match, has_strike, unlisted_bends }
 import ./money { Price }
 import ./position { Holding, contract_count, count_contracts }
@@ -135,6 +135,38 @@ pub fn find_cheapest(
   :chosen(Match { smallest_lot: smallest, lot, position }, plain_cost, passed_over)
 }
 
+// Whether the trades are `lots` times those for one lot, or else really differ from them, and
+// `passed_over` gives what those would take and cost.
+spec fn accounts_for_lots(
+  position: [Holding],
+  passed_over: PassedOver?,
+  one_lot: [Holding],
+  lots: Int,
+  quotes: Quotes,
+) -> Bool {
+  opaque
+  told = passed_over else return is_multiplied(position, one_lot, lots)
+  (contracts, cost) = (contract_count(one_lot) * lots, quotes.charge_all(one_lot) * lots)
+  told.lots == lots
+    and told.contracts.value() == contracts
+    and told.cost.value() == cost
+    and (contract_count(position) != contracts or quotes.charge_all(position) != cost)
+}
+
+// Compares the choice for several lots with the one that's made without --lots.
+pub proof fn multiplies_or_says_not(
+  drawing: Drawing,
+  quotes: Quotes,
+  limit: ShareLimit,
+  lots: Lots,
+) {
+  claim if find_cheapest(drawing, quotes, limit, 1) is :chosen(one, _, _)
+      and find_cheapest(drawing, quotes, limit, lots) is :chosen(many, _, passed_over) {
+    many.smallest_lot.value() == one.smallest_lot.value()
+      and accounts_for_lots(many.position, passed_over, one.position, lots, quotes)
+  }
+}
+
 // Whether the quotes can make every bend and keep the limit, in whole numbers at this lot.
 spec fn can_build(drawing: Drawing, lot: Int, limit: ShareLimit, quotes: Quotes) -> Bool {
   lot >= 1
@@ -176,6 +208,10 @@ fn cheapest_for_lots(
     is_multiplied(result.0, one, lots) or beats(result.0, multiply(one, lots), quotes)
   }
 
+  claim if cheapest_position(drawing, smallest, limit, quotes) returns one {
+    accounts_for_lots(result.0, result.1, one, lots, quotes) and if lots == 1 { result.0 == one }
+  }
+
   one_lot = cheapest_position(drawing, smallest, limit, quotes)
   if lots == 1 { return (one_lot, none) }
 
@@ -185,6 +221,7 @@ fn cheapest_for_lots(
   all_at_once = cheapest_position(drawing, smallest.mul_int(lots), limit, quotes)
   if not is_better(all_at_once, multiplied, quotes) { return (multiplied, none) }
 
+  proof totals_multiplied(multiplied, one_lot, lots, quotes)
   (contracts, cost) = (count_contracts(multiplied), quotes.total_cost(multiplied))
   (all_at_once, PassedOver { lots, contracts, cost })
 }

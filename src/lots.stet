@@ -2,7 +2,8 @@
 import big { Integer }
 import ./drawing { Drawing, Point, is_on_line }
 import ./money { FinalPrice }
-import ./position { Holding, pays }
+import ./position { Holding, contract_count, contracts_held, pays }
+import ./quotes { Quotes }
 
 // How many of the smallest whole lot are traded.
 pub type Lots = Int where 1 <= it <= 1_000_000
@@ -51,5 +52,19 @@ proof fn pays_multiplied(many: [Holding], one: [Holding], lots: Int, price: Fina
     spec last = many.size - 1
     pays_multiplied(many[..last], one[..last], lots, price)
     prove many[last].pays(price) == one[last].pays(price) * lots
+  }
+}
+
+pub proof fn totals_multiplied(many: [Holding], one: [Holding], lots: Lots, quotes: Quotes) {
+  require is_multiplied(many, one, lots)
+
+  claim contract_count(many) == contract_count(one) * lots
+  claim quotes.charge_all(many) == quotes.charge_all(one) * lots
+
+  if not many.is_empty() {
+    spec last = many.size - 1
+    totals_multiplied(many[..last], one[..last], lots, quotes)
+    prove contracts_held(many[last]) == contracts_held(one[last]) * lots
+    prove quotes.charge(many[last]) == quotes.charge(one[last]) * lots
   }
 }

@@ -6,7 +6,7 @@ import ./drawing { Drawing, is_ascending, match_loses_as_drawn }
 import ./line { Bend, Line, bends_pay }
 import ./loss { has_unlimited_loss, is_bottomless }
 import ./lot { is_whole_lot, scale, smallest_lot }
-import ./lots { Lots, matches_multiplied, multiply }
+import ./lots { Lots, is_multiplied, matches_multiplied, multiply }
 import ./money { FinalPrice, Price }
 import ./position { Holding, Kind, pays }
 import ./quotes { Quotes }
@@ -76,6 +76,15 @@ pub fn find_match(drawing: Drawing, quotes: Quotes, lots: Lots = 1) -> Outcome {
   proof matches_multiplied(drawing, position, one_lot, smallest.value(), lots)
   proof match_loses_as_drawn(drawing, position, lot)
   :matched(Match { smallest_lot: smallest, lot, position })
+}
+
+// The plain match for several lots is always the one without --lots, multiplied.
+pub proof fn always_multiplies(drawing: Drawing, quotes: Quotes, lots: Lots) {
+  claim if find_match(drawing, quotes, 1) is :matched(one)
+      and find_match(drawing, quotes, lots) is :matched(many) {
+    many.smallest_lot.value() == one.smallest_lot.value()
+      and is_multiplied(many.position, one.position, lots)
+  }
 }
 
 pub fn unlisted_bends(drawing: Drawing, quotes: Quotes) -> List<Price> {
