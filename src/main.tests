@@ -684,6 +684,37 @@ test "the help has --lots, and compare refuses even one lot" with scenarios {
   })
 }
 
+test "an option that's given twice is refused by name" with scenarios {
+  (name, first, second) = each(
+    ("--lots", "--lots 5", "--lots 500"),
+    ("--lots", "--lots 5", "--lots=5"),
+    ("--lots", "--lots abc", "--lots 5"),
+    ("--contract-size", "--contract-size 100", "--contract-size 100"),
+    ("--contract-size", "--contract-size=abc", "--contract-size 10"),
+    ("--cheapest", "--cheapest", "--cheapest"),
+    ("--no-short-shares", "--no-short-shares", "--no-short-shares"),
+    ("--no-shares", "--no-shares", "--no-shares"),
+  )
+  with_tool(() => {
+    for command in [
+      "build {first} {second} tent quotes",
+      "{first} build tent quotes {second}",
+      "{first} compare positions {second}",
+    ] {
+      run = run_command(command)
+      expect run.exit_code == 2 and run.stdout.is_empty()
+      expect run.stderr.contains("{name} was given twice")
+    }
+  })
+}
+
+test "all of the options go together, once each" with scenarios {
+  with_tool(() => {
+    run = run_command("build {choosing_flags.join(" ")} --lots 5 --contract-size 10 tent quotes")
+    expect run.exit_code == 0 and run.stdout.starts_with(heading(50, 5, 10))
+  })
+}
+
 test "positions that pay the same are shown together" with scenarios {
   expected = """
     "covered call" and "cash-secured put" pay exactly the same at every final price.
