@@ -715,6 +715,39 @@ test "all of the options go together, once each" with scenarios {
   })
 }
 
+// Returns the name of each option in the help, and whether it takes a number.
+fn listed_options() -> List<(Text, Bool)> {
+  run_command("--help").stdout.lines().filter(line => line.starts_with("  --")).map(line => {
+    (name, value) = line.trim().cut_text("  ").0.cut(' ')
+    (copy name, value is not none)
+  })
+}
+
+// How many of the words in `build tent quotes` come before an option.
+type Place = Int where 0 <= it <= 2
+data Use { option: u8, place: Place, is_joined: Bool }
+
+test "options are refused exactly when one is repeated, and each such one is named" (
+  uses: List<Use>,
+) with scenarios {
+  with_tool(() => {
+    listed = listed_options()
+    var words: List<Text> = ["build", "tent", "quotes"], counts = Map<Text, Int>()
+    for given in uses.first_items(4) {
+      (name, takes_number) = listed[Int(given.option) % listed.size]
+      value = if not takes_number { "" } else if given.is_joined { "=5" } else { " 5" }
+      words[given.place] = "{name}{value} {words[given.place]}"
+      counts.increment(name)
+    }
+
+    run = run_command(words.join(" "))
+    expect run.exit_code == if counts.any((_, count) => count > 1) { 2 } else { 0 }
+    for name, count in counts {
+      expect run.stderr.contains("{name} was given twice") == (count > 1)
+    }
+  })
+}
+
 test "positions that pay the same are shown together" with scenarios {
   expected = """
     "covered call" and "cash-secured put" pay exactly the same at every final price.
