@@ -41,7 +41,7 @@ None.
   selling shares short. Rules 10 and 11 call for this.
 - With `--lots`, the multiplied trades are kept if another match only ties with them in contracts
   and in cost, even one with fewer shares.
-- If `--lots` or `--contract-size` is given twice, only the last is read.
+- An option that's given twice is refused even beside `--help`, and so is `--help` itself, or `-h`.
 - A contract with a bid of 0 can be sold, for nothing.
 - The lot is a whole number, so a drawing that's twice some position has a lot of 1, and not a half.
 - Cash counts toward the cost at face value. There's no interest, dividend, fee, margin or early

@@ -203,6 +203,11 @@ or in look-alike letters of two alphabets, such as the Latin `c` and the Cyrilli
 quotes after the positions to see each one's cost, break-even prices and worst loss. If a
 position's cash rows add up to less than zero, that shortfall is then given as a loan, as for a match.
 
+## Options and exit codes
+
+Different options go together, but one that's given twice is refused by name, even with the same
+value.
+
 The exit code is 0 for an answer, 1 for no match, 2 for bad input and 3 if the answer couldn't be
 written. If its reader closes the pipe, as `head` may, the command ends quietly with 141.
 

@@ -15,6 +15,7 @@ import ./quotes { Quotes }
 import ./report
 import ./share_limit { ShareLimit }
 import ./sheet { BadInput }
+import ./slips
 import ./twins
 import ./wording
 
@@ -242,6 +243,10 @@ fn run(options: Options) -> Answer {
   }
 }
 
+fn report_slips(complaints: [Text]) -> u8 {
+  cli.report(cli.invalid("payoff", system.unquoted_line(complaints.join(", and "))))
+}
+
 // If N is forgotten, --lots takes the next word for it, and cli would only say that a file or the
 // command is missing.
 fn report_command_line(fault: cli.Error) -> u8 {
@@ -273,6 +278,10 @@ fn main() -> u8 {
 
   // Bad input gets no part of an answer.
   claim if run failed _ { result == 2 and io.printed() == "".bytes }
+
+  words = Env.args().map(word => "{word}")
+  repeats = slips.repeated_options(words)
+  if not repeats.is_empty() { return report_slips(repeats) }
 
   options = cli.read<Options>("payoff") catch e { return report_command_line(e) }
   answer = run(options) catch e {
