@@ -676,6 +676,14 @@ test "--lots is named even if it took a file or the command for its number" with
   })
 }
 
+test "a forgotten contract size isn't blamed on the files" with scenarios {
+  command = each("build --contract-size tent quotes", "compare --contract-size positions")
+  with_tool(() => {
+    expect run_command(command)
+      == refused("--contract-size needs a whole number of shares, such as 100 (see --help)")
+  })
+}
+
 test "the help has --lots, and compare refuses even one lot" with scenarios {
   with_tool(() => {
     expect run_command("--help").stdout.contains("  --lots N  ")
