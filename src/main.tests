@@ -756,6 +756,34 @@ test "options are refused exactly when one is repeated, and each such one is nam
   })
 }
 
+test "an option without its number is named, wherever it is and whatever else is given"
+    with scenarios {
+  command = each("build tent quotes", "compare positions", "compare positions quotes")
+  with_tool(() => {
+    listed = listed_options()
+    others: List<Text> = ["", "--cheapest --cheapest"]
+      + listed.flat_map(((name, takes_number)) => if takes_number {
+        [copy name, "{name} 5"]
+      } else {
+        [copy name]
+      })
+
+    for (name, _) in listed.filter(((_, takes_number)) => takes_number) {
+      for other in others {
+        for at in 0..=command.words().count() {
+          for given in ["{name} {other}", "{other} {name}"] {
+            var words = command.words().map(word => copy word)
+            words.insert(at, given)
+            run = run_command(words.join(" "))
+            expect run.exit_code == 2 and run.stdout.is_empty()
+            expect run.stderr.contains("{name} needs a ")
+          }
+        }
+      }
+    }
+  })
+}
+
 test "positions that pay the same are shown together" with scenarios {
   expected = """
     "covered call" and "cash-secured put" pay exactly the same at every final price.
