@@ -206,7 +206,7 @@ position's cash rows add up to less than zero, that shortfall is then given as a
 ## Options and exit codes
 
 Different options go together, but one that's given twice is refused by name, even with the same
-value.
+value. `--contract-size` and `--lots` are refused by name if their number is forgotten.
 
 The exit code is 0 for an answer, 1 for no match, 2 for bad input and 3 if the answer couldn't be
 written. If its reader closes the pipe, as `head` may, the command ends quietly with 141.

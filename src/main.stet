@@ -247,19 +247,6 @@ fn report_slips(complaints: [Text]) -> u8 {
   cli.report(cli.invalid("payoff", system.unquoted_line(complaints.join(", and "))))
 }
 
-// If N is forgotten, --lots takes the next word for it, and cli would only say that a file or the
-// command is missing.
-fn report_command_line(fault: cli.Error) -> u8 {
-  words = Env.args()
-  for at in 1..words.size {
-    if words[at - 1] == "--lots" and words[at].to_int() is none {
-      return cli.report(cli.invalid("payoff", "--lots needs a whole number from 1 to 1,000,000"))
-    }
-  }
-
-  cli.report(fault)
-}
-
 fn main() -> u8 {
   // A command line that's accepted is run as it was given.
   claim after cli.read returned _ { run called }
@@ -280,10 +267,13 @@ fn main() -> u8 {
   claim if run failed _ { result == 2 and io.printed() == "".bytes }
 
   words = Env.args().map(word => "{word}")
-  repeats = slips.repeated_options(words)
-  if not repeats.is_empty() { return report_slips(repeats) }
+  (repeats, forgotten) = (slips.repeated_options(words), slips.forgotten_numbers(words))
+  if not repeats.is_empty() { return report_slips(repeats + forgotten) }
 
-  options = cli.read<Options>("payoff") catch e { return report_command_line(e) }
+  options = cli.read<Options>("payoff") catch e {
+    return if forgotten.is_empty() { cli.report(e) } else { report_slips(forgotten) }
+  }
+
   answer = run(options) catch e {
     return io.report(exit_bad_input, "payoff: {system.unquoted_line(e.message)}")
   }
