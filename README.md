@@ -4,6 +4,7 @@ Matches a drawn payoff with whole option contracts, shares and cash, and shows w
 named positions pay exactly the same. All of its arithmetic is exact.
 
 Build it with `stet build`, which writes tmp/main. It reads CSV files, with amounts in dollars.
+A point is always a decimal point, so `10.000` is ten, and not ten thousand.
 
 ## Build a payoff
 

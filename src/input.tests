@@ -96,6 +96,11 @@ test "rows with the same name are one position, and cash is in dollars" {
   expect read[1].position == [shares(3)]
 }
 
+test "a point is always a decimal point" {
+  read = read_positions("{positions_header}a,10.000,cash,\na,1.000,share,", 100, none)
+  expect read[0].position == [cash(1000), shares(1)]
+}
+
 test "positions that are unclear are refused" {
   expect positions_fault("") == "0: there are no positions"
   expect positions_fault(" ,1,share,") == "2: the name is missing"
