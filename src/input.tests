@@ -235,6 +235,11 @@ test "the dot of an i counts as an accent, and I is the capital of both i and ı
   expect names_fault("KIR", each("kir", "kır")).starts_with("3: the name looks like")
 }
 
+test "İ reads as its lower case, even with a second mark on it" {
+  mark = each("\u{ff9e}", "\u{307}")
+  expect names_fault("İ{mark}", "i\u{307}{mark}") == expected_fault(true)
+}
+
 test "each i in a name has its own capital, whatever language the others are in" {
   letters = ["i", "I", "ı", "İ"]
   same_letter = ["ii", "II", "ıı", "İİ", "iI", "Ii", "ıI", "Iı", "iİ", "İi"]
