@@ -240,6 +240,18 @@ test "İ reads as its lower case, even with a second mark on it" {
   expect names_fault("İ{mark}", "i\u{307}{mark}") == expected_fault(true)
 }
 
+test "each kind of i reads the same in its other case, whatever mark follows it" {
+  letter = each("i", "I", "ı", "İ")
+  for code in 0..=0x10ffff {
+    mark = Char.of(u32(code)) else continue
+    if not unicode.category(mark).label.starts_with("M") { continue }
+    name = "{letter}{mark}"
+    for other in [unicode.lower(name), unicode.upper(name)] {
+      expect names_fault(name, other) == expected_fault(other != name)
+    }
+  }
+}
+
 test "each i in a name has its own capital, whatever language the others are in" {
   letters = ["i", "I", "ı", "İ"]
   same_letter = ["ii", "II", "ıı", "İİ", "iI", "Ii", "ıI", "Iı", "iİ", "İi"]
