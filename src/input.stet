@@ -103,7 +103,8 @@ fn check_new_name(row: Row, edit seen: Map<Text, List<SeenName>>) {
 
   look = look_of(name)
   if look.is_empty() { fail row.fault("the name is missing") }
-  letters_i = look.char_list().filter(char => char is 'i' | 'I' | 'ı' | 'İ')
+  letters_i =
+    look.replace("ı\u{307}", "i").char_list().filter(char => char is 'i' | 'I' | 'ı' | 'İ')
   edit alike = seen.get_or_insert(key_of(look), [])
   if alike.first_where(other => not differ_in_a_dot(letters_i, other.letters_i)) is some(earlier) {
     fail row.fault("the name looks like the one on line {earlier.line}, but is typed differently")
@@ -115,7 +116,9 @@ fn check_new_name(row: Row, edit seen: Map<Text, List<SeenName>>) {
 // Leaves out capitals, and the dot of each i. Turkish pairs I with ı and İ with i, and other
 // languages pair I with i, so any key that ignores capitals has to join all four.
 fn key_of(look: Str) -> Text {
-  unicode.name_key(look.replace("ı", "i").replace("İ", "i").replace("i\u{307}", "i"))
+  // Only I is composed with a dot, which NFC finds even behind another mark.
+  composed = unicode.nfc(look.replace("ı", "I").replace("i", "I"))
+  unicode.name_key(composed.replace("İ", "I"))
 }
 
 fn differ_in_a_dot(a: [Char], b: [Char]) -> Bool {
