@@ -135,7 +135,6 @@ proof fn bend_alike(a: [Holding], b: [Holding], size: Int, strike: Int) {
 
   bends_by_contracts(a, size, strike)
   bends_by_contracts(b, size, strike)
-  prove size * net_contracts(a, strike) == size * net_contracts(b, strike)
 }
 
 proof fn weigh_one_more(position: [Holding], strike: Price, weight: fn(Price) -> Int) {

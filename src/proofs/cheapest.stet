@@ -48,8 +48,10 @@ proof fn nothing_keeps_limit(drawing: Drawing, limit: ShareLimit, quotes: Quotes
     every other: List<Holding> { not is_match(other, drawing, lot.value(), limit, quotes) }
   } by {
     if is_match(other, drawing, lot.value(), limit, quotes) {
-      // A match would keep the limit, and yet hold the forced shares, which break it.
+      // A match would keep the limit.
       keeps_limit_in_all(other, limit)
+
+      // Yet it would hold the forced shares, which break it.
       prove is_forced(Candidate { position: other, lot: lot.value() }, drawing, quotes)
     }
   }

@@ -187,6 +187,8 @@ proof fn shares_go_by_sign(
   claim limit.permits(net_shares(position)) == limit.permits(total.rise.value())
 
   stays_straight(each, drawing, last, (1 << 63) - 1, quotes)
+
+  // No strike is above this price, so only the shares are left.
   prove without_calls(position, (1 << 63) - 1) == net_shares(position)
   prove shares_before(position, drawing, last, quotes) == net_shares(position)
     and shares_before(position, drawing, 0, quotes) == 0
