@@ -279,6 +279,6 @@ These are only tested:
 - That a run finishes, has enough memory, and doesn't crash in a library or at one of the eight
   `panic` calls in src/. The proofs of the answers are about the runs that do finish.
 
-The tests also compare all that both commands print with a slow model in src/plain.tests, on small
+The tests also compare all that both commands print with a slow model in src/model.tests, on small
 generated files. For `--cheapest` and the limits, src/search.tests tries each mix of calls and puts.
 The scripts in test/ run the built program on drawings of up to 200,000 bends.

@@ -1,4 +1,4 @@
-import ./samples { Sample, calls, cash, holdings, plain_payoff, puts, shares, small }
+import ./samples { Sample, calls, cash, holdings, model_payoff, puts, shares, small }
 
 fn shown(position: [Holding], cost: Int) -> List<Text> {
   break_evens(position, Integer.from_int(cost)).map(found => match found {
@@ -40,7 +40,7 @@ test "each break-even price is given once, in order" (samples: List<Sample>, cos
         :span(from, to) => from * 6 <= sixths <= (to else 20) * 6
       }
     ))
-    is_even = plain_payoff(position, sixths, 6) == Int(cost) * 6
+    is_even = model_payoff(position, sixths, 6) == Int(cost) * 6
     expect has_it.count(has => has) == if is_even { 1 } else { 0 }
     if has_it.find(true) is some(at) {
       expect at >= last_seen

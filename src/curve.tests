@@ -1,4 +1,4 @@
-import ./samples { Sample, calls, cash, holdings, plain_payoff, puts, shares, small }
+import ./samples { Sample, calls, cash, holdings, model_payoff, puts, shares, small }
 
 // Returns each piece's start, what it pays there, and its slope.
 fn outline(position: [Holding]) -> List<(Int, Int, Int)> {
@@ -26,7 +26,7 @@ test "the pieces pay what the holdings add up to" (samples: List<Sample>) {
   position = holdings(samples)
   for piece in trace_payoff(position) {
     for price in piece.from..=(piece.to else 9) {
-      expect small(piece.line.at(price)) == plain_payoff(position, price)
+      expect small(piece.line.at(price)) == model_payoff(position, price)
     }
   }
 }

@@ -1,4 +1,4 @@
-import ./samples { Sample, calls, cash, holdings, plain_payoff, puts, shares, small }
+import ./samples { Sample, calls, cash, holdings, model_payoff, puts, shares, small }
 
 fn worst(position: [Holding], cost: Int) -> WorstLoss {
   worst_loss(position, Integer.from_int(cost))
@@ -27,12 +27,12 @@ test "a position that always gains has a negative worst loss" {
 
 test "the worst loss is the one that trying every price finds" (samples: List<Sample>, cost: i8) {
   position = holdings(samples)
-  if plain_payoff(position, 9) < plain_payoff(position, 8) {
+  if model_payoff(position, 9) < model_payoff(position, 8) {
     expect worst(position, cost) == :unlimited
     return
   }
 
-  payoffs = List.filled_by(9, price => plain_payoff(position, price))
+  payoffs = List.filled_by(9, price => model_payoff(position, price))
   price = payoffs.find_min_by(payoff => payoff) else panic("there are nine")
   expect worst(position, cost) == limited(cost - payoffs[price], price)
 }

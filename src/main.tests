@@ -1,9 +1,9 @@
 // These tests run the real main on a simulated machine.
 import server/scenarios { CommandResult, run_command, start_command, write_file }
 import ./drawing { Drawing }
-import ./plain {
-  Market, payoffs_to, plain_comparison, plain_dollars, plain_lot, plain_lots_line, plain_risk,
-  plain_table, scaled_payoffs, slope_changes,
+import ./model {
+  Market, payoffs_to, model_comparison, model_dollars, model_lot, model_lots_line, model_risk,
+  model_table, scaled_payoffs, slope_changes,
 }
 import ./position { Asset, Holding, Kind }
 import ./samples { Count, Sample, Sketch, cash, holdings, options, shares, small }
@@ -887,7 +887,7 @@ fn asset_cells(asset: Asset) -> Text {
   }
 }
 
-fn in_dollars(cents: Int) -> Text { plain_dollars(cents).replace("$", "").replace(",", "") }
+fn in_dollars(cents: Int) -> Text { model_dollars(cents).replace("$", "").replace(",", "") }
 
 fn quotes_file(market: Market, contracts: [Asset]) -> Text {
   var text = "kind,strike,bid,ask\n"
@@ -926,16 +926,16 @@ fn check_comparison(positions: [List<Holding>], top: Int, market: Market) {
     write_file("held", positions_file(positions))
     write_file("market", quotes_file(market, contracts))
     expect run_command("compare held --contract-size 2")
-      == CommandResult { stdout: plain_comparison(positions, top, none) }
+      == CommandResult { stdout: model_comparison(positions, top, none) }
     expect run_command("compare held market --contract-size 2")
-      == CommandResult { stdout: plain_comparison(positions, top, market) }
+      == CommandResult { stdout: model_comparison(positions, top, market) }
   })
 }
 
 // Each position is one of three bases and a little cash, so many are twins or differ only by cash.
 type Base = Int where 0 <= it <= 2
 
-test "compare prints what the plain model does" (
+test "compare prints what the slow model does" (
   bases: [List<Sample>; 3],
   first: (Base, Count),
   rest: List<(Base, Count)>,
@@ -1094,7 +1094,7 @@ fn check_build(
   market: Market,
 ) {
   top = drawing.points[drawing.points.size - 1].price
-  lot = plain_lot(drawing, size, top).0 * (lots else 1)
+  lot = model_lot(drawing, size, top).0 * (lots else 1)
   payoffs = scaled_payoffs(drawing, lot, top) else panic("one lot is whole")
   falls = payoffs[top + 2] < payoffs[top + 1]
   expect run.stdout.contains("unlimited") == falls
@@ -1105,10 +1105,10 @@ fn check_build(
   )
   if not unlisted.is_empty() {
     var lines = unlisted.map(
-      ((price, _)) => "The payoff bends at {plain_dollars(price)}, where no contract is listed.\n"
+      ((price, _)) => "The payoff bends at {model_dollars(price)}, where no contract is listed.\n"
     )
     if falls {
-      from = plain_dollars(bends[bends.size - 1].0)
+      from = model_dollars(bends[bends.size - 1].0)
       lines.push("From {from} up the drawing keeps falling, an unlimited loss.\n")
     }
 
@@ -1125,13 +1125,13 @@ fn check_build(
 
   expect run == CommandResult {
     stdout: heading(lot, lots, size)
-      + "{trade_table(run)}\n\n{plain_table(payoffs)}\n"
-      + plain_risk(trades.map(trade => trade.0), payoffs, trades.sum(trade => trade.1)),
+      + "{trade_table(run)}\n\n{model_table(payoffs)}\n"
+      + model_risk(trades.map(trade => trade.0), payoffs, trades.sum(trade => trade.1)),
   }
 }
 
 // The listings are for each point of the drawing, in turn.
-test "build prints what the plain model does" (
+test "build prints what the slow model does" (
   sketch: Sketch,
   listings: List<Listing>,
   market: Market,
@@ -1172,11 +1172,11 @@ fn check_cheapest(
   (drawing, top) = (puzzle.drawing(), puzzle.top())
   solution = if lots is some(count) { puzzle.solve_lots(limit, count) } else { puzzle.solve(limit) }
   (lot, best) = solution else {
-    (_, payoffs) = plain_lot(drawing, puzzle.size, top)
+    (_, payoffs) = model_lot(drawing, puzzle.size, top)
     ruled_out = if limit is :no_shares { "shares" } else { "selling shares short" }
     var stdout = "No match.\nThe listed contracts can't match this payoff without {ruled_out}.\n"
     if payoffs[top + 2] < payoffs[top + 1] {
-      from = plain_dollars(slope_changes(payoffs).last().map(bend => bend.0) else 0)
+      from = model_dollars(slope_changes(payoffs).last().map(bend => bend.0) else 0)
       stdout += "From {from} up the drawing keeps falling, an unlimited loss.\n"
     }
 
@@ -1192,10 +1192,10 @@ fn check_cheapest(
   (_, one_lot) = puzzle.solve(limit) else panic("several lots have a match")
   expect run == CommandResult {
     stdout: heading(lot, lots, puzzle.size)
-      + "{trade_table(run)}\n\n{plain_table(payoffs)}\n"
-      + plain_risk(best, payoffs, trades.sum(trade => trade.1))
-      + "The plain match costs {plain_dollars(plain_cost(plain_run, lot))} for this lot.\n"
-      + plain_lots_line(best, one_lot, lots else 1, puzzle.market),
+      + "{trade_table(run)}\n\n{model_table(payoffs)}\n"
+      + model_risk(best, payoffs, trades.sum(trade => trade.1))
+      + "The plain match costs {model_dollars(plain_cost(plain_run, lot))} for this lot.\n"
+      + model_lots_line(best, one_lot, lots else 1, puzzle.market),
   }
 }
 
@@ -1232,7 +1232,7 @@ test "the trades for several lots are those for one, multiplied, or else the ans
         continue
       }
 
-      line = plain_lots_line(
+      line = model_lots_line(
         read_trades(many, puzzle.size).map(trade => trade.0),
         read_trades(one, puzzle.size).map(trade => trade.0),
         lots,

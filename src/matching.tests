@@ -1,5 +1,5 @@
 import ./quotes { Quote }
-import ./samples { Sketch, calls, cash, drawn, plain_payoff, puts, shares, small }
+import ./samples { Sketch, calls, cash, drawn, model_payoff, puts, shares, small }
 
 fn listing(call_strikes: [Int], put_strikes: [Int], size: Int = 100) -> Quotes {
   quote = Quote { bid: 1, ask: 2 }
@@ -77,7 +77,7 @@ test "a match passes through every point, and carries on past the ends" (sketch:
     var end = 1
     while end < drawing.points.size - 1 and drawing.points[end].price < price { end += 1 }
     (a, b) = (drawing.points[end - 1], drawing.points[end])
-    expect plain_payoff(found.position, price) * (b.price - a.price)
+    expect model_payoff(found.position, price) * (b.price - a.price)
       == small(found.lot) * (a.payoff * (b.price - price) + b.payoff * (price - a.price))
   }
 }

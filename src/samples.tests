@@ -1,4 +1,4 @@
-// Small positions for tests, and a plain way to work out what they pay.
+// Small positions for tests, and the slow model of what they pay.
 import big { Integer }
 import ./drawing { Drawing, Point }
 import ./position { Contract, Holding, Kind }
@@ -32,7 +32,7 @@ pub fn holdings(samples: [Sample]) -> List<Holding> {
 pub fn small(number: Integer) -> Int { number.to_int() else panic("tests use small numbers") }
 
 // Returns `parts` times what the position pays at a price of `cents / parts`.
-pub fn plain_payoff(position: [Holding], cents: Int, parts: Int = 1) -> Int {
+pub fn model_payoff(position: [Holding], cents: Int, parts: Int = 1) -> Int {
   position.sum(
     holding => small(holding.quantity) * match holding.asset {
       :cash => parts

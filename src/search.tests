@@ -1,9 +1,9 @@
 // A slow model of the cheapest match, which tries each mix of calls and puts at each strike. It
 // shares no code with the program.
 import ./drawing { Drawing }
-import ./plain { Market, scaled_payoffs, slope_changes }
+import ./model { Market, scaled_payoffs, slope_changes }
 import ./position { Asset, Holding, Kind }
-import ./samples { Count, cash, drawn, options, plain_payoff, shares }
+import ./samples { Count, cash, drawn, options, model_payoff, shares }
 import ./share_limit { ShareLimit }
 
 // What the quotes list at a strike.
@@ -63,7 +63,8 @@ pub fn Puzzle.listed(self) -> List<Asset> {
 // The calls and puts at each strike so far, and their cost less what they pay at a price of 0.
 data Mix { calls: List<Int>, puts: List<Int>, contracts: Int, cost: Int }
 
-// The ticket's four rules, in order.
+// Ranks by the fewest contracts, the lowest cost, the fewest shares, and then fewer calls at the
+// lowest strike that differs.
 fn Mix.rank(self, share_count: Int, market: Market) -> (Int, Int, Int, List<Int>) {
   cost = @cost + market.cost(shares(share_count))
   (@contracts, cost, share_count.abs(), @calls.map(count => count.abs()))
@@ -95,8 +96,8 @@ fn Puzzle.best_mixes(self, payoffs: [Int]) -> Map<Int, Mix> {
   for strike in 0..@top() {
     var next = Map<Int, Mix>()
     for (calls, puts) in @ways(strike, changes[strike], reach) {
-      at_zero = plain_payoff([calls, puts], 0)
-      slope = plain_payoff([calls, puts], 1) - at_zero
+      at_zero = model_payoff([calls, puts], 0)
+      slope = model_payoff([calls, puts], 1) - at_zero
       cost = @market.cost(calls) + @market.cost(puts) - at_zero
       (call_count, put_count) = (samples.small(calls.quantity), samples.small(puts.quantity))
       for needed, mix in best {
@@ -139,7 +140,7 @@ fn Puzzle.best_trades(self, payoffs: [Int], limit: ShareLimit) -> List<Holding>?
     position.push(options(:put, best.value.puts[strike], strike, @size))
   }
 
-  position += [shares(best.key), cash(payoffs[0] - plain_payoff(position, 0))]
+  position += [shares(best.key), cash(payoffs[0] - model_payoff(position, 0))]
   position.filter(holding => not holding.quantity.is_zero())
 }
 

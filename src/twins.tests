@@ -1,4 +1,4 @@
-import ./samples { Sample, calls, cash, holdings, plain_payoff, puts, shares }
+import ./samples { Sample, calls, cash, holdings, model_payoff, puts, shares }
 
 fn are_twins(a: [Holding], b: [Holding]) -> Bool {
   group_twins([Named("a", a), Named("b", b)]).size == 1
@@ -24,7 +24,7 @@ test "groups keep the order given" {
 
 test "twins are those that trying every price can't tell apart" (a: List<Sample>, b: List<Sample>) {
   (left, right) = (holdings(a), holdings(b))
-  is_same = List.filled_by(9, price => plain_payoff(left, price) == plain_payoff(right, price))
+  is_same = List.filled_by(9, price => model_payoff(left, price) == model_payoff(right, price))
   expect are_twins(left, right) == is_same.all(each => each)
 }
 
@@ -45,7 +45,7 @@ test "positions have one shape if the gap between them never changes" (
   (left, right) = (Named("a", holdings(a)), Named("b", holdings(b)))
   gaps = List.filled_by(
     9,
-    price => plain_payoff(left.position, price) - plain_payoff(right.position, price),
+    price => model_payoff(left.position, price) - model_payoff(right.position, price),
   )
   expect (left.shape() == right.shape()) == gaps.all(gap => gap == gaps[0])
   expect left.base().sub(right.base()) == Integer.from_int(gaps[0])

@@ -1,9 +1,9 @@
 // A slow model of the reports, which tries each cent in turn. It shares no code with the program.
 import ./drawing { Drawing }
 import ./position { Asset, Holding }
-import ./samples { plain_payoff, small }
+import ./samples { model_payoff, small }
 
-pub fn plain_dollars(cents: Int) -> Text {
+pub fn model_dollars(cents: Int) -> Text {
   sign = if cents < 0 { "-" } else { "" }
   "{sign}${(cents.abs() / 100).with_commas()}.{(cents.abs() % 100).zero_pad(2)}"
 }
@@ -33,17 +33,17 @@ pub fn Market.cost(self, holding: Holding) -> Int {
 // What a position pays at each cent from 0 to `top + 2`, where `top` is at least its highest
 // strike.
 pub fn payoffs_to(position: [Holding], top: Int) -> List<Int> {
-  List.filled_by(top + 3, price => plain_payoff(position, price))
+  List.filled_by(top + 3, price => model_payoff(position, price))
 }
 
 fn final_slope(payoffs: [Int]) -> Int { payoffs[payoffs.size - 1] - payoffs[payoffs.size - 2] }
 
-pub fn plain_table(payoffs: [Int]) -> Text {
+pub fn model_table(payoffs: [Int]) -> Text {
   var rows: List<(Text, Text, Text)> = [("Final price", "Pays", "From there up")]
   for price in 0..payoffs.size - 1 {
     slope = payoffs[price + 1] - payoffs[price]
     if price > 0 and slope == payoffs[price] - payoffs[price - 1] { continue }
-    rate = "{plain_dollars(slope.abs() * 100)} per $1"
+    rate = "{model_dollars(slope.abs() * 100)} per $1"
     words = if slope > 0 {
       "rises {rate}"
     } else if slope < 0 {
@@ -52,7 +52,7 @@ pub fn plain_table(payoffs: [Int]) -> Text {
       "stays level"
     }
 
-    rows.push((plain_dollars(price), plain_dollars(payoffs[price]), words))
+    rows.push((model_dollars(price), model_dollars(payoffs[price]), words))
   }
 
   if final_slope(payoffs) < 0 { rows[rows.size - 1].2 += ", an unlimited loss" }
@@ -62,11 +62,11 @@ pub fn plain_table(payoffs: [Int]) -> Text {
 
 // The words for the price that's `distance / slope` cents above `price`.
 fn crossing(price: Int, distance: Int, slope: Int) -> Text {
-  nearest = plain_dollars(price + (2 * distance + slope) / (2 * slope))
+  nearest = model_dollars(price + (2 * distance + slope) / (2 * slope))
   if distance % slope == 0 { "at {nearest}" } else { "at about {nearest}" }
 }
 
-fn plain_break_evens(gains: [Int]) -> Text {
+fn model_break_evens(gains: [Int]) -> Text {
   if gains.all(gain => gain == 0) { return "at every price" }
   last = gains.size - 1
   var found = List<Text>()
@@ -77,11 +77,11 @@ fn plain_break_evens(gains: [Int]) -> Text {
       while end < last and gains[end + 1] == 0 { end += 1 }
       found.push(
         if end == price {
-          "at {plain_dollars(price)}"
+          "at {model_dollars(price)}"
         } else if end == last {
-          "from {plain_dollars(price)} up"
+          "from {model_dollars(price)} up"
         } else {
-          "from {plain_dollars(price)} to {plain_dollars(end)}"
+          "from {model_dollars(price)} to {model_dollars(end)}"
         }
       )
     } else if price == last {
@@ -95,33 +95,33 @@ fn plain_break_evens(gains: [Int]) -> Text {
   if found.is_empty() { "never" } else { found.join(" and ") }
 }
 
-fn plain_worst_loss(gains: [Int]) -> Text {
+fn model_worst_loss(gains: [Int]) -> Text {
   if final_slope(gains) < 0 { return "unlimited" }
   price = gains.find_min_by(gain => gain) else panic("there's a price of 0")
   if gains[price] == 0 { return "none" }
   if gains[price] > 0 {
-    return "none (it gains at least {plain_dollars(gains[price])})"
+    return "none (it gains at least {model_dollars(gains[price])})"
   }
 
-  "{plain_dollars(-gains[price])}, reached at {plain_dollars(price)}"
+  "{model_dollars(-gains[price])}, reached at {model_dollars(price)}"
 }
 
-fn plain_loan(position: [Holding]) -> Text {
-  cash = plain_payoff(position.filter(holding => holding.asset is :cash), 0)
+fn model_loan(position: [Holding]) -> Text {
+  cash = model_payoff(position.filter(holding => holding.asset is :cash), 0)
   if cash >= 0 { return "" }
-  "These figures leave out the interest on a loan of {plain_dollars(-cash)}.\n"
+  "These figures leave out the interest on a loan of {model_dollars(-cash)}.\n"
 }
 
-pub fn plain_risk(position: [Holding], payoffs: [Int], cost: Int) -> Text {
+pub fn model_risk(position: [Holding], payoffs: [Int], cost: Int) -> Text {
   gains = payoffs.map(payoff => payoff - cost)
-  "Cost: {plain_dollars(cost)}{if cost < 0 { " (you're paid this)" } else { "" }}\n"
-    + "Breaks even: {plain_break_evens(gains)}\n"
-    + "Worst loss: {plain_worst_loss(gains)}\n"
-    + plain_loan(position)
+  "Cost: {model_dollars(cost)}{if cost < 0 { " (you're paid this)" } else { "" }}\n"
+    + "Breaks even: {model_break_evens(gains)}\n"
+    + "Worst loss: {model_worst_loss(gains)}\n"
+    + model_loan(position)
 }
 
 // The last line of an answer with these trades, where the answer without --lots has `one_lot`.
-pub fn plain_lots_line(trades: [Holding], one_lot: [Holding], lots: Int, market: Market) -> Text {
+pub fn model_lots_line(trades: [Holding], one_lot: [Holding], lots: Int, market: Market) -> Text {
   if trades.map(holding => (holding.asset, small(holding.quantity)))
       == one_lot.map(holding => (holding.asset, small(holding.quantity) * lots)) {
     return ""
@@ -131,11 +131,11 @@ pub fn plain_lots_line(trades: [Holding], one_lot: [Holding], lots: Int, market:
   contracts = lots * options.sum(holding => small(holding.quantity).abs())
   cost = lots * one_lot.sum(holding => market.cost(holding))
   "These trades aren't {lots.with_commas()} times the smallest lot's, which would take "
-    + "{contracts.with_noun("contract", "contracts")} and cost {plain_dollars(cost)}.\n"
+    + "{contracts.with_noun("contract", "contracts")} and cost {model_dollars(cost)}.\n"
 }
 
 // The positions are called p0, p1 and so on. No strike may be above `top`.
-pub fn plain_comparison(positions: [List<Holding>], top: Int, market: Market?) -> Text {
+pub fn model_comparison(positions: [List<Holding>], top: Int, market: Market?) -> Text {
   payoffs = positions.map(position => payoffs_to(position, top))
   numbers = List.filled_by(positions.size, number => number)
   var sections = List<Text>()
@@ -152,16 +152,16 @@ pub fn plain_comparison(positions: [List<Holding>], top: Int, market: Market?) -
     for earlier in 0..first {
       gaps = List.filled_by(own.size, price => own[price] - payoffs[earlier][price])
       if gaps.any(gap => gap != gaps[0]) { continue }
-      amount = "{plain_dollars(gaps[0].abs())} {if gaps[0] > 0 { "more" } else { "less" }}"
+      amount = "{model_dollars(gaps[0].abs())} {if gaps[0] > 0 { "more" } else { "less" }}"
       text += "\"p{first}\" always pays exactly {amount} than \"p{earlier}\".\n"
       break
     }
 
-    text += "\n{plain_table(own)}"
+    text += "\n{model_table(own)}"
     if market is some(listed) {
       for number in twins {
         cost = positions[number].sum(holding => listed.cost(holding))
-        text += "\n\"p{number}\"\n{plain_risk(positions[number], own, cost)}"
+        text += "\n\"p{number}\"\n{model_risk(positions[number], own, cost)}"
       }
     }
 
@@ -196,7 +196,7 @@ pub fn slope_changes(payoffs: [Int]) -> List<(Int, Int)> {
 }
 
 // Counts up to the first lot whose bends are whole contracts, and returns it with its payoffs.
-pub fn plain_lot(drawing: Drawing, size: Int, top: Int) -> (Int, List<Int>) {
+pub fn model_lot(drawing: Drawing, size: Int, top: Int) -> (Int, List<Int>) {
   var lot = 1
   loop {
     if scaled_payoffs(drawing, lot, top) is some(payoffs)
