@@ -92,8 +92,8 @@ pub fn find_cheapest(
 
   // Whatever a match costs, its loss is unlimited exactly when the drawing's is.
   claim if result is :chosen(found, _, _) {
-    has_unlimited_loss(found.position) == drawing.loses_without_limit() and every cost: Integer {
-      is_bottomless(found.position, cost) == drawing.loses_without_limit()
+    has_unlimited_loss(found.position) == drawing.has_unlimited_loss() and every cost: Integer {
+      is_bottomless(found.position, cost) == drawing.has_unlimited_loss()
     }
   }
 

@@ -2,7 +2,7 @@
 part proofs/drawing
 
 import big { Integer }
-import ./loss { Limit, has_unlimited_loss, is_bottomless, loss }
+import ./loss { LossBound, has_unlimited_loss, is_bottomless, loss }
 import ./money { FinalPrice, Price }
 import ./position { Holding, pays }
 
@@ -44,25 +44,25 @@ pub spec fn Drawing.is_matched_by(self, position: [Holding], lot: Int) -> Bool {
   }
 }
 
-// Whether the line through `a` and `b` is more than `limit` below 0 at this price.
-spec fn is_past_limit(a: Point, b: Point, price: FinalPrice, limit: Limit) -> Bool {
+// Whether the line through `a` and `b` is more than `bound` below 0 at this price.
+spec fn is_past_bound(a: Point, b: Point, price: FinalPrice, bound: LossBound) -> Bool {
   opaque
   width = b.price - a.price
   past_a = price.cents - a.price * price.parts
-  (a.payoff + limit.cents) * price.parts * width + (b.payoff - a.payoff) * past_a < 0
+  (a.payoff + bound.cents) * price.parts * width + (b.payoff - a.payoff) * past_a < 0
 }
 
-pub spec fn Drawing.passes(self, limit: Limit) -> Bool {
+pub spec fn Drawing.passes(self, bound: LossBound) -> Bool {
   any price: FinalPrice {
     any end in 1..@points.size {
-      @covers(end, price) and is_past_limit(@points[end - 1], @points[end], price, limit)
+      @covers(end, price) and is_past_bound(@points[end - 1], @points[end], price, bound)
     }
   }
 }
 
-pub spec fn Drawing.loses_without_limit(self) -> Bool {
+pub spec fn Drawing.has_unlimited_loss(self) -> Bool {
   opaque
-  every limit: Limit { @passes(limit) }
+  every bound: LossBound { @passes(bound) }
 }
 
 // Whether the slope from `a` to `b` differs from the slope from `b` to `c`.
@@ -102,7 +102,7 @@ pub fn Drawing.bend_prices(self) -> List<Price> {
 }
 
 pub fn Drawing.keeps_falling(self) -> Bool {
-  claim result == @loses_without_limit()
+  claim result == @has_unlimited_loss()
 
   proof last_segment_decides(self)
   @points[@points.size - 1].payoff < @points[@points.size - 2].payoff

@@ -7,8 +7,8 @@ import ./position { Holding, pays }
 // A limited loss is reached at `price`. Its amount is negative if the position always gains.
 pub type WorstLoss = limited(amount: Integer, price: Price) | unlimited
 
-// Any amount in cents, however large.
-pub spec data Limit { cents: Int }
+// A size of loss in cents, however large.
+pub spec data LossBound { cents: Int }
 
 pub spec fn loss(position: [Holding], cost: Integer, price: FinalPrice) -> Int {
   cost.value() * price.parts - pays(position, price)
@@ -26,7 +26,7 @@ pub fn worst_loss(position: [Holding], cost: Integer) -> WorstLoss {
     is_first_at(position, cost, amount, worst_price)
   }
 
-  // A loss is called unlimited exactly when it passes every limit.
+  // A loss is called unlimited exactly when it passes every bound.
   claim (result is :unlimited) == is_bottomless(position, cost)
 
   pieces = curve.trace_payoff(position)
@@ -64,13 +64,13 @@ pub fn worst_loss(position: [Holding], cost: Integer) -> WorstLoss {
   }
 
   amount = cost.sub(lowest)
-  proof has_limit(position, cost, Limit { cents: amount.value() })
+  proof has_bound(position, cost, LossBound { cents: amount.value() })
   :limited(amount, worst_price)
 }
 
 pub spec fn is_bottomless(position: [Holding], cost: Integer) -> Bool {
-  every limit: Limit {
-    any price: FinalPrice { loss(position, cost, price) > limit.cents * price.parts }
+  every bound: LossBound {
+    any price: FinalPrice { loss(position, cost, price) > bound.cents * price.parts }
   }
 }
 
@@ -118,17 +118,17 @@ proof fn falls_for_ever(position: [Holding], cost: Integer, piece: Piece) {
 
   claim is_bottomless(position, cost)
 
-  prove every limit: Limit {
-    any price: FinalPrice { loss(position, cost, price) > limit.cents * price.parts }
+  prove every bound: LossBound {
+    any price: FinalPrice { loss(position, cost, price) > bound.cents * price.parts }
   } by {
-    spec far = exactly(max(piece.from, piece.line.cash.value() - cost.value() + limit.cents + 1))
+    spec far = exactly(max(piece.from, piece.line.cash.value() - cost.value() + bound.cents + 1))
     prove piece.covers(far)
-    prove loss(position, cost, far) > limit.cents * far.parts
+    prove loss(position, cost, far) > bound.cents * far.parts
   }
 }
 
-proof fn has_limit(position: [Holding], cost: Integer, limit: Limit) {
-  require every price: FinalPrice { loss(position, cost, price) <= limit.cents * price.parts }
+proof fn has_bound(position: [Holding], cost: Integer, bound: LossBound) {
+  require every price: FinalPrice { loss(position, cost, price) <= bound.cents * price.parts }
 
   claim not is_bottomless(position, cost)
 }
@@ -153,7 +153,7 @@ pub proof fn last_piece_decides(pieces: [Piece], position: [Holding]) {
     }
 
     prove every cost: Integer { not is_bottomless(position, cost) } by {
-      has_limit(position, cost, Limit { cents: cost.value() - floor })
+      has_bound(position, cost, LossBound { cents: cost.value() - floor })
     }
   }
 }

@@ -262,7 +262,7 @@ spec fn counted(count: Int, noun: [u8]) -> [u8] {
 // All that build prints when there's no match.
 pub spec fn says_no_match(text: [u8], unlisted: [Price], drawing: Drawing) -> Bool {
   opaque
-  if not drawing.loses_without_limit() { return text == unlisted_words(unlisted) }
+  if not drawing.has_unlimited_loss() { return text == unlisted_words(unlisted) }
   any price: Price {
     drawing.bends_last_at(price) and text == unlisted_words(unlisted) + falling_words(price)
   }
@@ -283,7 +283,7 @@ pub spec fn says_beyond_limit(text: [u8], limit: ShareLimit, drawing: Drawing) -
 
 // An unlimited loss is told from the drawing's last bend, or from 0 if it has none.
 pub spec fn says_any_fall(text: [u8], drawing: Drawing) -> Bool {
-  if not drawing.loses_without_limit() { return text == "" }
+  if not drawing.has_unlimited_loss() { return text == "" }
   if every price: Price { not drawing.bends_at(price) } { return text == falling_words(0) }
   any price: Price {
     drawing.bends_last_at(price) and text == falling_words(price)

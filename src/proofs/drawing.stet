@@ -1,61 +1,61 @@
-// When a drawing loses without limit.
+// When a drawing loses without bound.
 part of drawing
 
 proof fn last_segment_decides(drawing: Drawing) {
   spec points = drawing.points
   spec last = points.size - 1
-  claim drawing.loses_without_limit() == (points[last].payoff < points[last - 1].payoff)
+  claim drawing.has_unlimited_loss() == (points[last].payoff < points[last - 1].payoff)
 
   if points[last].payoff < points[last - 1].payoff {
-    prove every limit: Limit { drawing.passes(limit) } by {
-      spec price = far_down(points[last - 1], points[last], limit)
+    prove every bound: LossBound { drawing.passes(bound) } by {
+      spec price = far_down(points[last - 1], points[last], bound)
       prove drawing.covers(last, price)
     }
   } else {
-    // No drawing passes this limit. No point is below -2^63, and on its way down to a price of 0,
+    // No drawing passes this bound. No point is below -2^63, and on its way down to a price of 0,
     // the first segment falls less than 2^64 at each of fewer than 2^63 cents.
-    spec limit = Limit { cents: (1 << 63) + (1 << 127) }
+    spec bound = LossBound { cents: (1 << 63) + (1 << 127) }
     prove every price: FinalPrice {
       every end in 1..points.size {
         if drawing.covers(end, price) {
-          not is_past_limit(points[end - 1], points[end], price, limit)
+          not is_past_bound(points[end - 1], points[end], price, bound)
         }
       }
     } by {
-      stays_within(points[end - 1], points[end], price, limit)
+      stays_within(points[end - 1], points[end], price, bound)
     }
 
-    prove not drawing.passes(limit)
+    prove not drawing.passes(bound)
   }
 }
 
-// A price at which a falling line has passed the limit.
-spec fn far_down(a: Point, b: Point, limit: Limit) -> FinalPrice {
+// A price at which a falling line has passed the bound.
+spec fn far_down(a: Point, b: Point, bound: LossBound) -> FinalPrice {
   require a.price < b.price, b.payoff < a.payoff
 
-  claim a.price * result.parts <= result.cents and is_past_limit(a, b, result, limit)
+  claim a.price * result.parts <= result.cents and is_past_bound(a, b, result, bound)
 
-  money.exactly(a.price + max((a.payoff + limit.cents) * (b.price - a.price) + 1, 0))
+  money.exactly(a.price + max((a.payoff + bound.cents) * (b.price - a.price) + 1, 0))
 }
 
-proof fn stays_within(a: Point, b: Point, price: FinalPrice, limit: Limit) {
-  require a.price < b.price, limit.cents == (1 << 63) + (1 << 127)
+proof fn stays_within(a: Point, b: Point, price: FinalPrice, bound: LossBound) {
+  require a.price < b.price, bound.cents == (1 << 63) + (1 << 127)
   require a.payoff <= b.payoff or price.cents <= b.price * price.parts
 
-  claim not is_past_limit(a, b, price, limit)
+  claim not is_past_bound(a, b, price, bound)
 }
 
 pub proof fn match_loses_as_drawn(drawing: Drawing, position: [Holding], lot: Integer) {
   require lot.value() >= 1, drawing.is_matched_by(position, lot.value())
 
   claim every cost: Integer {
-    is_bottomless(position, cost) == drawing.loses_without_limit()
+    is_bottomless(position, cost) == drawing.has_unlimited_loss()
   }
 
-  claim has_unlimited_loss(position) == drawing.loses_without_limit()
+  claim has_unlimited_loss(position) == drawing.has_unlimited_loss()
 
   prove every cost: Integer {
-    is_bottomless(position, cost) == drawing.loses_without_limit()
+    is_bottomless(position, cost) == drawing.has_unlimited_loss()
   } by {
     loses_as_drawn_at(drawing, position, lot.value(), cost)
   }
@@ -64,47 +64,47 @@ pub proof fn match_loses_as_drawn(drawing: Drawing, position: [Holding], lot: In
 proof fn loses_as_drawn_at(drawing: Drawing, position: [Holding], lot: Int, cost: Integer) {
   require lot >= 1, drawing.is_matched_by(position, lot)
 
-  claim is_bottomless(position, cost) == drawing.loses_without_limit()
+  claim is_bottomless(position, cost) == drawing.has_unlimited_loss()
 
-  if drawing.loses_without_limit() {
-    prove every limit: Limit {
-      any price: FinalPrice { loss(position, cost, price) > limit.cents * price.parts }
+  if drawing.has_unlimited_loss() {
+    prove every bound: LossBound {
+      any price: FinalPrice { loss(position, cost, price) > bound.cents * price.parts }
     } by {
-      spec drawn = Limit { cents: max(limit.cents - cost.value(), 0) }
+      spec drawn = LossBound { cents: max(bound.cents - cost.value(), 0) }
       prove drawing.passes(drawn)
       passes_with_its_match(drawing, position, lot, drawn)
       prove every price: FinalPrice {
-        (limit.cents - cost.value()) * price.parts <= lot * drawn.cents * price.parts
+        (bound.cents - cost.value()) * price.parts <= lot * drawn.cents * price.parts
       }
     }
   }
 
   if is_bottomless(position, cost) {
-    prove every limit: Limit { drawing.passes(limit) } by {
-      spec scaled = Limit { cents: cost.value() + lot * limit.cents }
+    prove every bound: LossBound { drawing.passes(bound) } by {
+      spec scaled = LossBound { cents: cost.value() + lot * bound.cents }
       prove any price: FinalPrice { loss(position, cost, price) > scaled.cents * price.parts }
-      passes_with_its_match(drawing, position, lot, limit)
+      passes_with_its_match(drawing, position, lot, bound)
     }
   }
 }
 
-// A drawing passes a limit exactly when its match passes the lot times that limit.
-proof fn passes_with_its_match(drawing: Drawing, position: [Holding], lot: Int, limit: Limit) {
+// A drawing passes a bound exactly when its match passes the lot times that bound.
+proof fn passes_with_its_match(drawing: Drawing, position: [Holding], lot: Int, bound: LossBound) {
   require lot >= 1, drawing.is_matched_by(position, lot)
 
-  claim drawing.passes(limit)
-    == any price: FinalPrice { -pays(position, price) > lot * limit.cents * price.parts }
+  claim drawing.passes(bound)
+    == any price: FinalPrice { -pays(position, price) > lot * bound.cents * price.parts }
 
   spec points = drawing.points
   prove every price: FinalPrice {
     every end in 1..points.size {
       if drawing.covers(end, price) {
-        is_past_limit(points[end - 1], points[end], price, limit)
-          == (-pays(position, price) > lot * limit.cents * price.parts)
+        is_past_bound(points[end - 1], points[end], price, bound)
+          == (-pays(position, price) > lot * bound.cents * price.parts)
       }
     }
   } by {
-    scales_past_limit(points[end - 1], points[end], lot, price, pays(position, price), limit)
+    scales_past_bound(points[end - 1], points[end], lot, price, pays(position, price), bound)
   }
 
   prove every price: FinalPrice {
@@ -114,15 +114,15 @@ proof fn passes_with_its_match(drawing: Drawing, position: [Holding], lot: Int, 
   }
 }
 
-proof fn scales_past_limit(
+proof fn scales_past_bound(
   a: Point,
   b: Point,
   lot: Int,
   price: FinalPrice,
   amount: Int,
-  limit: Limit,
+  bound: LossBound,
 ) {
   require a.price < b.price, lot >= 1, is_on_line(a, b, lot, price, amount)
 
-  claim is_past_limit(a, b, price, limit) == (-amount > lot * limit.cents * price.parts)
+  claim is_past_bound(a, b, price, bound) == (-amount > lot * bound.cents * price.parts)
 }
