@@ -14,8 +14,8 @@ import ./lot {
 import ./lots { Lots, PassedOver, is_multiplied, matches_multiplied, multiply, totals_multiplied }
 import ./matching { Match, find_match, has_strike, unlisted_bends }
 import ./money { Price }
-import ./position { Holding, contract_count, count_contracts }
-import ./proofs/alike { are_alike, first_slope, matches_are_alike, net_blocks, net_shares }
+import ./position { Holding, contract_count, count_contracts, pay_the_same }
+import ./proofs/alike { first_slope, matches_pay_the_same, net_blocks, net_shares }
 import ./proofs/margins { BlockPrice, far, is_settled }
 import ./proofs/valuation { Valuation, nothing_costs_less }
 import ./quotes { Quotes }
@@ -255,7 +255,7 @@ fn cheapest_position(
   prove every other: List<Holding> {
     if is_match(other, drawing, lot.value(), limit, quotes) { not beats(other, mine, quotes) }
   } by {
-    matches_are_alike(drawing, mine, other, lot.value())
+    matches_pay_the_same(drawing, mine, other, lot.value())
     nothing_beats(before, draft, bends, other, limit, quotes)
   }
 

@@ -9,7 +9,7 @@ import big { Integer }
 import ./drawing { Drawing }
 import ./lot { Slope, slope }
 import ./money { Price, exactly }
-import ./position { Holding, pays }
+import ./position { Holding, pays, rise_above }
 import ./proofs/alike { holding_bends_by_contracts, net_shares, shares_in }
 import ./quotes { Quotes }
 import ./share_limit { ShareLimit }

@@ -10,7 +10,7 @@ import ./division { divide_exactly, divides, is_multiple, make_whole, quotient_o
 import ./drawing { Drawing, Point, is_corner, is_on_line }
 import ./line { Bend, Line, bends_pay, have_own_prices }
 import ./money { FinalPrice, Price, exactly }
-import ./position { ContractSize, Holding, pays }
+import ./position { ContractSize, Holding, pays, rise_above }
 
 // The segment between two points has a slope of `rise / width` shares.
 pub data Slope { rise: Integer, width: Integer }

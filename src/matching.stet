@@ -24,7 +24,7 @@ pub fn find_match(drawing: Drawing, quotes: Quotes, lots: Lots = 1) -> Outcome {
   claim if result is :matched(found) {
     found.lot.value() >= 1
       and drawing.is_matched_by(found.position, found.lot.value())
-      and every holding in found.position { quotes.lists(holding.asset) }
+      and quotes.lists_all(found.position)
   }
 
   // Whatever a match costs, its loss is unlimited exactly when the drawing's is.
@@ -38,8 +38,7 @@ pub fn find_match(drawing: Drawing, quotes: Quotes, lots: Lots = 1) -> Outcome {
   claim if result is :matched(found) {
     every lot: Integer {
       every other: List<Holding> {
-        if 1 <= lot.value() < found.smallest_lot.value()
-            and every holding in other { quotes.lists(holding.asset) } {
+        if 1 <= lot.value() < found.smallest_lot.value() and quotes.lists_all(other) {
           not drawing.is_matched_by(other, lot.value())
         }
       }
@@ -115,7 +114,7 @@ fn choose_holdings(first_line: Line, bends: [Bend], quotes: Quotes) -> List<Hold
     pays(result, price) == first_line.pays(price) + bends_pay(bends, price)
   }
 
-  claim every holding in result { quotes.lists(holding.asset) }
+  claim quotes.lists_all(result)
 
   // Strikes with no call come first, so that the free choices can make up for the shares they add.
   ordered = bends.sorted_by(bend => is_listed(quotes, :call, bend.price))
@@ -125,7 +124,7 @@ fn choose_holdings(first_line: Line, bends: [Bend], quotes: Quotes) -> List<Hold
       draft.pays(price) == first_line.pays(price) + bends_pay(ordered[..at], price)
     }
 
-    invariant every holding in draft.options { quotes.lists(holding.asset) }
+    invariant quotes.lists_all(draft.options)
 
     draft.add_bend(bend, count_puts(bend, draft.line.shares, quotes), quotes)
   }

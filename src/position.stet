@@ -1,6 +1,6 @@
 // What a customer can hold, and what it pays at expiry. A position is a list of holdings.
 import big { Integer }
-import ./money { FinalPrice, Price }
+import ./money { FinalPrice, Price, exactly }
 
 pub type Kind = call | put
 
@@ -35,6 +35,17 @@ pub spec fn Holding.pays(self, price: FinalPrice) -> Int {
 
 pub spec fn pays(position: [Holding], price: FinalPrice) -> Int {
   position.sum(holding => holding.pays(price))
+}
+
+pub spec fn pay_the_same(a: [Holding], b: [Holding]) -> Bool {
+  every price: FinalPrice { pays(a, price) == pays(b, price) }
+}
+
+// How much more the position pays at one cent above `price` than at `price`.
+pub spec fn rise_above(position: [Holding], price: Int) -> Int {
+  require price >= 0
+
+  pays(position, exactly(price + 1)) - pays(position, exactly(price))
 }
 
 // What's held in cash, less what's borrowed, in cents.

@@ -91,7 +91,7 @@ pub fn Quotes.cost_of(self, holding: Holding) -> Integer {
 pub fn Quotes.total_cost(self, position: [Holding]) -> Integer {
   proved require @lists_all(position)
 
-  claim result.value() == position.sum(holding => @charge(holding))
+  claim result.value() == @charge_all(position)
 
   var total = Integer.from_int(0)
   for holding in position { total = total.add(@cost_of(holding)) }

@@ -8,7 +8,7 @@ import ./loss { has_unlimited_loss, is_bottomless, last_piece_decides, worst_los
 import ./lots { PassedOver }
 import ./matching { Match }
 import ./money { Price, dollars, exactly, in_dollars, with_commas }
-import ./position { Holding, count_cash, pays }
+import ./position { Holding, count_cash, rise_above }
 import ./quotes { Quotes }
 import ./share_limit { ShareLimit }
 import ./twins { CashGap, Named, find_cash_gaps, group_twins, is_gap_of }
@@ -245,8 +245,7 @@ fn payoff_rows(pieces: [Piece]) -> List<List<Text>> {
     } by {
       last_piece_decides(pieces, position)
       prove piece.covers(exactly(piece.from)) and piece.covers(exactly(piece.from + 1))
-      prove pays(position, exactly(piece.from + 1)) - pays(position, exactly(piece.from))
-        == piece.line.shares.value()
+      prove rise_above(position, piece.from) == piece.line.shares.value()
     }
 
     rows.push(row)

@@ -2,7 +2,7 @@
 import big { Integer }
 import ./curve { Piece, is_covered, is_payoff_of, trace_payoff }
 import ./money { FinalPrice, Price, exactly }
-import ./position { Holding, pays }
+import ./position { Holding, pay_the_same, pays }
 
 pub type Named {
   pub readonly name: Text,
@@ -14,10 +14,6 @@ pub type Named {
 pub fn Named.new(name: Str, take position: List<Holding>) -> Named {
   payoff = trace_payoff(position)
   Named { name, position, payoff }
-}
-
-pub spec fn pay_the_same(a: [Holding], b: [Holding]) -> Bool {
-  every price: FinalPrice { pays(a, price) == pays(b, price) }
 }
 
 // Groups the positions by their payoffs. The groups and their members keep the order given.

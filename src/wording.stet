@@ -11,7 +11,7 @@ import ./loss { has_unlimited_loss, is_bottomless, is_first_at, loss }
 import ./lots { PassedOver }
 import ./matching { Match }
 import ./money { FinalPrice, Price, exactly, in_dollars }
-import ./position { Holding, net_cash, pays }
+import ./position { Holding, net_cash, pays, rise_above }
 import ./quotes { Quotes }
 import ./share_limit { ShareLimit }
 import ./twins { CashGap, Named, is_gap_of }
@@ -23,7 +23,7 @@ pub spec fn says_risk(text: [u8], position: [Holding], quotes: Quotes) -> Bool {
   any cost: Integer {
     any evens: Text {
       any worst: Text {
-        cost.value() == position.sum(holding => quotes.charge(holding))
+        cost.value() == quotes.charge_all(position)
           and says_break_evens(evens, position, cost)
           and says_worst_loss(worst, position, cost)
           and text == risk_lines(cost.value(), evens, worst) + loan_words(position)
@@ -136,8 +136,7 @@ pub spec fn are_payoff_rows(rows: [List<Text>], pieces: [Piece], position: [Hold
 
 pub spec fn is_payoff_row(row: [Text], piece: Piece, position: [Holding]) -> Bool {
   opaque
-  payoff = pays(position, exactly(piece.from))
-  slope = pays(position, exactly(piece.from + 1)) - payoff
+  (payoff, slope) = (pays(position, exactly(piece.from)), rise_above(position, piece.from))
   row.size == 3
     and row[0] == in_dollars(piece.from)
     and row[1] == in_dollars(payoff)
@@ -262,9 +261,8 @@ spec fn counted(count: Int, noun: [u8]) -> [u8] {
 // All that build prints when there's no match.
 pub spec fn says_no_match(text: [u8], unlisted: [Price], drawing: Drawing) -> Bool {
   opaque
-  if not drawing.has_unlimited_loss() { return text == unlisted_words(unlisted) }
-  any price: Price {
-    drawing.bends_last_at(price) and text == unlisted_words(unlisted) + falling_words(price)
+  any fall: Text {
+    says_any_fall(fall, drawing) and text == unlisted_words(unlisted) + fall
   }
 }
 

@@ -2,7 +2,7 @@
 import /src/drawing { Drawing, every_price_is_drawn }
 import /src/lot { has_one_size }
 import /src/money { FinalPrice, Price, exactly }
-import /src/position { Holding, pays }
+import /src/position { Holding, pay_the_same, pays, rise_above }
 
 pub spec fn shares_in(holding: Holding) -> Int {
   if holding.asset is :share { holding.quantity.value() } else { 0 }
@@ -25,8 +25,7 @@ pub proof fn first_slope(position: [Holding], size: Int) {
   require has_one_size(position, size)
   decreases position.size
 
-  claim pays(position, exactly(1)) - pays(position, exactly(0))
-    == net_shares(position) + size * net_blocks(position)
+  claim rise_above(position, 0) == net_shares(position) + size * net_blocks(position)
 
   if position.last() is some(last) {
     first_slope(position[..position.size - 1], size)
@@ -78,14 +77,10 @@ pub proof fn holding_bends_by_contracts(holding: Holding, size: Int, strike: Int
     == size * contracts_in(holding, strike)
 }
 
-pub spec fn are_alike(a: [Holding], b: [Holding]) -> Bool {
-  every price: FinalPrice { pays(a, price) == pays(b, price) }
-}
-
-pub proof fn matches_are_alike(drawing: Drawing, a: [Holding], b: [Holding], lot: Int) {
+pub proof fn matches_pay_the_same(drawing: Drawing, a: [Holding], b: [Holding], lot: Int) {
   require drawing.is_matched_by(a, lot), drawing.is_matched_by(b, lot)
 
-  claim are_alike(a, b)
+  claim pay_the_same(a, b)
 
   prove every price: FinalPrice { pays(a, price) == pays(b, price) } by {
     every_price_is_drawn(drawing, price)
@@ -113,7 +108,7 @@ pub proof fn weigh_alike(
   end: Int,
   weight: fn(Price) -> Int,
 ) {
-  require size >= 1, has_one_size(a, size), has_one_size(b, size), are_alike(a, b)
+  require size >= 1, has_one_size(a, size), has_one_size(b, size), pay_the_same(a, b)
   require 1 <= end <= 1 << 63
   decreases end
 
@@ -128,7 +123,7 @@ pub proof fn weigh_alike(
 }
 
 proof fn bend_alike(a: [Holding], b: [Holding], size: Int, strike: Int) {
-  require size >= 1, has_one_size(a, size), has_one_size(b, size), are_alike(a, b)
+  require size >= 1, has_one_size(a, size), has_one_size(b, size), pay_the_same(a, b)
   require strike >= 1
 
   claim net_contracts(a, strike) == net_contracts(b, strike)

@@ -130,7 +130,7 @@ proof fn vouched_for_is_best(
   spec mine = draft.holdings()
 
   require vouches_for(valuation, draft, limit), quotes.lists_options(draft.options)
-  require quotes.lists_all(other), limit.is_kept_by(other), are_alike(mine, other)
+  require quotes.lists_all(other), limit.is_kept_by(other), pay_the_same(mine, other)
   require valuation.fee > (quotes.charge_all(mine) - quotes.charge_all(other)).abs()
 
   claim not beats(other, mine, quotes)
@@ -160,7 +160,7 @@ proof fn nothing_beats(
     any strike: Price { is_stood_in(before, after, strike, quotes) }
   }
 
-  require quotes.lists_all(other), limit.is_kept_by(other), are_alike(mine, other)
+  require quotes.lists_all(other), limit.is_kept_by(other), pay_the_same(mine, other)
 
   claim not beats(other, mine, quotes)
 

@@ -13,12 +13,6 @@ pub spec fn is_forced(each: Candidate, drawing: Drawing, quotes: Quotes) -> Bool
     and every strike: Price { not can_stand_in(quotes, strike) }
 }
 
-spec fn rise_above(position: [Holding], price: Int) -> Int {
-  require price >= 0
-
-  pays(position, exactly(price + 1)) - pays(position, exactly(price))
-}
-
 spec fn put_slope(holding: Holding, price: Int) -> Int {
   if holding.asset is :option(contract) and contract.kind is :put and contract.strike > price {
     -holding.quantity.value() * contract.size

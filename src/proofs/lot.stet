@@ -44,11 +44,6 @@ proof fn start_is_whole(drawing: Drawing, lot: Int, size: Int, shares: Int) {
   division.cancels(size, shares, drawing.points[1].price - drawing.points[0].price)
 }
 
-// How much more the position pays at one cent above `price` than at `price`.
-spec fn rise_at(position: [Holding], price: Price) -> Int {
-  pays(position, exactly(price + 1)) - pays(position, exactly(price))
-}
-
 // Any position's slope is whole at each cent, and only changes by whole contracts.
 pub proof fn a_match_is_whole(drawing: Drawing, position: [Holding], lot: Int, size: Int) {
   require size >= 1, has_one_size(position, size)
@@ -70,8 +65,8 @@ pub proof fn a_match_is_whole(drawing: Drawing, position: [Holding], lot: Int, s
         points[i + 1],
         lot,
         size,
-        rise_at(position, points[i - 1].price),
-        rise_at(position, points[i].price),
+        rise_above(position, points[i - 1].price),
+        rise_above(position, points[i].price),
       )
     }
   }
@@ -85,7 +80,7 @@ pub proof fn starts_with_blocks(
   blocks: Int,
 ) {
   require size >= 1, drawing.is_matched_by(position, lot)
-  require pays(position, exactly(1)) - pays(position, exactly(0)) == size * blocks
+  require rise_above(position, 0) == size * blocks
 
   claim starts_whole(drawing, lot, size)
 
@@ -98,7 +93,7 @@ proof fn rises_as_drawn(drawing: Drawing, position: [Holding], lot: Int, end: In
 
   spec a = drawing.points[end - 1]
   spec b = drawing.points[end]
-  claim is_slope(rise_at(position, a.price), a, b, lot)
+  claim is_slope(rise_above(position, a.price), a, b, lot)
 
   prove drawing.is_met(end, lot, exactly(a.price), pays(position, exactly(a.price)))
 }
@@ -116,7 +111,7 @@ proof fn changes_by_contracts(position: [Holding], size: Int, low: Price, high: 
   require size >= 1, has_one_size(position, size), low <= high
   decreases position.size
 
-  claim divides(size, rise_at(position, high) - rise_at(position, low))
+  claim divides(size, rise_above(position, high) - rise_above(position, low))
 
   if position.last() is some(last) {
     spec rest = position[..position.size - 1]

@@ -7,13 +7,12 @@
 // it.
 import /src/line { Bend }
 import /src/money { Price, exactly }
-import /src/position { Holding, Kind, contract_count, contracts_held, pays }
+import /src/position { Holding, Kind, contract_count, contracts_held, pay_the_same, pays }
 import /src/quotes { Quotes }
 import /src/share_limit { ShareLimit }
 import /src/stand_in { can_stand_in, stand_in_cost }
 import ./alike {
-  are_alike, blocks_in, first_slope, net_blocks, net_shares, shares_in, total_weight, weigh_alike,
-  weighed,
+  blocks_in, first_slope, net_blocks, net_shares, shares_in, total_weight, weigh_alike, weighed,
 }
 import ./margins { bends_down, far, next_block, premium, share_cost, strike_cash }
 
@@ -104,7 +103,7 @@ pub proof fn nothing_costs_less(
     cash.asset is :cash
   require every holding in options { valuation.is_traded_at_value(holding) }
   require valuation.wants(shares.quantity.value(), limit)
-  require quotes.lists_all(other), limit.permits(net_shares(other)), are_alike(mine, other)
+  require quotes.lists_all(other), limit.permits(net_shares(other)), pay_the_same(mine, other)
 
   claim valuation.outlay(mine) <= valuation.outlay(other)
 
@@ -123,7 +122,7 @@ pub proof fn nothing_costs_less(
 proof fn differ_by_blocks(valuation: Valuation, a: [Holding], b: [Holding]) {
   spec size = valuation.quotes.contract_size
 
-  require valuation.quotes.lists_all(a), valuation.quotes.lists_all(b), are_alike(a, b)
+  require valuation.quotes.lists_all(a), valuation.quotes.lists_all(b), pay_the_same(a, b)
 
   spec blocks = net_blocks(a) - net_blocks(b)
   claim net_shares(b) == net_shares(a) + blocks * size
