@@ -2,8 +2,8 @@
 import server/scenarios { CommandResult, run_command, start_command, write_file }
 import ./drawing { Drawing }
 import ./model {
-  Market, payoffs_to, model_comparison, model_dollars, model_lot, model_lots_line, model_risk,
-  model_table, scaled_payoffs, slope_changes,
+  Market, final_slope, model_beyond_limit, model_comparison, model_dollars, model_heading,
+  model_lot, model_lots_line, model_risk, model_table, model_unlisted, payoffs_to, scaled_payoffs,
 }
 import ./position { Asset, Holding, Kind }
 import ./samples { Count, Sample, Sketch, cash, holdings, options, shares, small }
@@ -27,6 +27,16 @@ fn with_tool(scene: fn()) {
 
 fn refused(message: Str) -> CommandResult {
   CommandResult { exit_code: 2, stderr: "payoff: {message}\n" }
+}
+
+// Runs build on the points and the quotes, and expects this output and nothing else.
+fn check_answer(flags: Str, points: Str, quotes: [u8], expected: Str, exit_code: u8 = 0) {
+  with_tool(() => {
+    write_file("drawn", "price,payoff\n{points}")
+    write_file("market", quotes)
+    expect run_command("build {flags} drawn market")
+      == CommandResult { exit_code, stdout: expected }
+  })
 }
 
 test "a tent is a butterfly of calls" with scenarios {
@@ -88,15 +98,14 @@ test "an unlisted bend is named, and no match is claimed" with scenarios {
   })
 }
 
-// Builds a drawing from quotes that only have strikes of $90, $100 and $110.
-fn check_no_match(points: Str, expected: Str) {
-  calls = "call,90,11.10,11.30\ncall,100,4.40,4.50\ncall,110,1.10,1.20\n"
-  with_tool(() => {
-    write_file("drawn", "price,payoff\n{points}")
-    write_file("few", "kind,strike,bid,ask\nshare,,99.95,100.05\n{calls}put,90,1.10,1.20\n")
-    expect run_command("build drawn few") == CommandResult { exit_code: 1, stdout: expected }
-  })
-}
+const few_strikes_csv = """
+  kind,strike,bid,ask
+  share,,99.95,100.05
+  call,90,11.10,11.30
+  call,100,4.40,4.50
+  call,110,1.10,1.20
+  put,90,1.10,1.20
+  """
 
 test "with no match, a tent of three points is still called an unlimited loss" with scenarios {
   expected = """
@@ -105,7 +114,7 @@ test "with no match, a tent of three points is still called an unlimited loss" w
     From $102.00 up the drawing keeps falling, an unlimited loss.
 
     """
-  check_no_match("90,0\n102,10\n110,0\n", expected)
+  check_answer("", "90,0\n102,10\n110,0\n", few_strikes_csv, expected, exit_code: 1)
 }
 
 test "the fall starts at the last bend, even a listed one, and not at a later point"
@@ -116,7 +125,7 @@ test "the fall starts at the last bend, even a listed one, and not at a later po
     From $100.00 up the drawing keeps falling, an unlimited loss.
 
     """
-  check_no_match("80,0\n93,0\n100,7\n105,2\n120,-13\n", expected)
+  check_answer("", "80,0\n93,0\n100,7\n105,2\n120,-13\n", few_strikes_csv, expected, exit_code: 1)
 }
 
 test "a drawing that levels off isn't called unlimited, whatever it loses at $0" with scenarios {
@@ -126,15 +135,7 @@ test "a drawing that levels off isn't called unlimited, whatever it loses at $0"
     The payoff bends at $103.00, where no contract is listed.
 
     """
-  check_no_match("80,-20\n97,-3\n103,-9\n120,-9\n", expected)
-}
-
-fn check_answer(flags: Str, points: Str, quotes: [u8], expected: CommandResult) {
-  with_tool(() => {
-    write_file("drawn", "price,payoff\n{points}")
-    write_file("market", quotes)
-    expect run_command("build {flags} drawn market") == expected
-  })
+  check_answer("", "80,-20\n97,-3\n103,-9\n120,-9\n", few_strikes_csv, expected, exit_code: 1)
 }
 
 const cheap_puts_csv = """
@@ -170,9 +171,7 @@ test "the cheapest butterfly may be of puts" with scenarios {
     The plain match costs $175.00 for this lot.
 
     """
-  check_answer("--cheapest", "70,0\n80,0\n85,5\n90,0\n130,0\n", cheap_puts_csv, CommandResult {
-    stdout: expected,
-  })
+  check_answer("--cheapest", "70,0\n80,0\n85,5\n90,0\n130,0\n", cheap_puts_csv, expected)
 }
 
 test "the cheapest match may hold shares" with scenarios {
@@ -202,9 +201,7 @@ test "the cheapest match may hold shares" with scenarios {
     The plain match costs $9,855.00 for this lot.
 
     """
-  check_answer("--cheapest", "70,70\n110,110\n130,110\n", quotes, CommandResult {
-    stdout: expected,
-  })
+  check_answer("--cheapest", "70,70\n110,110\n130,110\n", quotes, expected)
 }
 
 test "a match that borrows says that the interest is left out" with scenarios {
@@ -234,7 +231,7 @@ test "a match that borrows says that the interest is left out" with scenarios {
     The plain match costs $330.00 for this lot.
 
     """
-  check_answer("--cheapest", "110,0\n120,0\n130,10\n", quotes, CommandResult { stdout: expected })
+  check_answer("--cheapest", "110,0\n120,0\n130,10\n", quotes, expected)
 }
 
 test "billions of contracts are split between calls and puts" with scenarios {
@@ -261,12 +258,7 @@ test "billions of contracts are split between calls and puts" with scenarios {
     The plain match costs $3,700,000,000,000.00 for this lot.
 
     """
-  check_answer(
-    "--cheapest",
-    "80,0\n90,0\n100,10000000000000\n110,0\n120,0\n",
-    quotes_csv,
-    CommandResult { stdout: expected },
-  )
+  check_answer("--cheapest", "80,0\n90,0\n100,10000000000000\n110,0\n120,0\n", quotes_csv, expected)
 }
 
 test "the plain match's cost is given even if it's the same" with scenarios {
@@ -298,12 +290,7 @@ test "the plain match's cost is given even if it's the same" with scenarios {
     The plain match costs $100.00 for this lot.
 
     """
-  check_answer(
-    "--cheapest --contract-size 10",
-    "80,0\n90,0\n110,20\n120,20\n",
-    quotes,
-    CommandResult { stdout: expected },
-  )
+  check_answer("--cheapest --contract-size 10", "80,0\n90,0\n110,20\n120,20\n", quotes, expected)
 }
 
 test "a plain match that pays the customer has a negative cost, and no more words" with scenarios {
@@ -363,9 +350,7 @@ test "a sold call and a bought put stand in for a short sale, even where there's
     The plain match costs $0.05 for this lot.
 
     """
-  check_answer("--cheapest --no-short-shares", "0,50\n100,0\n", quotes, CommandResult {
-    stdout: expected,
-  })
+  check_answer("--cheapest --no-short-shares", "0,50\n100,0\n", quotes, expected)
 }
 
 test "a fall that needs a short sale has no match, and is told from its last bend" with scenarios {
@@ -373,15 +358,9 @@ test "a fall that needs a short sale has no match, and is told from its last ben
   refusal =
     "No match.\nThe listed contracts can't match this payoff without selling shares short.\n"
   fall = "From $100.00 up the drawing keeps falling, an unlimited loss.\n"
-  check_answer("--no-short-shares", "90,10\n100,0\n110,0\n", quotes, CommandResult {
-    exit_code: 1,
-    stdout: refusal,
-  })
+  check_answer("--no-short-shares", "90,10\n100,0\n110,0\n", quotes, refusal, exit_code: 1)
 
-  check_answer("--no-short-shares", "90,10\n100,0\n110,-20\n", quotes, CommandResult {
-    exit_code: 1,
-    stdout: refusal + fall,
-  })
+  check_answer("--no-short-shares", "90,10\n100,0\n110,-20\n", quotes, refusal + fall, exit_code: 1)
 }
 
 test "the strictest limit counts, and may need a larger lot" with scenarios {
@@ -403,12 +382,7 @@ test "the strictest limit counts, and may need a larger lot" with scenarios {
     The plain match costs $905.00 for this lot.
 
     """
-  check_answer(
-    "--no-short-shares --no-shares",
-    "80,10\n100,0\n120,10\n",
-    quotes_csv,
-    CommandResult { stdout: expected },
-  )
+  check_answer("--no-short-shares --no-shares", "80,10\n100,0\n120,10\n", quotes_csv, expected)
 }
 
 test "with no bend and no match within the limit, the fall starts at $0" with scenarios {
@@ -424,10 +398,7 @@ test "with no bend and no match within the limit, the fall starts at $0" with sc
     From $0.00 up the drawing keeps falling, an unlimited loss.
 
     """
-  check_answer("--no-shares", "0,100\n100,0\n", quotes, CommandResult {
-    exit_code: 1,
-    stdout: expected,
-  })
+  check_answer("--no-shares", "0,100\n100,0\n", quotes, expected, exit_code: 1)
 }
 
 test "five lots of a tent are five butterflies" with scenarios {
@@ -452,9 +423,7 @@ test "five lots of a tent are five butterflies" with scenarios {
     Worst loss: $1,850.00, reached at $0.00
 
     """
-  check_answer("--lots 5", "80,0\n90,0\n100,10\n110,0\n120,0\n", quotes_csv, CommandResult {
-    stdout: expected,
-  })
+  check_answer("--lots 5", "80,0\n90,0\n100,10\n110,0\n120,0\n", quotes_csv, expected)
 }
 
 test "several lots multiply the plain match's shares and cash" with scenarios {
@@ -477,7 +446,7 @@ test "several lots multiply the plain match's shares and cash" with scenarios {
     Worst loss: $905.00, reached at $100.00
 
     """
-  check_answer("--lots 2", "80,10\n100,0\n120,10\n", quotes_csv, CommandResult { stdout: expected })
+  check_answer("--lots 2", "80,10\n100,0\n120,10\n", quotes_csv, expected)
 }
 
 test "the plain match's cost is multiplied up to the lot traded" with scenarios {
@@ -503,12 +472,7 @@ test "the plain match's cost is multiplied up to the lot traded" with scenarios 
     The plain match costs $1,750.00 for this lot.
 
     """
-  check_answer(
-    "--cheapest --lots 10",
-    "70,0\n80,0\n85,5\n90,0\n130,0\n",
-    cheap_puts_csv,
-    CommandResult { stdout: expected },
-  )
+  check_answer("--cheapest --lots 10", "70,0\n80,0\n85,5\n90,0\n130,0\n", cheap_puts_csv, expected)
 }
 
 test "lots are counted from the smallest within the limit" with scenarios {
@@ -531,9 +495,7 @@ test "lots are counted from the smallest within the limit" with scenarios {
     The plain match costs $2,715.00 for this lot.
 
     """
-  check_answer("--no-shares --lots 3", "80,10\n100,0\n120,10\n", quotes_csv, CommandResult {
-    stdout: expected,
-  })
+  check_answer("--no-shares --lots 3", "80,10\n100,0\n120,10\n", quotes_csv, expected)
 }
 
 test "the lot traded is given even for one lot" with scenarios {
@@ -554,9 +516,7 @@ test "the lot traded is given even for one lot" with scenarios {
     Worst loss: unlimited
 
     """
-  check_answer("--lots 1 --contract-size 10", "90,0\n100,0\n110,-10\n", quotes_csv, CommandResult {
-    stdout: expected,
-  })
+  check_answer("--lots 1 --contract-size 10", "90,0\n100,0\n110,-10\n", quotes_csv, expected)
 }
 
 test "a hundred lots don't trade 200 contracts where two would do" with scenarios {
@@ -579,9 +539,7 @@ test "a hundred lots don't trade 200 contracts where two would do" with scenario
     These trades aren't 100 times the smallest lot's, which would take 200 contracts and cost $1,495.00.
 
     """
-  check_answer("--no-short-shares --lots 100", "0,50\n100,0\n", quotes_csv, CommandResult {
-    stdout: expected,
-  })
+  check_answer("--no-short-shares --lots 100", "0,50\n100,0\n", quotes_csv, expected)
 }
 
 test "lots that aren't multiplied say so, with what the multiplied trades would pay"
@@ -611,9 +569,7 @@ test "lots that aren't multiplied say so, with what the multiplied trades would 
     These trades aren't 100 times the smallest lot's, which would take 200 contracts and cost -$8,901.00.
 
     """
-  check_answer("--no-short-shares --lots 100", "0,50\n100,0\n", quotes, CommandResult {
-    stdout: expected,
-  })
+  check_answer("--no-short-shares --lots 100", "0,50\n100,0\n", quotes, expected)
 }
 
 test "lots that aren't multiplied say so last, after any loan" with scenarios {
@@ -640,9 +596,7 @@ test "lots that aren't multiplied say so last, after any loan" with scenarios {
     These trades aren't 3 times the smallest lot's, which would take 3 contracts and cost $1,357.50.
 
     """
-  check_answer("--cheapest --lots 3", "80,10\n100,0\n120,10\n", quotes_csv, CommandResult {
-    stdout: expected,
-  })
+  check_answer("--cheapest --lots 3", "80,10\n100,0\n120,10\n", quotes_csv, expected)
 }
 
 test "with no match, --lots makes no difference" with scenarios {
@@ -653,10 +607,7 @@ test "with no match, --lots makes no difference" with scenarios {
 
     """
   flags = each("--lots 1000000", "--lots 1000000 --no-shares")
-  check_answer(flags, "90,0\n102,10\n110,0\n", quotes_csv, CommandResult {
-    exit_code: 1,
-    stdout: expected,
-  })
+  check_answer(flags, "90,0\n102,10\n110,0\n", quotes_csv, expected, exit_code: 1)
 }
 
 test "--lots is refused by name, unless it's a whole number from 1 to 1,000,000" with scenarios {
@@ -719,7 +670,7 @@ test "an option that's given twice is refused by name" with scenarios {
 test "all of the options go together, once each" with scenarios {
   with_tool(() => {
     run = run_command("build {choosing_flags.join(" ")} --lots 5 --contract-size 10 tent quotes")
-    expect run.exit_code == 0 and run.stdout.starts_with(heading(50, 5, 10))
+    expect run.exit_code == 0 and run.stdout.starts_with(model_heading(50, 5, 10))
   })
 }
 
@@ -883,24 +834,25 @@ fn asset_cells(asset: Asset) -> Text {
   match asset {
     :cash => "cash,"
     :share => "share,"
-    :option(contract) => "{contract.kind.name},{in_dollars(contract.strike)}"
+    :option(contract) => "{contract.kind.name},{amount_cell(contract.strike)}"
   }
 }
 
-fn in_dollars(cents: Int) -> Text { model_dollars(cents).replace("$", "").replace(",", "") }
+// Writes cents as a file has them, as in "-1234.50".
+fn amount_cell(cents: Int) -> Text { model_dollars(cents).replace("$", "").replace(",", "") }
 
 fn quotes_file(market: Market, contracts: [Asset]) -> Text {
   var text = "kind,strike,bid,ask\n"
   for asset in [Asset.share] + contracts {
     (bid, ask) = market.bid_and_ask(asset)
-    text += "{asset_cells(asset)},{in_dollars(bid)},{in_dollars(ask)}\n"
+    text += "{asset_cells(asset)},{amount_cell(bid)},{amount_cell(ask)}\n"
   }
 
   text
 }
 
 fn drawing_file(drawing: Drawing) -> Text {
-  rows = drawing.points.map(point => "{in_dollars(point.price)},{in_dollars(point.payoff)}\n")
+  rows = drawing.points.map(point => "{amount_cell(point.price)},{amount_cell(point.payoff)}\n")
   "price,payoff\n{rows.join("")}"
 }
 
@@ -909,7 +861,7 @@ fn positions_file(positions: [List<Holding>]) -> Text {
   for number, position in positions {
     for holding in position {
       count = small(holding.quantity)
-      quantity = if holding.asset is :cash { in_dollars(count) } else { "{count}" }
+      quantity = if holding.asset is :cash { amount_cell(count) } else { "{count}" }
       text += "p{number},{quantity},{asset_cells(holding.asset)}\n"
     }
   }
@@ -1078,10 +1030,12 @@ fn lots_option(lots: Int?) -> Text {
   if lots is some(count) { "--lots {count}" } else { "" }
 }
 
-fn heading(lot_traded: Int, lots: Int?, size: Int) -> Text {
-  var text = "Smallest whole lot: {(lot_traded / (lots else 1)).with_commas()}\n"
-  if lots is not none { text += "Lot traded: {lot_traded.with_commas()}\n" }
-  text + "Shares per contract: {size}\n\n"
+// What build has to print around the trades that it printed, which the caller checks.
+fn match_report(run: CommandResult, lot: Int, lots: Int?, size: Int, payoffs: [Int]) -> Text {
+  trades = read_trades(run, size)
+  model_heading(lot, lots, size)
+    + "{trade_table(run)}\n\n{model_table(payoffs)}\n"
+    + model_risk(trades.map(trade => trade.0), payoffs, trades.sum(trade => trade.1))
 }
 
 // The model leaves the choice of calls or puts open, so the trades are read back and tried.
@@ -1096,23 +1050,9 @@ fn check_build(
   top = drawing.points[drawing.points.size - 1].price
   lot = model_lot(drawing, size, top).0 * (lots else 1)
   payoffs = scaled_payoffs(drawing, lot, top) else panic("one lot is whole")
-  falls = payoffs[top + 2] < payoffs[top + 1]
-  expect run.stdout.contains("unlimited") == falls
-
-  bends = slope_changes(payoffs)
-  unlisted = bends.filter(
-    ((price, _)) => not listed.any(asset => asset is :option(contract) and contract.strike == price)
-  )
-  if not unlisted.is_empty() {
-    var lines = unlisted.map(
-      ((price, _)) => "The payoff bends at {model_dollars(price)}, where no contract is listed.\n"
-    )
-    if falls {
-      from = model_dollars(bends[bends.size - 1].0)
-      lines.push("From {from} up the drawing keeps falling, an unlimited loss.\n")
-    }
-
-    expect run == CommandResult { exit_code: 1, stdout: "No match.\n{lines.join("")}" }
+  expect run.stdout.contains("unlimited") == (final_slope(payoffs) < 0)
+  if model_unlisted(payoffs, listed) is some(stdout) {
+    expect run == CommandResult { exit_code: 1, stdout }
     return
   }
 
@@ -1123,11 +1063,7 @@ fn check_build(
     expect cost == market.cost(holding)
   }
 
-  expect run == CommandResult {
-    stdout: heading(lot, lots, size)
-      + "{trade_table(run)}\n\n{model_table(payoffs)}\n"
-      + model_risk(trades.map(trade => trade.0), payoffs, trades.sum(trade => trade.1)),
-  }
+  expect run == CommandResult { stdout: match_report(run, lot, lots, size, payoffs) }
 }
 
 // The listings are for each point of the drawing, in turn.
@@ -1172,14 +1108,7 @@ fn check_cheapest(
   (drawing, top) = (puzzle.drawing(), puzzle.top())
   solution = if lots is some(count) { puzzle.solve_lots(limit, count) } else { puzzle.solve(limit) }
   (lot, best) = solution else {
-    (_, payoffs) = model_lot(drawing, puzzle.size, top)
-    ruled_out = if limit is :no_shares { "shares" } else { "selling shares short" }
-    var stdout = "No match.\nThe listed contracts can't match this payoff without {ruled_out}.\n"
-    if payoffs[top + 2] < payoffs[top + 1] {
-      from = model_dollars(slope_changes(payoffs).last().map(bend => bend.0) else 0)
-      stdout += "From {from} up the drawing keeps falling, an unlimited loss.\n"
-    }
-
+    stdout = model_beyond_limit(model_lot(drawing, puzzle.size, top).1, limit)
     expect run
       == if plain_run.exit_code == 0 { CommandResult { exit_code: 1, stdout } } else { plain_run }
     return
@@ -1188,12 +1117,9 @@ fn check_cheapest(
   trades = read_trades(run, puzzle.size)
   expect trades == best.map(holding => (holding, puzzle.market.cost(holding)))
 
-  payoffs = payoffs_to(best, top)
   (_, one_lot) = puzzle.solve(limit) else panic("several lots have a match")
   expect run == CommandResult {
-    stdout: heading(lot, lots, puzzle.size)
-      + "{trade_table(run)}\n\n{model_table(payoffs)}\n"
-      + model_risk(best, payoffs, trades.sum(trade => trade.1))
+    stdout: match_report(run, lot, lots, puzzle.size, payoffs_to(best, top))
       + "The plain match costs {model_dollars(plain_cost(plain_run, lot))} for this lot.\n"
       + model_lots_line(best, one_lot, lots else 1, puzzle.market),
   }

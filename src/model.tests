@@ -2,6 +2,7 @@
 import ./drawing { Drawing }
 import ./position { Asset, Holding }
 import ./samples { model_payoff, small }
+import ./share_limit { ShareLimit }
 
 pub fn model_dollars(cents: Int) -> Text {
   sign = if cents < 0 { "-" } else { "" }
@@ -36,7 +37,13 @@ pub fn payoffs_to(position: [Holding], top: Int) -> List<Int> {
   List.filled_by(top + 3, price => model_payoff(position, price))
 }
 
-fn final_slope(payoffs: [Int]) -> Int { payoffs[payoffs.size - 1] - payoffs[payoffs.size - 2] }
+pub fn final_slope(payoffs: [Int]) -> Int { payoffs[payoffs.size - 1] - payoffs[payoffs.size - 2] }
+
+pub fn model_heading(lot_traded: Int, lots: Int?, size: Int) -> Text {
+  var text = "Smallest whole lot: {(lot_traded / (lots else 1)).with_commas()}\n"
+  if lots is not none { text += "Lot traded: {lot_traded.with_commas()}\n" }
+  text + "Shares per contract: {size}\n\n"
+}
 
 pub fn model_table(payoffs: [Int]) -> Text {
   var rows: List<(Text, Text, Text)> = [("Final price", "Pays", "From there up")]
@@ -132,6 +139,30 @@ pub fn model_lots_line(trades: [Holding], one_lot: [Holding], lots: Int, market:
   cost = lots * one_lot.sum(holding => market.cost(holding))
   "These trades aren't {lots.with_commas()} times the smallest lot's, which would take "
     + "{contracts.with_noun("contract", "contracts")} and cost {model_dollars(cost)}.\n"
+}
+
+// The answer for a drawing that bends where no contract is listed, or none if it doesn't.
+pub fn model_unlisted(payoffs: [Int], listed: [Asset]) -> Text? {
+  unlisted = slope_changes(payoffs).filter(
+    ((price, _)) => not listed.any(asset => asset is :option(contract) and contract.strike == price)
+  )
+  if unlisted.is_empty() { return none }
+  lines = unlisted.map(
+    ((price, _)) => "The payoff bends at {model_dollars(price)}, where no contract is listed.\n"
+  )
+  "No match.\n{lines.join("")}{model_fall(payoffs)}"
+}
+
+pub fn model_beyond_limit(payoffs: [Int], limit: ShareLimit) -> Text {
+  ruled_out = if limit is :no_shares { "shares" } else { "selling shares short" }
+  "No match.\nThe listed contracts can't match this payoff without {ruled_out}.\n"
+    + model_fall(payoffs)
+}
+
+fn model_fall(payoffs: [Int]) -> Text {
+  if final_slope(payoffs) >= 0 { return "" }
+  from = model_dollars(slope_changes(payoffs).last().map(bend => bend.0) else 0)
+  "From {from} up the drawing keeps falling, an unlimited loss.\n"
 }
 
 // The positions are called p0, p1 and so on. No strike may be above `top`.
