@@ -255,3 +255,30 @@ test "with no bend and no match within the limit, the fall starts at $0" with sc
     """
   check_answer("--no-shares", "0,100\n100,0\n", quotes, expected, exit_code: 1)
 }
+
+test "a call with a strike of $0 stands in for shares" with scenarios {
+  quotes = """
+    kind,strike,bid,ask
+    share,,99.95,100.05
+    call,0.00,99.90,100.20
+    call,100.00,4.40,4.50
+    put,100.00,4.40,4.50
+    """
+  expected = """
+    Smallest whole lot: 100
+    Shares per contract: 100
+
+    Trade                      Cost
+    buy 1 call at $0.00  $10,020.00
+
+    Final price   Pays  From there up
+          $0.00  $0.00  rises $100.00 per $1
+
+    Cost: $10,020.00
+    Breaks even: at $100.20
+    Worst loss: $10,020.00, reached at $0.00
+    The plain match costs $10,005.00 for this lot.
+
+    """
+  check_answer("--no-shares", "0.00,0.00\n100.00,100.00\n", quotes, expected)
+}

@@ -102,3 +102,46 @@ test "a short sale is called an unlimited loss, even with no quotes" with scenar
     expect run_command("compare short").stdout.ends_with("$100.00 per $1, an unlimited loss\n")
   })
 }
+
+test "a position that differs only by cash is compared with the first like it" with scenarios {
+  positions = """
+    name,quantity,kind,strike
+    call,1,call,100.00
+    short sale,-100,share,
+    protective put,100,share,
+    protective put,1,put,100.00
+    call on credit,1,call,100.00
+    call on credit,-450.00,cash,
+    """
+  expected = """
+    No other position pays the same as "call".
+
+    Final price   Pays  From there up
+          $0.00  $0.00  stays level
+        $100.00  $0.00  rises $100.00 per $1
+
+    No other position pays the same as "short sale".
+
+    Final price   Pays  From there up
+          $0.00  $0.00  falls $100.00 per $1, an unlimited loss
+
+    No other position pays the same as "protective put".
+    "protective put" always pays exactly $10,000.00 more than "call".
+
+    Final price        Pays  From there up
+          $0.00  $10,000.00  stays level
+        $100.00  $10,000.00  rises $100.00 per $1
+
+    No other position pays the same as "call on credit".
+    "call on credit" always pays exactly $450.00 less than "call".
+
+    Final price      Pays  From there up
+          $0.00  -$450.00  stays level
+        $100.00  -$450.00  rises $100.00 per $1
+
+    """
+  with_tool(() => {
+    write_file("held", positions)
+    expect run_command("compare held") == CommandResult { stdout: expected }
+  })
+}

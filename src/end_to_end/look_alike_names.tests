@@ -72,3 +72,12 @@ test "a name with a quotation mark is printed as typed" with scenarios {
       .starts_with("No other position pays the same as \"a\" and \"b\".\n")
   })
 }
+
+test "a Turkish capital is blamed on the earlier name that has its dot" with scenarios {
+  rows = "kır,100,share,\nkir,1,put,100\nKİR,-1,call,100\n"
+  with_tool(() => {
+    write_file("dots", "name,quantity,kind,strike\n{rows}")
+    expect run_command("compare dots")
+      == refused("dots, line 4: the name looks like the one on line 3, but is typed differently")
+  })
+}

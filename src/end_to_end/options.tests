@@ -136,3 +136,19 @@ test "an option without its number is named, wherever it is and whatever else is
     }
   })
 }
+
+test "a repeated option and a forgotten number are refused together" with scenarios {
+  with_tool(() => {
+    expect run_command("build --cheapest --cheapest --lots tent quotes") == refused(
+      "--cheapest was given twice, and --lots needs a whole number from 1 to 1,000,000 (see --help)"
+    )
+  })
+}
+
+test "--help is answered in spite of a later forgotten number, but not a repeat" with scenarios {
+  with_tool(() => {
+    expect run_command("--help --lots") == run_command("--help")
+    expect run_command("--help --cheapest --cheapest")
+      == refused("--cheapest was given twice (see --help)")
+  })
+}

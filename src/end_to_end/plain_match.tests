@@ -109,3 +109,50 @@ test "a contract with a bid of 0 is sold for nothing" with scenarios {
     expect run.exit_code == 0 and run.stdout.contains("\nsell 1 call at $100.00  $0.00\n")
   })
 }
+
+test "a level stretch at the cost breaks even all along it" with scenarios {
+  quotes = """
+    kind,strike,bid,ask
+    share,,99.95,100.05
+    put,90.00,1.20,1.30
+    call,110.00,1.10,1.20
+    """
+  expected = """
+    Smallest whole lot: 100
+    Shares per contract: 100
+
+    Trade                      Cost
+    sell 1 put at $90.00   -$120.00
+    buy 1 call at $110.00   $120.00
+
+    Final price        Pays  From there up
+          $0.00  -$9,000.00  rises $100.00 per $1
+         $90.00       $0.00  stays level
+        $110.00       $0.00  rises $100.00 per $1
+
+    Cost: $0.00
+    Breaks even: from $90.00 to $110.00
+    Worst loss: $9,000.00, reached at $0.00
+
+    """
+  check_answer("", "80.00,-10.00\n90.00,0.00\n110.00,0.00\n120.00,10.00\n", quotes, expected)
+}
+
+test "a drawing that pays nothing needs no trade" with scenarios {
+  quotes = "kind,strike,bid,ask\nshare,,99.95,100.05\n"
+  expected = """
+    Smallest whole lot: 1
+    Shares per contract: 100
+
+    There's nothing to trade.
+
+    Final price   Pays  From there up
+          $0.00  $0.00  stays level
+
+    Cost: $0.00
+    Breaks even: at every price
+    Worst loss: none
+
+    """
+  check_answer("", "0.00,0.00\n100.00,0.00\n", quotes, expected)
+}

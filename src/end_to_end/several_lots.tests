@@ -211,3 +211,34 @@ test "with no match, --lots makes no difference" with scenarios {
   flags = each("--lots 1000000", "--lots 1000000 --no-shares")
   check_answer(flags, "90,0\n102,10\n110,0\n", quotes_csv, expected, exit_code: 1)
 }
+
+test "the multiplied trades are kept if a call and a put only tie with them" with scenarios {
+  quotes = """
+    kind,strike,bid,ask
+    share,,100.00,100.00
+    call,100.00,4.50,4.50
+    put,100.00,4.50,4.50
+    """
+  expected = """
+    Smallest whole lot: 100
+    Lot traded: 200
+    Shares per contract: 100
+
+    Trade                             Cost
+    buy 2 puts at $100.00          $900.00
+    buy 100 shares              $10,000.00
+    borrow $10,000.00 in cash  -$10,000.00
+
+    Final price        Pays  From there up
+          $0.00  $10,000.00  falls $100.00 per $1
+        $100.00       $0.00  rises $100.00 per $1
+
+    Cost: $900.00
+    Breaks even: at $91.00 and at $109.00
+    Worst loss: $900.00, reached at $100.00
+    These figures leave out the interest on a loan of $10,000.00.
+    The plain match costs $900.00 for this lot.
+
+    """
+  check_answer("--cheapest --lots 2", "80.00,10.00\n100.00,0.00\n120.00,10.00\n", quotes, expected)
+}
