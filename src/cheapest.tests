@@ -1,19 +1,6 @@
 import ./position { Holding, Kind }
-import ./quotes { Quote }
-import ./samples { calls, cash, drawn, options, puts, shares, small }
+import ./samples { calls, cash, drawn, options, puts, quoted, shares, small }
 import ./search { Puzzle }
-
-// Each row is a kind, a strike, a bid and an ask.
-fn quoted(
-  share_bid: Int,
-  share_ask: Int,
-  rows: [(Kind, Int, Int, Int)],
-  size: Int = 100,
-) -> Quotes {
-  var listed = Map<(Kind, Price), Quote>()
-  for (kind, strike, bid, ask) in rows { listed[(kind, strike)] = Quote { bid, ask } }
-  Quotes { share: Quote { bid: share_bid, ask: share_ask }, options: listed, contract_size: size }
-}
 
 // A call and a put with no spread, which cost just what they should if a share costs 50.
 fn fair(strike: Int) -> List<(Kind, Int, Int, Int)> {

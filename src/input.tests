@@ -1,16 +1,21 @@
 import ./samples { cash, drawn, puts, shares }
 
-fn drawing_fault(text: Str) -> Text {
-  _ = read_drawing(text) catch e { return "{e.line else 0}: {e.message}" }
+const positions_header = "name,quantity,kind,strike\n"
+
+// Returns "accepted", or else the line and the message. A fault of the whole file is on line 0.
+fn fault_of<T: Owned>(read: fn() -> T fails BadInput) -> Text {
+  _ = read() catch e { return "{e.line else 0}: {e.message}" }
   "accepted"
 }
 
-fn quotes_fault(rows: Str) -> Text {
-  _ = read_quotes("kind,strike,bid,ask\n{rows}", 100) catch e {
-    return "{e.line else 0}: {e.message}"
-  }
+fn drawing_fault(text: Str) -> Text { fault_of(() => read_drawing(text)) }
 
-  "accepted"
+fn quotes_fault(rows: Str) -> Text {
+  fault_of(() => read_quotes("kind,strike,bid,ask\n{rows}", 100))
+}
+
+fn positions_fault(rows: Str) -> Text {
+  fault_of(() => read_positions("{positions_header}{rows}", 100, none))
 }
 
 test "a drawing is read in cents" {
@@ -77,16 +82,6 @@ test "quotes that are unclear are refused" {
   expect quotes_fault("share,5,1,2") == "2: only a call or a put has a strike"
   expect quotes_fault("bond,,1,2") == "2: the kind has to be call, put, share or cash"
   expect quotes_fault("cash,,1,1") == "2: cash has no quote"
-}
-
-const positions_header = "name,quantity,kind,strike\n"
-
-fn positions_fault(rows: Str) -> Text {
-  _ = read_positions("{positions_header}{rows}", 100, none) catch e {
-    return "{e.line else 0}: {e.message}"
-  }
-
-  "accepted"
 }
 
 test "rows with the same name are one position, and cash is in dollars" {

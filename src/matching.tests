@@ -1,12 +1,10 @@
-import ./quotes { Quote }
-import ./samples { Sketch, calls, cash, drawn, model_payoff, puts, shares, small }
+import ./samples { Sketch, calls, cash, drawn, model_payoff, puts, quoted, shares, small }
 
+// The plain match only goes by which strikes are listed, so every quote is the same.
 fn listing(call_strikes: [Int], put_strikes: [Int], size: Int = 100) -> Quotes {
-  quote = Quote { bid: 1, ask: 2 }
-  var options = Map<(Kind, Price), Quote>()
-  for strike in call_strikes { options[(:call, strike)] = quote }
-  for strike in put_strikes { options[(:put, strike)] = quote }
-  Quotes { share: quote, options, contract_size: size }
+  rows = call_strikes.map(strike => (Kind.call, strike, 1, 2))
+    + put_strikes.map(strike => (Kind.put, strike, 1, 2))
+  quoted(1, 2, rows, size)
 }
 
 fn full_listing() -> Quotes { listing([40, 50, 60], [40, 50, 60]) }

@@ -1,7 +1,9 @@
-// Small positions for tests, and the slow model of what they pay.
+// Small positions, quotes and drawings for tests, and the slow model of what a position pays.
 import big { Integer }
 import ./drawing { Drawing, Point }
+import ./money { Price }
 import ./position { Contract, Holding, Kind }
+import ./quotes { Quote, Quotes }
 
 pub fn cash(cents: Int) -> Holding { Holding { asset: :cash, quantity: Integer.from_int(cents) } }
 
@@ -49,6 +51,18 @@ pub fn model_payoff(position: [Holding], cents: Int, parts: Int = 1) -> Int {
       }
     }
   )
+}
+
+// Each row is a kind, a strike, a bid and an ask.
+pub fn quoted(
+  share_bid: Int,
+  share_ask: Int,
+  rows: [(Kind, Int, Int, Int)],
+  size: Int = 100,
+) -> Quotes {
+  var listed = Map<(Kind, Price), Quote>()
+  for (kind, strike, bid, ask) in rows { listed[(kind, strike)] = Quote { bid, ask } }
+  Quotes { share: Quote { bid: share_bid, ask: share_ask }, options: listed, contract_size: size }
 }
 
 // Each point is a price and its payoff.
