@@ -1,8 +1,8 @@
 // Reads the user's files.
 import big { Integer }
-import unicode
 import ./drawing { Drawing, Point }
 import ./money { Price, dollars }
+import ./names { SeenNames }
 import ./position { Asset, Contract, ContractSize, Holding, Kind }
 import ./quotes { Quote, Quotes }
 import ./sheet { BadInput, Row, read_rows }
@@ -64,14 +64,14 @@ pub fn read_positions(text: Str, contract_size: ContractSize, quotes: Quotes?) -
     every named in result { listed.lists_all(named.position) }
   }
 
-  var by_name = Map<Text, List<Holding>>(), seen = Map<Text, List<SeenName>>()
+  var by_name = Map<Text, List<Holding>>(), seen = SeenNames()
   for row in read_rows(text, ["name", "quantity", "kind", "strike"]) {
     invariant if quotes is some(listed) {
       every _, position in by_name { listed.lists_all(position) }
     }
 
     name = row.cell("name")
-    if not by_name.has(name) { check_new_name(row, edit seen) }
+    if not by_name.has(name) { seen.add(row) }
     asset = read_asset(row, contract_size)
     if quotes is some(listed) and not listed.lists(asset) {
       fail row.fault("this contract isn't in the quotes")
@@ -88,69 +88,6 @@ pub fn read_positions(text: Str, contract_size: ContractSize, quotes: Quotes?) -
   var positions = List<Named>()
   for (name, position) in take by_name.into_list() { positions.push(Named(name, position)) }
   positions
-}
-
-// Names with the same key can only differ in their i's, so those are all that's kept.
-data SeenName { letters_i: List<Char>, line: Int }
-
-// A report's reader can only tell positions apart by how their names read. `seen` has the earlier
-// names, each under its key.
-fn check_new_name(row: Row, edit seen: Map<Text, List<SeenName>>) {
-  name = row.cell("name")
-  if name.char_list().any(char => char.is_unsafe_to_print()) {
-    fail row.fault("the name has a control character")
-  }
-
-  look = look_of(name)
-  if look.is_empty() { fail row.fault("the name is missing") }
-  letters_i =
-    look.replace("ı\u{307}", "i").char_list().filter(char => char is 'i' | 'I' | 'ı' | 'İ')
-  edit alike = seen.get_or_insert(key_of(look), [])
-  if alike.first_where(other => not differ_in_a_dot(letters_i, other.letters_i)) is some(earlier) {
-    fail row.fault("the name looks like the one on line {earlier.line}, but is typed differently")
-  }
-
-  alike.push(SeenName { letters_i, line: row.line })
-}
-
-// Leaves out capitals, and the dot of each i. Turkish pairs I with ı and İ with i, and other
-// languages pair I with i, so any key that ignores capitals has to join all four.
-fn key_of(look: Str) -> Text {
-  // Only I is composed with a dot, which NFC finds even behind another mark.
-  composed = unicode.nfc(look.replace("ı", "I").replace("i", "I"))
-  unicode.name_key(composed.replace("İ", "I"))
-}
-
-fn differ_in_a_dot(a: [Char], b: [Char]) -> Bool {
-  a.size == b.size and any at in 0..a.size { not is_one_letter(a[at], b[at]) }
-}
-
-table is_one_letter(a: Char, b: Char) -> Bool {
-  'i' or 'I' | 'i' or 'I' => true
-  'ı' or 'I' | 'ı' or 'I' => true
-  'i' or 'İ' | 'i' or 'İ' => true
-  _          | _          => false
-}
-
-// Leaves out what a reader would miss: invisible characters, the kind and number of spaces between
-// words, how an accent was typed, compatibility forms, and the kind of hyphen or quote.
-fn look_of(name: Str) -> Text {
-  var visible = ""
-  for char in name.chars {
-    if not unicode.is_default_ignorable(char) { visible.push_char(char) }
-  }
-
-  // NFKC comes before the marks and the spaces, since a compatibility form may stand for either.
-  var plain = ""
-  for char in unicode.nfkc(visible).chars { plain.push_char(keyboard_mark(char)) }
-  unicode.words(plain).join(" ")
-}
-
-table keyboard_mark(char: Char) -> Char {
-  '\u{2010}'..='\u{2015}' or '\u{2212}' => '-'
-  '\u{2018}'..='\u{201b}' or '\u{2bc}'  => '\''
-  '\u{201c}'..='\u{201f}'               => '"'
-  else                                  => char
 }
 
 fn read_asset(row: Row, size: ContractSize) -> Asset {
