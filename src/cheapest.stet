@@ -8,10 +8,12 @@ import ./drawing { Drawing, match_loses_as_drawn }
 import ./forced { Candidate, can_keep_limit, holds_for_forced, is_forced }
 import ./line { Bend }
 import ./loss { has_unlimited_loss, is_bottomless }
-import ./lot {
+import ./whole_lot {
   a_match_is_whole, is_whole_lot, lot_without_shares, scale, starts_whole, starts_with_blocks,
 }
-import ./lots { Lots, PassedOver, is_multiplied, matches_multiplied, multiply, totals_multiplied }
+import ./several_lots {
+  LotCount, MultipliedTrades, is_multiplied, matches_multiplied, multiply, totals_multiplied,
+}
 import ./matching { Match, find_match, has_strike, unlisted_bends }
 import ./money { Price }
 import ./position { Holding, contract_count, count_contracts, pay_the_same }
@@ -25,7 +27,7 @@ import ./swaps { cheapest_draft }
 
 // `plain_cost` is what the plain match costs for the chosen one's lot.
 pub type Choice =
-  | chosen(found: Match, plain_cost: Integer, passed_over: PassedOver?)
+  | chosen(found: Match, plain_cost: Integer, passed_over: MultipliedTrades?)
   | unlisted(List<Price>)
   | beyond_limit
 
@@ -55,9 +57,11 @@ pub fn find_cheapest(
   drawing: Drawing,
   quotes: Quotes,
   limit: ShareLimit,
-  lots: Lots = 1,
+  lot_count: LotCount = 1,
 ) -> Choice {
-  claim if result is :chosen(found, _, _) { found.lot.value() == found.smallest_lot.value() * lots }
+  claim if result is :chosen(found, _, _) {
+    found.lot.value() == found.smallest_lot.value() * lot_count
+  }
 
   claim if result is :chosen(found, _, _) {
     is_match(found.position, drawing, found.lot.value(), limit, quotes)
@@ -127,27 +131,27 @@ pub fn find_cheapest(
   }
 
   smallest = lot_within(limit, drawing, plain.smallest_lot, quotes)
-  lot = smallest.mul_int(lots)
-  (position, passed_over) = cheapest_for_lots(drawing, smallest, lots, limit, quotes)
-  plain_lots = divide_exactly(smallest, plain.smallest_lot).mul_int(lots)
+  lot = smallest.mul_int(lot_count)
+  (position, passed_over) = cheapest_for_lots(drawing, smallest, lot_count, limit, quotes)
+  plain_lots = divide_exactly(smallest, plain.smallest_lot).mul_int(lot_count)
   plain_cost = quotes.total_cost(plain.position).mul(plain_lots)
   proof match_loses_as_drawn(drawing, position, lot)
   :chosen(Match { smallest_lot: smallest, lot, position }, plain_cost, passed_over)
 }
 
-// Whether the trades are `lots` times those for one lot, or else really differ from them, and
+// Whether the trades are `lot_count` times those for one lot, or else really differ from them, and
 // `passed_over` gives what those would take and cost.
 spec fn accounts_for_lots(
   position: [Holding],
-  passed_over: PassedOver?,
+  passed_over: MultipliedTrades?,
   one_lot: [Holding],
-  lots: Int,
+  lot_count: Int,
   quotes: Quotes,
 ) -> Bool {
   opaque
-  told = passed_over else return is_multiplied(position, one_lot, lots)
-  (contracts, cost) = (contract_count(one_lot) * lots, quotes.charge_all(one_lot) * lots)
-  told.lots == lots
+  told = passed_over else return is_multiplied(position, one_lot, lot_count)
+  (contracts, cost) = (contract_count(one_lot) * lot_count, quotes.charge_all(one_lot) * lot_count)
+  told.lot_count == lot_count
     and told.contracts.value() == contracts
     and told.cost.value() == cost
     and (contract_count(position) != contracts or quotes.charge_all(position) != cost)
@@ -158,12 +162,12 @@ pub proof fn multiplies_or_says_not(
   drawing: Drawing,
   quotes: Quotes,
   limit: ShareLimit,
-  lots: Lots,
+  lot_count: LotCount,
 ) {
   claim if find_cheapest(drawing, quotes, limit, 1) is :chosen(one, _, _)
-      and find_cheapest(drawing, quotes, limit, lots) is :chosen(many, _, passed_over) {
+      and find_cheapest(drawing, quotes, limit, lot_count) is :chosen(many, _, passed_over) {
     many.smallest_lot.value() == one.smallest_lot.value()
-      and accounts_for_lots(many.position, passed_over, one.position, lots, quotes)
+      and accounts_for_lots(many.position, passed_over, one.position, lot_count, quotes)
   }
 }
 
@@ -195,35 +199,44 @@ spec fn is_cheapest(
 fn cheapest_for_lots(
   drawing: Drawing,
   smallest: Integer,
-  lots: Lots,
+  lot_count: LotCount,
   limit: ShareLimit,
   quotes: Quotes,
-) -> (List<Holding>, PassedOver?) {
+) -> (List<Holding>, MultipliedTrades?) {
   proved require can_build(drawing, smallest.value(), limit, quotes)
 
-  claim is_cheapest(result.0, drawing, smallest.value() * lots, limit, quotes)
+  claim is_cheapest(result.0, drawing, smallest.value() * lot_count, limit, quotes)
 
   // A match that only ties with the multiplied trades doesn't replace them.
   claim if cheapest_position(drawing, smallest, limit, quotes) returns one {
-    is_multiplied(result.0, one, lots) or beats(result.0, multiply(one, lots), quotes)
+    is_multiplied(result.0, one, lot_count) or beats(result.0, multiply(one, lot_count), quotes)
   }
 
   claim if cheapest_position(drawing, smallest, limit, quotes) returns one {
-    accounts_for_lots(result.0, result.1, one, lots, quotes) and if lots == 1 { result.0 == one }
+    accounts_for_lots(result.0, result.1, one, lot_count, quotes)
+      and if lot_count == 1 { result.0 == one }
   }
 
   one_lot = cheapest_position(drawing, smallest, limit, quotes)
-  if lots == 1 { return (one_lot, none) }
+  if lot_count == 1 { return (one_lot, none) }
 
-  multiplied = multiply(one_lot, lots)
-  proof multiplied_is_match(multiplied, one_lot, drawing, smallest.value(), lots, limit, quotes)
-  proof needs_a_whole_lot(drawing, multiplied, smallest.value() * lots, limit, quotes)
-  all_at_once = cheapest_position(drawing, smallest.mul_int(lots), limit, quotes)
+  multiplied = multiply(one_lot, lot_count)
+  proof multiplied_is_match(
+    multiplied,
+    one_lot,
+    drawing,
+    smallest.value(),
+    lot_count,
+    limit,
+    quotes,
+  )
+  proof needs_a_whole_lot(drawing, multiplied, smallest.value() * lot_count, limit, quotes)
+  all_at_once = cheapest_position(drawing, smallest.mul_int(lot_count), limit, quotes)
   if not is_better(all_at_once, multiplied, quotes) { return (multiplied, none) }
 
-  proof totals_multiplied(multiplied, one_lot, lots, quotes)
+  proof totals_multiplied(multiplied, one_lot, lot_count, quotes)
   (contracts, cost) = (count_contracts(multiplied), quotes.total_cost(multiplied))
-  (all_at_once, PassedOver { lots, contracts, cost })
+  (all_at_once, MultipliedTrades { lot_count, contracts, cost })
 }
 
 fn is_better(a: [Holding], b: [Holding], quotes: Quotes) -> Bool {

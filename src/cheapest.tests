@@ -16,9 +16,9 @@ fn trades(
   points: [(Int, Int)],
   quotes: Quotes,
   limit: ShareLimit = :any_shares,
-  lots: Lots = 1,
+  lot_count: LotCount = 1,
 ) -> List<Holding> {
-  (chosen(find_cheapest(drawn(points), quotes, limit, lots)) else panic("there's no match")).1
+  (chosen(find_cheapest(drawn(points), quotes, limit, lot_count)) else panic("there's no match")).1
 }
 
 test "free money isn't collected by piling on contracts" {
@@ -90,14 +90,14 @@ test "with no stand-in, the bends that only list a put decide the shares" {
 const shallow_vee: List<(Int, Int)> = [(39, 50), (40, 0), (41, 50)]
 
 test "several lots are multiplied, even if a match with fewer shares ties with them" {
-  expect trades(shallow_vee, quoted(50, 50, fair(40)), lots: 2)
+  expect trades(shallow_vee, quoted(50, 50, fair(40)), lot_count: 2)
     == [puts(2, 40), shares(100), cash(-4000)]
 }
 
 test "several lots aren't multiplied if their odd shares add up to a cheaper swap" {
   quotes = quoted(49, 51, fair(40))
   expect trades(shallow_vee, quotes) == [puts(1, 40), shares(50), cash(-2000)]
-  expect trades(shallow_vee, quotes, lots: 2) == [calls(1, 40), puts(1, 40)]
+  expect trades(shallow_vee, quotes, lot_count: 2) == [calls(1, 40), puts(1, 40)]
 }
 
 test "several lots share a stand-in, even if more of them would be free money" {
@@ -131,7 +131,7 @@ test "the cheapest match is the one that a search finds" (puzzle: Puzzle) {
 }
 
 test "the match for several lots is the one that a search finds" (puzzle: Puzzle) {
-  (limit, lots) = (each(ShareLimit.all), each(2, 3))
-  expect chosen(find_cheapest(puzzle.drawing(), quotes_for(puzzle), limit, lots))
-    == puzzle.solve_lots(limit, lots)
+  (limit, lot_count) = (each(ShareLimit.all), each(2, 3))
+  expect chosen(find_cheapest(puzzle.drawing(), quotes_for(puzzle), limit, lot_count))
+    == puzzle.solve_lots(limit, lot_count)
 }

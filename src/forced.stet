@@ -7,7 +7,7 @@ part proofs/forced
 
 import big { Integer }
 import ./drawing { Drawing }
-import ./lot { Slope, slope }
+import ./whole_lot { Slope, slope }
 import ./money { Price, exactly }
 import ./position { Holding, pays, rise_above }
 import ./proofs/alike { holding_bends_by_contracts, net_shares, shares_in }

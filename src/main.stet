@@ -8,7 +8,7 @@ import system
 import ./cheapest { Choice }
 import ./drawing { Drawing }
 import ./input
-import ./lots { Lots }
+import ./several_lots { LotCount }
 import ./matching { Outcome }
 import ./position { ContractSize }
 import ./quotes { Quotes }
@@ -22,13 +22,13 @@ import ./wording
 // Builds and compares option payoffs. All files are CSV, with amounts in dollars.
 data Options {
   contract_size: ContractSize = 100,  // how many shares one contract covers
-  lots: Lots?,  // build: trade N times the smallest whole lot
+  lot_count: LotCount?,  // build: trade N times the smallest whole lot
   cheapest: Bool,  // build: choose the fewest contracts, and then the lowest cost
   no_short_shares: Bool,  // build: the same, among the matches that sell no shares short
   no_shares: Bool,  // build: the same, among the matches that neither buy nor sell shares
   command: Command,
 }
-  where command is :build(_, _) or lots is none, "--lots is only for build",
+  where command is :build(_, _) or lot_count is none, "--lots is only for build",
     command is :build(_, _) or not cheapest, "--cheapest is only for build",
     command is :build(_, _) or not no_short_shares, "--no-short-shares is only for build",
     command is :build(_, _) or not no_shares, "--no-shares is only for build"
@@ -40,7 +40,7 @@ type Command =
   | compare(positions: cli.File, quotes: cli.File?)
 
 Options is cli.Cli {
-  contract_size as "--contract-size SHARES", lots as "--lots N", command as "COMMAND"
+  contract_size as "--contract-size SHARES", lot_count as "--lots N", command as "COMMAND"
 }
 
 // Returns the strictest limit that was given, or none for the plain match.
@@ -86,13 +86,13 @@ fn load_quotes(file: cli.File, contract_size: ContractSize) -> Quotes {
 spec fn Answer.tells(
   self,
   outcome: Outcome,
-  lots: Lots?,
+  lot_count: LotCount?,
   drawing: Drawing,
   quotes: Quotes,
 ) -> Bool {
   match outcome {
     :matched(found) =>
-      @exit_code == 0 and wording.says_match(@text, found, quotes, lots is not none)
+      @exit_code == 0 and wording.says_match(@text, found, quotes, lot_count is not none)
     :unlisted(prices) => @exit_code == 1 and wording.says_no_match(@text, prices, drawing)
   }
 }
@@ -101,15 +101,15 @@ fn build(
   drawing_file: cli.File,
   quotes_file: cli.File,
   contract_size: ContractSize,
-  lots: Lots?,
+  lot_count: LotCount?,
 ) -> Answer {
   // The answer tells what was found for the drawing and the quotes that were read.
   claim if succeeds {
     any input.read_drawing(_) returned drawing {
       any input.read_quotes(_, size) returned quotes {
         size == contract_size
-          and if matching.find_match(drawing, quotes, lots else 1) returns outcome {
-            result.tells(outcome, lots, drawing, quotes)
+          and if matching.find_match(drawing, quotes, lot_count else 1) returns outcome {
+            result.tells(outcome, lot_count, drawing, quotes)
           }
       }
     }
@@ -120,8 +120,8 @@ fn build(
 
   drawing = load(drawing_file, text => input.read_drawing(text))
   quotes = load_quotes(quotes_file, contract_size)
-  match matching.find_match(drawing, quotes, lots else 1) {
-    :matched(found) => Answer { text: report.describe_match(found, quotes, lots is not none) }
+  match matching.find_match(drawing, quotes, lot_count else 1) {
+    :matched(found) => Answer { text: report.describe_match(found, quotes, lot_count is not none) }
     :unlisted(prices) => Answer {
       text: report.describe_no_match(prices, drawing),
       exit_code: exit_no_match,
@@ -133,13 +133,20 @@ spec fn Answer.tells_choice(
   self,
   choice: Choice,
   limit: ShareLimit,
-  lots: Lots?,
+  lot_count: LotCount?,
   drawing: Drawing,
   quotes: Quotes,
 ) -> Bool {
   match choice {
     :chosen(found, plain_cost, passed_over) => @exit_code == 0
-      and wording.says_cheapest(@text, found, plain_cost, passed_over, quotes, lots is not none)
+      and wording.says_cheapest(
+        @text,
+        found,
+        plain_cost,
+        passed_over,
+        quotes,
+        lot_count is not none,
+      )
     :unlisted(prices) => @exit_code == 1 and wording.says_no_match(@text, prices, drawing)
     :beyond_limit => @exit_code == 1 and wording.says_beyond_limit(@text, limit, drawing)
   }
@@ -150,15 +157,15 @@ fn build_cheapest(
   quotes_file: cli.File,
   contract_size: ContractSize,
   limit: ShareLimit,
-  lots: Lots?,
+  lot_count: LotCount?,
 ) -> Answer {
   // The answer tells what was chosen for the drawing and the quotes that were read.
   claim if succeeds {
     any input.read_drawing(_) returned drawing {
       any input.read_quotes(_, size) returned quotes {
         size == contract_size
-          and if cheapest.find_cheapest(drawing, quotes, limit, lots else 1) returns choice {
-            result.tells_choice(choice, limit, lots, drawing, quotes)
+          and if cheapest.find_cheapest(drawing, quotes, limit, lot_count else 1) returns choice {
+            result.tells_choice(choice, limit, lot_count, drawing, quotes)
           }
       }
     }
@@ -169,9 +176,9 @@ fn build_cheapest(
 
   drawing = load(drawing_file, text => input.read_drawing(text))
   quotes = load_quotes(quotes_file, contract_size)
-  match cheapest.find_cheapest(drawing, quotes, limit, lots else 1) {
+  match cheapest.find_cheapest(drawing, quotes, limit, lot_count else 1) {
     :chosen(found, plain_cost, passed_over) => Answer {
-      text: report.describe_cheapest(found, plain_cost, passed_over, quotes, lots is not none),
+      text: report.describe_cheapest(found, plain_cost, passed_over, quotes, lot_count is not none),
     }
     :unlisted(prices) => Answer {
       text: report.describe_no_match(prices, drawing),
@@ -217,15 +224,15 @@ fn run(options: Options) -> Answer {
   claim if succeeds {
     match options.command {
       :build(_, _) if options.limit() is some(asked) => any build_cheapest(
-        _, _, size, limit, lots,
+        _, _, size, limit, lot_count,
       ) returned answer {
         size == options.contract_size
           and limit == asked
-          and lots == options.lots
+          and lot_count == options.lot_count
           and answer == result
       }
-      :build(_, _) => any build(_, _, size, lots) returned answer {
-        size == options.contract_size and lots == options.lots and answer == result
+      :build(_, _) => any build(_, _, size, lot_count) returned answer {
+        size == options.contract_size and lot_count == options.lot_count and answer == result
       }
       :compare(_, named) => any compare(_, quotes, size) returned answer {
         size == options.contract_size and (quotes is none) == (named is none) and answer == result
@@ -237,8 +244,8 @@ fn run(options: Options) -> Answer {
 
   match options.command {
     :build(drawing, quotes) if options.limit() is some(limit) =>
-      build_cheapest(drawing, quotes, options.contract_size, limit, options.lots)
-    :build(drawing, quotes) => build(drawing, quotes, options.contract_size, options.lots)
+      build_cheapest(drawing, quotes, options.contract_size, limit, options.lot_count)
+    :build(drawing, quotes) => build(drawing, quotes, options.contract_size, options.lot_count)
     :compare(positions, quotes) => compare(positions, quotes, options.contract_size)
   }
 }

@@ -5,8 +5,8 @@ import ./draft { Draft }
 import ./drawing { Drawing, is_ascending, match_loses_as_drawn }
 import ./line { Bend, Line, bends_pay }
 import ./loss { has_unlimited_loss, is_bottomless }
-import ./lot { is_whole_lot, scale, smallest_lot }
-import ./lots { Lots, is_multiplied, matches_multiplied, multiply }
+import ./whole_lot { is_whole_lot, scale, smallest_lot }
+import ./several_lots { LotCount, is_multiplied, matches_multiplied, multiply }
 import ./money { FinalPrice, Price }
 import ./position { Holding, Kind, pays }
 import ./quotes { Quotes }
@@ -17,8 +17,8 @@ pub data Match { smallest_lot: Integer, lot: Integer, position: List<Holding> }
 // `unlisted` has the prices at which the payoff bends with no contract listed.
 pub type Outcome = matched(Match) | unlisted(List<Price>)
 
-pub fn find_match(drawing: Drawing, quotes: Quotes, lots: Lots = 1) -> Outcome {
-  claim if result is :matched(found) { found.lot.value() == found.smallest_lot.value() * lots }
+pub fn find_match(drawing: Drawing, quotes: Quotes, lot_count: LotCount = 1) -> Outcome {
+  claim if result is :matched(found) { found.lot.value() == found.smallest_lot.value() * lot_count }
 
   // A match pays the lot times the drawing at every final price, and all of it can be traded.
   claim if result is :matched(found) {
@@ -71,18 +71,18 @@ pub fn find_match(drawing: Drawing, quotes: Quotes, lots: Lots = 1) -> Outcome {
   smallest = smallest_lot(drawing, quotes.contract_size)
   (line, bends) = scale(drawing, smallest, proof_only(quotes.contract_size))
   one_lot = choose_holdings(line, bends, quotes)
-  (lot, position) = (smallest.mul_int(lots), multiply(one_lot, lots))
-  proof matches_multiplied(drawing, position, one_lot, smallest.value(), lots)
+  (lot, position) = (smallest.mul_int(lot_count), multiply(one_lot, lot_count))
+  proof matches_multiplied(drawing, position, one_lot, smallest.value(), lot_count)
   proof match_loses_as_drawn(drawing, position, lot)
   :matched(Match { smallest_lot: smallest, lot, position })
 }
 
 // The plain match for several lots is always the one without --lots, multiplied.
-pub proof fn always_multiplies(drawing: Drawing, quotes: Quotes, lots: Lots) {
+pub proof fn always_multiplies(drawing: Drawing, quotes: Quotes, lot_count: LotCount) {
   claim if find_match(drawing, quotes, 1) is :matched(one)
-      and find_match(drawing, quotes, lots) is :matched(many) {
+      and find_match(drawing, quotes, lot_count) is :matched(many) {
     many.smallest_lot.value() == one.smallest_lot.value()
-      and is_multiplied(many.position, one.position, lots)
+      and is_multiplied(many.position, one.position, lot_count)
   }
 }
 

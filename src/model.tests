@@ -39,9 +39,9 @@ pub fn payoffs_to(position: [Holding], top: Int) -> List<Int> {
 
 pub fn final_slope(payoffs: [Int]) -> Int { payoffs[payoffs.size - 1] - payoffs[payoffs.size - 2] }
 
-pub fn model_heading(lot_traded: Int, lots: Int?, size: Int) -> Text {
-  var text = "Smallest whole lot: {(lot_traded / (lots else 1)).with_commas()}\n"
-  if lots is not none { text += "Lot traded: {lot_traded.with_commas()}\n" }
+pub fn model_heading(lot_traded: Int, lot_count: Int?, size: Int) -> Text {
+  var text = "Smallest whole lot: {(lot_traded / (lot_count else 1)).with_commas()}\n"
+  if lot_count is not none { text += "Lot traded: {lot_traded.with_commas()}\n" }
   text + "Shares per contract: {size}\n\n"
 }
 
@@ -128,16 +128,21 @@ pub fn model_risk(position: [Holding], payoffs: [Int], cost: Int) -> Text {
 }
 
 // The last line of an answer with these trades, where the answer without --lots has `one_lot`.
-pub fn model_lots_line(trades: [Holding], one_lot: [Holding], lots: Int, market: Market) -> Text {
+pub fn model_lots_line(
+  trades: [Holding],
+  one_lot: [Holding],
+  lot_count: Int,
+  market: Market,
+) -> Text {
   if trades.map(holding => (holding.asset, small(holding.quantity)))
-      == one_lot.map(holding => (holding.asset, small(holding.quantity) * lots)) {
+      == one_lot.map(holding => (holding.asset, small(holding.quantity) * lot_count)) {
     return ""
   }
 
   options = one_lot.filter(holding => holding.asset is :option(_))
-  contracts = lots * options.sum(holding => small(holding.quantity).abs())
-  cost = lots * one_lot.sum(holding => market.cost(holding))
-  "These trades aren't {lots.with_commas()} times the smallest lot's, which would take "
+  contracts = lot_count * options.sum(holding => small(holding.quantity).abs())
+  cost = lot_count * one_lot.sum(holding => market.cost(holding))
+  "These trades aren't {lot_count.with_commas()} times the smallest lot's, which would take "
     + "{contracts.with_noun("contract", "contracts")} and cost {model_dollars(cost)}.\n"
 }
 

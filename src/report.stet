@@ -5,7 +5,7 @@ import ./break_even { BreakEven, break_evens }
 import ./curve { Piece, is_payoff_of, trace_payoff }
 import ./drawing { Drawing }
 import ./loss { has_unlimited_loss, is_bottomless, last_piece_decides, worst_loss }
-import ./lots { PassedOver }
+import ./several_lots { MultipliedTrades }
 import ./matching { Match }
 import ./money { Price, dollars, exactly, in_dollars, with_commas }
 import ./position { Holding, count_cash, rise_above }
@@ -30,7 +30,7 @@ pub fn describe_match(found: Match, quotes: Quotes, shows_lot_traded: Bool) -> T
 pub fn describe_cheapest(
   found: Match,
   plain_cost: Integer,
-  passed_over: PassedOver?,
+  passed_over: MultipliedTrades?,
   quotes: Quotes,
   shows_lot_traded: Bool,
 ) -> Text {
@@ -44,11 +44,11 @@ pub fn describe_cheapest(
 }
 
 // It's never just one contract, since they're those of several lots.
-fn passed_over_line(passed_over: PassedOver?) -> Text {
+fn passed_over_line(passed_over: MultipliedTrades?) -> Text {
   claim result == wording.passed_over_words(passed_over)
 
-  PassedOver { lots, contracts, cost } = passed_over else return ""
-  "These trades aren't {lots.with_commas()} times the smallest lot's, which would take "
+  MultipliedTrades { lot_count, contracts, cost } = passed_over else return ""
+  "These trades aren't {lot_count.with_commas()} times the smallest lot's, which would take "
     + "{with_commas(contracts)} contracts and cost {dollars(cost)}.\n"
 }
 

@@ -164,14 +164,14 @@ fn Puzzle.contracts_and_cost(self, trades: [Holding]) -> (Int, Int) {
   )
 }
 
-// Returns the lot traded and its trades. They're the smallest lot's times `lots`, unless the search
-// finds fewer contracts, or as many for less.
-pub fn Puzzle.solve_lots(self, limit: ShareLimit, lots: Int) -> (Int, List<Holding>)? {
+// Returns the lot traded and its trades. They're the smallest lot's times `lot_count`, unless the
+// search finds fewer contracts, or as many for less.
+pub fn Puzzle.solve_lots(self, limit: ShareLimit, lot_count: Int) -> (Int, List<Holding>)? {
   (smallest, one_lot) = try @solve(limit)
   multiplied =
-    one_lot.map(holding => Holding { ..holding, quantity: holding.quantity.mul_int(lots) })
-  payoffs = scaled_payoffs(@drawing(), smallest * lots, @top()) else panic("one lot is whole")
+    one_lot.map(holding => Holding { ..holding, quantity: holding.quantity.mul_int(lot_count) })
+  payoffs = scaled_payoffs(@drawing(), smallest * lot_count, @top()) else panic("one lot is whole")
   best = @best_trades(payoffs, limit) else panic("the multiplied trades keep the limit")
   is_beaten = @contracts_and_cost(best) < @contracts_and_cost(multiplied)
-  (smallest * lots, if is_beaten { best } else { multiplied })
+  (smallest * lot_count, if is_beaten { best } else { multiplied })
 }

@@ -8,7 +8,7 @@ import ./break_even { BreakEven, is_among, is_rising }
 import ./curve { Piece, is_payoff_of }
 import ./drawing { Drawing }
 import ./loss { has_unlimited_loss, is_bottomless, is_first_at, loss }
-import ./lots { PassedOver }
+import ./several_lots { MultipliedTrades }
 import ./matching { Match }
 import ./money { FinalPrice, Price, exactly, in_dollars }
 import ./position { Holding, net_cash, pays, rise_above }
@@ -179,7 +179,7 @@ pub spec fn says_cheapest(
   text: [u8],
   found: Match,
   plain_cost: Integer,
-  passed_over: PassedOver?,
+  passed_over: MultipliedTrades?,
   quotes: Quotes,
   shows_lot_traded: Bool,
 ) -> Bool {
@@ -195,11 +195,11 @@ pub spec fn says_cheapest(
   }
 }
 
-pub spec fn passed_over_words(passed_over: PassedOver?) -> [u8] {
+pub spec fn passed_over_words(passed_over: MultipliedTrades?) -> [u8] {
   opaque
-  PassedOver { lots, contracts, cost } = passed_over else return ""
+  MultipliedTrades { lot_count, contracts, cost } = passed_over else return ""
   "These trades aren't "
-    + decimal_with_commas(lots)
+    + decimal_with_commas(lot_count)
     + " times the smallest lot's, which would take "
     + decimal_with_commas(contracts.value())
     + " contracts and cost "

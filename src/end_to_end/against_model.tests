@@ -52,14 +52,14 @@ test "a saw breaks even on each side of every tooth" with scenarios {
   check_comparison([saw], 140, market)
 }
 
-fn lots_option(lots: Int?) -> Text {
-  if lots is some(count) { "--lots {count}" } else { "" }
+fn lots_option(lot_count: Int?) -> Text {
+  if lot_count is some(count) { "--lots {count}" } else { "" }
 }
 
 // What build has to print around the trades that it printed, which the caller checks.
-fn match_report(run: CommandResult, lot: Int, lots: Int?, size: Int, payoffs: [Int]) -> Text {
+fn match_report(run: CommandResult, lot: Int, lot_count: Int?, size: Int, payoffs: [Int]) -> Text {
   trades = read_trades(run, size)
-  model_heading(lot, lots, size)
+  model_heading(lot, lot_count, size)
     + "{trade_table(run)}\n\n{model_table(payoffs)}\n"
     + model_risk(trades.map(trade => trade.0), payoffs, trades.sum(trade => trade.1))
 }
@@ -70,11 +70,11 @@ fn check_build(
   drawing: Drawing,
   listed: [Asset],
   size: Int,
-  lots: Int?,
+  lot_count: Int?,
   market: Market,
 ) {
   top = drawing.points[drawing.points.size - 1].price
-  lot = model_lot(drawing, size, top).0 * (lots else 1)
+  lot = model_lot(drawing, size, top).0 * (lot_count else 1)
   payoffs = scaled_payoffs(drawing, lot, top) else panic("one lot is whole")
   expect run.stdout.contains("unlimited") == (final_slope(payoffs) < 0)
   if model_unlisted(payoffs, listed) is some(stdout) {
@@ -89,7 +89,7 @@ fn check_build(
     expect cost == market.cost(holding)
   }
 
-  expect run == CommandResult { stdout: match_report(run, lot, lots, size, payoffs) }
+  expect run == CommandResult { stdout: match_report(run, lot, lot_count, size, payoffs) }
 }
 
 // The listings are for each point of the drawing, in turn.
@@ -99,7 +99,7 @@ test "build prints what the slow model does" (
   market: Market,
 ) with scenarios {
   size = each(1, 6, 100)
-  lots: Int? = each(none, 2, 1_000_000)
+  lot_count: Int? = each(none, 2, 1_000_000)
   drawing = sketch.drawing()
   var listed = List<Asset>()
   for at, point in drawing.points {
@@ -111,8 +111,8 @@ test "build prints what the slow model does" (
   with_tool(() => {
     write_file("drawn", drawing_file(drawing))
     write_file("market", quotes_file(market, listed))
-    run = run_command("build drawn market --contract-size {size} {lots_option(lots)}")
-    check_build(run, drawing, listed, size, lots, market)
+    run = run_command("build drawn market --contract-size {size} {lots_option(lot_count)}")
+    check_build(run, drawing, listed, size, lot_count, market)
   })
 }
 
@@ -121,10 +121,15 @@ fn check_cheapest(
   plain_run: CommandResult,
   puzzle: Puzzle,
   limit: ShareLimit,
-  lots: Int?,
+  lot_count: Int?,
 ) {
   (drawing, top) = (puzzle.drawing(), puzzle.top())
-  solution = if lots is some(count) { puzzle.solve_lots(limit, count) } else { puzzle.solve(limit) }
+  solution = if lot_count is some(count) {
+    puzzle.solve_lots(limit, count)
+  } else {
+    puzzle.solve(limit)
+  }
+
   (lot, best) = solution else {
     stdout = model_beyond_limit(model_lot(drawing, puzzle.size, top).1, limit)
     expect run
@@ -137,9 +142,9 @@ fn check_cheapest(
 
   (_, one_lot) = puzzle.solve(limit) else panic("several lots have a match")
   expect run == CommandResult {
-    stdout: match_report(run, lot, lots, puzzle.size, payoffs_to(best, top))
+    stdout: match_report(run, lot, lot_count, puzzle.size, payoffs_to(best, top))
       + "The plain match costs {model_dollars(plain_cost(plain_run, lot))} for this lot.\n"
-      + model_lots_line(best, one_lot, lots else 1, puzzle.market),
+      + model_lots_line(best, one_lot, lot_count else 1, puzzle.market),
   }
 }
 
@@ -150,13 +155,13 @@ test "build with any of its options prints what a search finds" (puzzle: Puzzle)
     ("--no-shares", :no_shares),
     ("--no-shares --no-short-shares --cheapest", :no_shares),
   )
-  lots: Int? = each(none, 4)
+  lot_count: Int? = each(none, 4)
   with_tool(() => {
     write_file("drawn", drawing_file(puzzle.drawing()))
     write_file("market", quotes_file(puzzle.market, puzzle.listed()))
     command = "build drawn market --contract-size {puzzle.size}"
-    run = run_command("{command} {flags} {lots_option(lots)}")
-    check_cheapest(run, run_command(command), puzzle, limit, lots)
+    run = run_command("{command} {flags} {lots_option(lot_count)}")
+    check_cheapest(run, run_command(command), puzzle, limit, lot_count)
   })
 }
 
@@ -169,8 +174,8 @@ test "the trades for several lots are those for one, multiplied, or else the ans
     write_file("market", quotes_file(puzzle.market, puzzle.listed()))
     command = "build drawn market --contract-size {puzzle.size} {flag}"
     one = run_command(command)
-    for lots in [1, 3, 1_000_000] {
-      many = run_command("{command} --lots {lots}")
+    for lot_count in [1, 3, 1_000_000] {
+      many = run_command("{command} --lots {lot_count}")
       if one.exit_code != 0 {
         expect many == one
         continue
@@ -179,7 +184,7 @@ test "the trades for several lots are those for one, multiplied, or else the ans
       line = model_lots_line(
         read_trades(many, puzzle.size).map(trade => trade.0),
         read_trades(one, puzzle.size).map(trade => trade.0),
-        lots,
+        lot_count,
         puzzle.market,
       )
       expect many.stdout.ends_with(line) and many.stdout.contains("aren't") == not line.is_empty()

@@ -25,15 +25,15 @@ proof fn multiplied_is_match(
   one: [Holding],
   drawing: Drawing,
   lot: Int,
-  lots: Lots,
+  lot_count: LotCount,
   limit: ShareLimit,
   quotes: Quotes,
 ) {
-  require is_match(one, drawing, lot, limit, quotes), is_multiplied(many, one, lots)
+  require is_match(one, drawing, lot, limit, quotes), is_multiplied(many, one, lot_count)
 
-  claim is_match(many, drawing, lot * lots, limit, quotes)
+  claim is_match(many, drawing, lot * lot_count, limit, quotes)
 
-  matches_multiplied(drawing, many, one, lot, lots)
+  matches_multiplied(drawing, many, one, lot, lot_count)
 }
 
 proof fn nothing_keeps_limit(drawing: Drawing, limit: ShareLimit, quotes: Quotes) {

@@ -1,5 +1,5 @@
 // Why a lot's slopes and bends come out whole, and why those of any match have to.
-part of lot
+part of whole_lot
 
 // Whether `shares` is `lot` times the slope from `a` to `b`.
 spec fn is_slope(shares: Int, a: Point, b: Point, lot: Int) -> Bool {

@@ -3,7 +3,7 @@
 // Only options bend a payoff, and each contract changes its slope by the contract's size. So a lot
 // works exactly when it makes the first slope whole, and each change of slope a multiple of that
 // size.
-part proofs/lot
+part proofs/whole_lot
 
 import big { Integer }
 import ./division { divide_exactly, divides, is_multiple, make_whole, quotient_of }
