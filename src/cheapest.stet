@@ -14,8 +14,9 @@ import ./whole_lot {
 import ./several_lots {
   LotCount, MultipliedTrades, is_multiplied, matches_multiplied, multiply, totals_multiplied,
 }
-import ./matching { Match, find_match, has_strike, unlisted_bends }
+import ./matching { find_match, has_strike, unlisted_bends }
 import ./money { Price }
+import ./outcome { Match, Outcome }
 import ./position { Holding, contract_count, count_contracts, pay_the_same }
 import ./proofs/alike { first_slope, matches_pay_the_same, net_blocks, net_shares }
 import ./proofs/margins { BlockPrice, far, is_settled }
@@ -24,12 +25,6 @@ import ./quotes { Quotes }
 import ./share_limit { ShareLimit }
 import ./stand_in { can_stand_in, is_stood_in, keep_limit }
 import ./swaps { cheapest_draft }
-
-// `plain_cost` is what the plain match costs for the chosen one's lot.
-pub type Choice =
-  | chosen(found: Match, plain_cost: Integer, passed_over: MultipliedTrades?)
-  | unlisted(List<Price>)
-  | beyond_limit
 
 // Whether the position pays the lot times the drawing at every final price, can be traded, and
 // keeps the limit.
@@ -58,17 +53,15 @@ pub fn find_cheapest(
   quotes: Quotes,
   limit: ShareLimit,
   lot_count: LotCount = 1,
-) -> Choice {
-  claim if result is :chosen(found, _, _) {
-    found.lot.value() == found.smallest_lot.value() * lot_count
-  }
+) -> Outcome {
+  claim if result is :matched(found) { found.lot.value() == found.smallest_lot.value() * lot_count }
 
-  claim if result is :chosen(found, _, _) {
+  claim if result is :matched(found) {
     is_match(found.position, drawing, found.lot.value(), limit, quotes)
   }
 
   // No match for the same lot, within the limit, has fewer contracts, or as many and a lower cost.
-  claim if result is :chosen(found, _, _) {
+  claim if result is :matched(found) {
     every other: List<Holding> {
       if is_match(other, drawing, found.lot.value(), limit, quotes) {
         not beats(other, found.position, quotes)
@@ -77,7 +70,7 @@ pub fn find_cheapest(
   }
 
   // No smaller lot can be matched within the limit, by any position at all that the quotes list.
-  claim if result is :chosen(found, _, _) {
+  claim if result is :matched(found) {
     every lot: Integer {
       every other: List<Holding> {
         if is_match(other, drawing, lot.value(), limit, quotes) {
@@ -88,14 +81,14 @@ pub fn find_cheapest(
   }
 
   // The limit only gets the blame if it rules out every position that the quotes list, at any lot.
-  claim if result is :beyond_limit {
-    limit is not :any_shares and every lot: Integer {
+  claim if result is :beyond_limit(blamed) {
+    blamed == limit and limit is not :any_shares and every lot: Integer {
       every other: List<Holding> { not is_match(other, drawing, lot.value(), limit, quotes) }
     }
   }
 
   // Whatever a match costs, its loss is unlimited exactly when the drawing's is.
-  claim if result is :chosen(found, _, _) {
+  claim if result is :matched(found) {
     has_unlimited_loss(found.position) == drawing.has_unlimited_loss() and every cost: Integer {
       is_bottomless(found.position, cost) == drawing.has_unlimited_loss()
     }
@@ -105,10 +98,12 @@ pub fn find_cheapest(
   claim if find_match(drawing, quotes) returns outcome {
     match outcome {
       :unlisted(prices) => result is :unlisted(named) and named == prices
+      :beyond_limit(_) => false
       :matched(plain) => result is not :unlisted(_)
-        and if result is :chosen(found, plain_cost, _) {
-          plain_cost.value() * plain.lot.value()
-            == quotes.charge_all(plain.position) * found.lot.value()
+        and if result is :matched(found) {
+          found.plain_cost is some(plain_cost)
+            and plain_cost.value() * plain.lot.value()
+              == quotes.charge_all(plain.position) * found.lot.value()
         }
     }
   }
@@ -116,27 +111,24 @@ pub fn find_cheapest(
   claim if result is :unlisted(prices) { not prices.is_empty() and drawing.bends_at(prices[0]) }
 
   // A lot can have as many digits as the drawing has points, so it's only worked out for a match.
-  claim if find_match called { result is not :beyond_limit }
+  claim if find_match called { result is not :beyond_limit(_) }
 
   unlisted = unlisted_bends(drawing, quotes)
   if unlisted.is_empty() and not can_keep_limit(drawing, limit, quotes) {
     // With no stand-in, no other lot would do either.
     proof nothing_keeps_limit(drawing, limit, quotes)
-    return :beyond_limit
+    return :beyond_limit(limit)
   }
 
-  plain = match find_match(drawing, quotes) {
-    :matched(found) => found
-    :unlisted(prices) => return :unlisted(prices)
-  }
-
+  outcome = find_match(drawing, quotes)
+  :matched(plain) = outcome else return outcome
   smallest = lot_within(limit, drawing, plain.smallest_lot, quotes)
   lot = smallest.mul_int(lot_count)
   (position, passed_over) = cheapest_for_lots(drawing, smallest, lot_count, limit, quotes)
   plain_lots = divide_exactly(smallest, plain.smallest_lot).mul_int(lot_count)
   plain_cost = quotes.total_cost(plain.position).mul(plain_lots)
   proof match_loses_as_drawn(drawing, position, lot)
-  :chosen(Match { smallest_lot: smallest, lot, position }, plain_cost, passed_over)
+  :matched(Match { smallest_lot: smallest, lot, position, plain_cost, passed_over })
 }
 
 // Whether the trades are `lot_count` times those for one lot, or else really differ from them, and
@@ -164,10 +156,10 @@ pub proof fn multiplies_or_says_not(
   limit: ShareLimit,
   lot_count: LotCount,
 ) {
-  claim if find_cheapest(drawing, quotes, limit, 1) is :chosen(one, _, _)
-      and find_cheapest(drawing, quotes, limit, lot_count) is :chosen(many, _, passed_over) {
+  claim if find_cheapest(drawing, quotes, limit, 1) is :matched(one)
+      and find_cheapest(drawing, quotes, limit, lot_count) is :matched(many) {
     many.smallest_lot.value() == one.smallest_lot.value()
-      and accounts_for_lots(many.position, passed_over, one.position, lot_count, quotes)
+      and accounts_for_lots(many.position, many.passed_over, one.position, lot_count, quotes)
   }
 }
 

@@ -7,8 +7,8 @@ fn fair(strike: Int) -> List<(Kind, Int, Int, Int)> {
   [(:call, strike, 100, 100), (:put, strike, 50 + strike, 50 + strike)]
 }
 
-fn chosen(choice: Choice) -> (Int, List<Holding>)? {
-  :chosen(found, _, _) = choice else return none
+fn chosen(outcome: Outcome) -> (Int, List<Holding>)? {
+  :matched(found) = outcome else return none
   (small(found.lot), found.position)
 }
 
@@ -70,7 +70,7 @@ test "a call with a strike of 0 stands in for shares by itself, even at a poor p
 
 test "a call and a put at different strikes don't stand in for shares" {
   quotes = quoted(50, 50, [(:put, 0, 0, 0), (:call, 40, 11, 12), (:put, 41, 1, 2)])
-  expect find_cheapest(drawn(falling), quotes, :no_short_shares) == :beyond_limit
+  expect find_cheapest(drawn(falling), quotes, :no_short_shares) == :beyond_limit(:no_short_shares)
 }
 
 test "with no stand-in, the bends that only list a put decide the shares" {
@@ -84,7 +84,7 @@ test "with no stand-in, the bends that only list a put decide the shares" {
     drawn([(0, 0), (3, 0), (9, 1), (12, 0), (1_000_000_012, -500_000_001)]),
     quotes,
     limit,
-  ) == :beyond_limit
+  ) == :beyond_limit(limit)
 }
 
 const shallow_vee: List<(Int, Int)> = [(39, 50), (40, 0), (41, 50)]

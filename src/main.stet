@@ -5,17 +5,17 @@ import big { Integer }
 import cli
 import io
 import system
-import ./cheapest { Choice }
 import ./drawing { Drawing }
 import ./input
 import ./several_lots { LotCount }
-import ./matching { Outcome }
+import ./outcome { Outcome }
 import ./position { ContractSize }
 import ./quotes { Quotes }
 import ./report
 import ./share_limit { ShareLimit }
 import ./sheet { BadInput }
 import ./slips
+import ./solver
 import ./twins
 import ./wording
 
@@ -90,17 +90,15 @@ spec fn Answer.tells(
   drawing: Drawing,
   quotes: Quotes,
 ) -> Bool {
-  match outcome {
-    :matched(found) =>
-      @exit_code == 0 and wording.says_match(@text, found, quotes, lot_count is not none)
-    :unlisted(prices) => @exit_code == 1 and wording.says_no_match(@text, prices, drawing)
-  }
+  @exit_code == (if outcome is :matched(_) { 0 } else { 1 })
+    and wording.says_outcome(@text, outcome, drawing, quotes, lot_count is not none)
 }
 
 fn build(
   drawing_file: cli.File,
   quotes_file: cli.File,
   contract_size: ContractSize,
+  limit: ShareLimit?,
   lot_count: LotCount?,
 ) -> Answer {
   // The answer tells what was found for the drawing and the quotes that were read.
@@ -108,7 +106,7 @@ fn build(
     any input.read_drawing(_) returned drawing {
       any input.read_quotes(_, size) returned quotes {
         size == contract_size
-          and if matching.find_match(drawing, quotes, lot_count else 1) returns outcome {
+          and if solver.solve(drawing, quotes, limit, lot_count else 1) returns outcome {
             result.tells(outcome, lot_count, drawing, quotes)
           }
       }
@@ -120,74 +118,10 @@ fn build(
 
   drawing = load(drawing_file, text => input.read_drawing(text))
   quotes = load_quotes(quotes_file, contract_size)
-  match matching.find_match(drawing, quotes, lot_count else 1) {
-    :matched(found) => Answer { text: report.describe_match(found, quotes, lot_count is not none) }
-    :unlisted(prices) => Answer {
-      text: report.describe_no_match(prices, drawing),
-      exit_code: exit_no_match,
-    }
-  }
-}
-
-spec fn Answer.tells_choice(
-  self,
-  choice: Choice,
-  limit: ShareLimit,
-  lot_count: LotCount?,
-  drawing: Drawing,
-  quotes: Quotes,
-) -> Bool {
-  match choice {
-    :chosen(found, plain_cost, passed_over) => @exit_code == 0
-      and wording.says_cheapest(
-        @text,
-        found,
-        plain_cost,
-        passed_over,
-        quotes,
-        lot_count is not none,
-      )
-    :unlisted(prices) => @exit_code == 1 and wording.says_no_match(@text, prices, drawing)
-    :beyond_limit => @exit_code == 1 and wording.says_beyond_limit(@text, limit, drawing)
-  }
-}
-
-fn build_cheapest(
-  drawing_file: cli.File,
-  quotes_file: cli.File,
-  contract_size: ContractSize,
-  limit: ShareLimit,
-  lot_count: LotCount?,
-) -> Answer {
-  // The answer tells what was chosen for the drawing and the quotes that were read.
-  claim if succeeds {
-    any input.read_drawing(_) returned drawing {
-      any input.read_quotes(_, size) returned quotes {
-        size == contract_size
-          and if cheapest.find_cheapest(drawing, quotes, limit, lot_count else 1) returns choice {
-            result.tells_choice(choice, limit, lot_count, drawing, quotes)
-          }
-      }
-    }
-  }
-
-  // Files that could be read always get an answer.
-  claim if fails { load failed _ }
-
-  drawing = load(drawing_file, text => input.read_drawing(text))
-  quotes = load_quotes(quotes_file, contract_size)
-  match cheapest.find_cheapest(drawing, quotes, limit, lot_count else 1) {
-    :chosen(found, plain_cost, passed_over) => Answer {
-      text: report.describe_cheapest(found, plain_cost, passed_over, quotes, lot_count is not none),
-    }
-    :unlisted(prices) => Answer {
-      text: report.describe_no_match(prices, drawing),
-      exit_code: exit_no_match,
-    }
-    :beyond_limit => Answer {
-      text: report.describe_beyond_limit(limit, drawing),
-      exit_code: exit_no_match,
-    }
+  outcome = solver.solve(drawing, quotes, limit, lot_count else 1)
+  Answer {
+    text: report.describe_outcome(outcome, drawing, quotes, lot_count is not none),
+    exit_code: if outcome is :matched(_) { 0 } else { exit_no_match },
   }
 }
 
@@ -223,16 +157,11 @@ fn run(options: Options) -> Answer {
   // The answer is that of the command that was asked for, with the options that were given.
   claim if succeeds {
     match options.command {
-      :build(_, _) if options.limit() is some(asked) => any build_cheapest(
-        _, _, size, limit, lot_count,
-      ) returned answer {
+      :build(_, _) => any build(_, _, size, limit, lot_count) returned answer {
         size == options.contract_size
-          and limit == asked
+          and limit == options.limit()
           and lot_count == options.lot_count
           and answer == result
-      }
-      :build(_, _) => any build(_, _, size, lot_count) returned answer {
-        size == options.contract_size and lot_count == options.lot_count and answer == result
       }
       :compare(_, named) => any compare(_, quotes, size) returned answer {
         size == options.contract_size and (quotes is none) == (named is none) and answer == result
@@ -243,9 +172,8 @@ fn run(options: Options) -> Answer {
   claim if fails { load failed _ }
 
   match options.command {
-    :build(drawing, quotes) if options.limit() is some(limit) =>
-      build_cheapest(drawing, quotes, options.contract_size, limit, options.lot_count)
-    :build(drawing, quotes) => build(drawing, quotes, options.contract_size, options.lot_count)
+    :build(drawing, quotes) =>
+      build(drawing, quotes, options.contract_size, options.limit(), options.lot_count)
     :compare(positions, quotes) => compare(positions, quotes, options.contract_size)
   }
 }
@@ -273,10 +201,13 @@ fn main() -> u8 {
   // Bad input gets no part of an answer.
   claim if run failed _ { result == 2 and io.printed() == "".bytes }
 
+  // cli would accept a repeated option, or print the help and quit, so repeats are refused first.
   words = Env.args().map(word => "{word}")
   (repeats, forgotten) = (slips.repeated_options(words), slips.forgotten_numbers(words))
   if not repeats.is_empty() { return report_slips(repeats + forgotten) }
 
+  // cli does refuse a forgotten number, unless --help comes before it, so only its words are
+  // replaced.
   options = cli.read<Options>("payoff") catch e {
     return if forgotten.is_empty() { cli.report(e) } else { report_slips(forgotten) }
   }

@@ -8,17 +8,14 @@ import ./loss { has_unlimited_loss, is_bottomless }
 import ./whole_lot { is_whole_lot, scale, smallest_lot }
 import ./several_lots { LotCount, is_multiplied, matches_multiplied, multiply }
 import ./money { FinalPrice, Price }
+import ./outcome { Match, Outcome }
 import ./position { Holding, Kind, pays }
 import ./quotes { Quotes }
 
-// The position is for `lot`, which is the lot that's traded.
-pub data Match { smallest_lot: Integer, lot: Integer, position: List<Holding> }
-
-// `unlisted` has the prices at which the payoff bends with no contract listed.
-pub type Outcome = matched(Match) | unlisted(List<Price>)
-
 pub fn find_match(drawing: Drawing, quotes: Quotes, lot_count: LotCount = 1) -> Outcome {
   claim if result is :matched(found) { found.lot.value() == found.smallest_lot.value() * lot_count }
+
+  claim if result is :matched(found) { found.plain_cost is none and found.passed_over is none }
 
   // A match pays the lot times the drawing at every final price, and all of it can be traded.
   claim if result is :matched(found) {
@@ -58,6 +55,8 @@ pub fn find_match(drawing: Drawing, quotes: Quotes, lot_count: LotCount = 1) -> 
     (drawing.bends_at(price) and not has_strike(quotes, price))
       == (result is :unlisted(prices) and prices.has(price))
   }
+
+  claim result is not :beyond_limit(_)
 
   // They're named from the lowest up, and once each.
   claim if result is :unlisted(prices) { not prices.is_empty() and is_ascending(prices) }

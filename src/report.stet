@@ -6,15 +6,32 @@ import ./curve { Piece, is_payoff_of, trace_payoff }
 import ./drawing { Drawing }
 import ./loss { has_unlimited_loss, is_bottomless, last_piece_decides, worst_loss }
 import ./several_lots { MultipliedTrades }
-import ./matching { Match }
 import ./money { Price, dollars, exactly, in_dollars, with_commas }
+import ./outcome { Match, Outcome }
 import ./position { Holding, count_cash, rise_above }
 import ./quotes { Quotes }
 import ./share_limit { ShareLimit }
 import ./twins { CashGap, Named, find_cash_gaps, group_twins, is_gap_of }
 import ./wording
 
-pub fn describe_match(found: Match, quotes: Quotes, shows_lot_traded: Bool) -> Text {
+pub fn describe_outcome(
+  outcome: Outcome,
+  drawing: Drawing,
+  quotes: Quotes,
+  shows_lot_traded: Bool,
+) -> Text {
+  proved require if outcome is :matched(found) { quotes.lists_all(found.position) }
+
+  claim wording.says_outcome(result, outcome, drawing, quotes, shows_lot_traded)
+
+  match outcome {
+    :matched(found) => describe_match(found, quotes, shows_lot_traded)
+    :unlisted(prices) => describe_no_match(unlisted_lines(prices), drawing)
+    :beyond_limit(limit) => describe_no_match(beyond_limit_line(limit), drawing)
+  }
+}
+
+fn describe_match(found: Match, quotes: Quotes, shows_lot_traded: Bool) -> Text {
   proved require quotes.lists_all(found.position)
 
   claim wording.says_match(result, found, quotes, shows_lot_traded)
@@ -24,23 +41,15 @@ pub fn describe_match(found: Match, quotes: Quotes, shows_lot_traded: Bool) -> T
   text += "Shares per contract: {quotes.contract_size.with_commas()}\n\n"
   text += trade_table(found.position, quotes) + "\n"
   text += payoff_table(trace_payoff(found.position)) + "\n"
-  text + cost_and_risk(found.position, quotes)
+  text += cost_and_risk(found.position, quotes)
+  text + plain_cost_line(found.plain_cost) + passed_over_line(found.passed_over)
 }
 
-pub fn describe_cheapest(
-  found: Match,
-  plain_cost: Integer,
-  passed_over: MultipliedTrades?,
-  quotes: Quotes,
-  shows_lot_traded: Bool,
-) -> Text {
-  proved require quotes.lists_all(found.position)
+fn plain_cost_line(plain_cost: Integer?) -> Text {
+  claim result == wording.plain_cost_words(plain_cost)
 
-  claim wording.says_cheapest(result, found, plain_cost, passed_over, quotes, shows_lot_traded)
-
-  describe_match(found, quotes, shows_lot_traded)
-    + "The plain match costs {dollars(plain_cost)} for this lot.\n"
-    + passed_over_line(passed_over)
+  cost = plain_cost else return ""
+  "The plain match costs {dollars(cost)} for this lot.\n"
 }
 
 // It's never just one contract, since they're those of several lots.
@@ -52,20 +61,17 @@ fn passed_over_line(passed_over: MultipliedTrades?) -> Text {
     + "{with_commas(contracts)} contracts and cost {dollars(cost)}.\n"
 }
 
-pub fn describe_no_match(unlisted: [Price], drawing: Drawing) -> Text {
-  proved require not unlisted.is_empty() and drawing.bends_at(unlisted[0])
+fn describe_no_match(reason: Str, drawing: Drawing) -> Text {
+  claim wording.says_no_match(result, reason, drawing)
 
-  claim wording.says_no_match(result, unlisted, drawing)
-
-  describe_unlisted(unlisted) + falling_line(drawing)
+  "No match.\n{reason}{falling_line(drawing)}"
 }
 
-pub fn describe_beyond_limit(limit: ShareLimit, drawing: Drawing) -> Text {
-  claim wording.says_beyond_limit(result, limit, drawing)
+fn beyond_limit_line(limit: ShareLimit) -> Text {
+  claim result == wording.beyond_limit_words(limit)
 
   ruled_out = if limit is :no_shares { "shares" } else { "selling shares short" }
-  text = "No match.\nThe listed contracts can't match this payoff without {ruled_out}.\n"
-  text + falling_line(drawing)
+  "The listed contracts can't match this payoff without {ruled_out}.\n"
 }
 
 fn falling_line(drawing: Drawing) -> Text {
@@ -76,10 +82,10 @@ fn falling_line(drawing: Drawing) -> Text {
   "From {price_text(from)} up the drawing keeps falling, an unlimited loss.\n"
 }
 
-fn describe_unlisted(prices: [Price]) -> Text {
+fn unlisted_lines(prices: [Price]) -> Text {
   claim result == wording.unlisted_words(prices)
 
-  var text = "No match.\n"
+  var text = ""
   for price in prices {
     text += "The payoff bends at {price_text(price)}, where no contract is listed.\n"
   }

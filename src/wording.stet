@@ -9,8 +9,8 @@ import ./curve { Piece, is_payoff_of }
 import ./drawing { Drawing }
 import ./loss { has_unlimited_loss, is_bottomless, is_first_at, loss }
 import ./several_lots { MultipliedTrades }
-import ./matching { Match }
 import ./money { FinalPrice, Price, exactly, in_dollars }
+import ./outcome { Match, Outcome }
 import ./position { Holding, net_cash, pays, rise_above }
 import ./quotes { Quotes }
 import ./share_limit { ShareLimit }
@@ -153,7 +153,23 @@ pub spec fn slope_words(slope: Int, is_unlimited: Bool) -> [u8] {
   if is_unlimited { words + ", an unlimited loss" } else { words }
 }
 
-// All that build prints for a match. Every figure is for the one position whose trades are listed.
+// All that build prints.
+pub spec fn says_outcome(
+  text: [u8],
+  outcome: Outcome,
+  drawing: Drawing,
+  quotes: Quotes,
+  shows_lot_traded: Bool,
+) -> Bool {
+  opaque
+  match outcome {
+    :matched(found) => says_match(text, found, quotes, shows_lot_traded)
+    :unlisted(prices) => says_no_match(text, unlisted_words(prices), drawing)
+    :beyond_limit(limit) => says_no_match(text, beyond_limit_words(limit), drawing)
+  }
+}
+
+// Every figure is for the one position whose trades are listed.
 pub spec fn says_match(text: [u8], found: Match, quotes: Quotes, shows_lot_traded: Bool) -> Bool {
   opaque
   any trades: Text {
@@ -169,30 +185,17 @@ pub spec fn says_match(text: [u8], found: Match, quotes: Quotes, shows_lot_trade
               + payoff
               + "\n"
               + risk
+              + plain_cost_words(found.plain_cost)
+              + passed_over_words(found.passed_over)
       }
     }
   }
 }
 
-// All that build prints for the cheapest match.
-pub spec fn says_cheapest(
-  text: [u8],
-  found: Match,
-  plain_cost: Integer,
-  passed_over: MultipliedTrades?,
-  quotes: Quotes,
-  shows_lot_traded: Bool,
-) -> Bool {
+pub spec fn plain_cost_words(plain_cost: Integer?) -> [u8] {
   opaque
-  any answer: Text {
-    says_match(answer, found, quotes, shows_lot_traded)
-      and text
-        == answer
-          + "The plain match costs "
-          + in_dollars(plain_cost.value())
-          + " for this lot.\n"
-          + passed_over_words(passed_over)
-  }
+  cost = plain_cost else return ""
+  "The plain match costs " + in_dollars(cost.value()) + " for this lot.\n"
 }
 
 pub spec fn passed_over_words(passed_over: MultipliedTrades?) -> [u8] {
@@ -258,25 +261,17 @@ spec fn counted(count: Int, noun: [u8]) -> [u8] {
   decimal_with_commas(count) + " " + noun + if count == 1 { "" } else { "s" }
 }
 
-// All that build prints when there's no match.
-pub spec fn says_no_match(text: [u8], unlisted: [Price], drawing: Drawing) -> Bool {
+pub spec fn says_no_match(text: [u8], reason: [u8], drawing: Drawing) -> Bool {
   opaque
   any fall: Text {
-    says_any_fall(fall, drawing) and text == unlisted_words(unlisted) + fall
+    says_any_fall(fall, drawing) and text == "No match.\n" + reason + fall
   }
 }
 
-// All that build prints when no match keeps the limit.
-pub spec fn says_beyond_limit(text: [u8], limit: ShareLimit, drawing: Drawing) -> Bool {
-  opaque
-  any fall: Text {
-    says_any_fall(fall, drawing)
-      and text
-        == "No match.\nThe listed contracts can't match this payoff without "
-          + (if limit is :no_shares { "shares" } else { "selling shares short" })
-          + ".\n"
-          + fall
-  }
+pub spec fn beyond_limit_words(limit: ShareLimit) -> [u8] {
+  "The listed contracts can't match this payoff without "
+    + (if limit is :no_shares { "shares" } else { "selling shares short" })
+    + ".\n"
 }
 
 // An unlimited loss is told from the drawing's last bend, or from 0 if it has none.
@@ -293,7 +288,7 @@ pub spec fn falling_words(price: Price) -> [u8] {
 }
 
 pub spec fn unlisted_words(prices: [Price]) -> [u8] {
-  "No match.\n" + prices.flat_map(
+  prices.flat_map(
     price => "The payoff bends at " + in_dollars(price) + ", where no contract is listed.\n"
   )
 }
