@@ -3,22 +3,17 @@ import ./samples { calls, cash, drawn, options, puts, quoted, shares, small }
 import ./search { Puzzle }
 
 // A call and a put with no spread, which cost just what they should if a share costs 50.
-fn fair(strike: Int) -> List<(Kind, Int, Int, Int)> {
+pub fn fair(strike: Int) -> List<(Kind, Int, Int, Int)> {
   [(:call, strike, 100, 100), (:put, strike, 50 + strike, 50 + strike)]
 }
 
 fn chosen(outcome: Outcome) -> (Int, List<Holding>)? {
   :matched(found) = outcome else return none
-  (small(found.lot), found.position)
+  (small(found.smallest_lot), found.position)
 }
 
-fn trades(
-  points: [(Int, Int)],
-  quotes: Quotes,
-  limit: ShareLimit = :any_shares,
-  lot_count: LotCount = 1,
-) -> List<Holding> {
-  (chosen(find_cheapest(drawn(points), quotes, limit, lot_count)) else panic("there's no match")).1
+fn trades(points: [(Int, Int)], quotes: Quotes, limit: ShareLimit = :any_shares) -> List<Holding> {
+  (chosen(find_cheapest(drawn(points), quotes, limit)) else panic("there's no match")).1
 }
 
 test "free money isn't collected by piling on contracts" {
@@ -87,25 +82,6 @@ test "with no stand-in, the bends that only list a put decide the shares" {
   ) == :beyond_limit(limit)
 }
 
-const shallow_vee: List<(Int, Int)> = [(39, 50), (40, 0), (41, 50)]
-
-test "several lots are multiplied, even if a match with fewer shares ties with them" {
-  expect trades(shallow_vee, quoted(50, 50, fair(40)), lot_count: 2)
-    == [puts(2, 40), shares(100), cash(-4000)]
-}
-
-test "several lots aren't multiplied if their odd shares add up to a cheaper swap" {
-  quotes = quoted(49, 51, fair(40))
-  expect trades(shallow_vee, quotes) == [puts(1, 40), shares(50), cash(-2000)]
-  expect trades(shallow_vee, quotes, lot_count: 2) == [calls(1, 40), puts(1, 40)]
-}
-
-test "several lots share a stand-in, even if more of them would be free money" {
-  quotes = quoted(50, 50, [(:call, 40, 90, 90), (:put, 40, 0, 0)])
-  expect trades([(0, 0), (1, -1)], quotes, :no_short_shares, 3)
-    == [calls(-1, 40), puts(1, 40), shares(97), cash(-4000)]
-}
-
 test "the largest quotes, strikes and contracts don't overflow" {
   high = Int.max_value()
   dear = each(Kind.all)
@@ -114,7 +90,7 @@ test "the largest quotes, strikes and contracts don't overflow" {
   expect position[0].asset is :option(contract) and contract.kind != dear
 }
 
-fn quotes_for(puzzle: Puzzle) -> Quotes {
+pub fn quotes_for(puzzle: Puzzle) -> Quotes {
   rows = puzzle.listed().map(asset => {
     :option(contract) = asset else panic("only contracts are listed")
     (bid, ask) = puzzle.market.bid_and_ask(asset)
@@ -128,10 +104,4 @@ fn quotes_for(puzzle: Puzzle) -> Quotes {
 test "the cheapest match is the one that a search finds" (puzzle: Puzzle) {
   limit = each(ShareLimit.all)
   expect chosen(find_cheapest(puzzle.drawing(), quotes_for(puzzle), limit)) == puzzle.solve(limit)
-}
-
-test "the match for several lots is the one that a search finds" (puzzle: Puzzle) {
-  (limit, lot_count) = (each(ShareLimit.all), each(2, 3))
-  expect chosen(find_cheapest(puzzle.drawing(), quotes_for(puzzle), limit, lot_count))
-    == puzzle.solve_lots(limit, lot_count)
 }

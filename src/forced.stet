@@ -7,13 +7,13 @@ part proofs/forced
 
 import big { Integer }
 import ./drawing { Drawing }
-import ./whole_lot { Slope, slope }
 import ./money { Price, exactly }
 import ./position { Holding, pays, rise_above }
 import ./proofs/alike { holding_bends_by_contracts, net_shares, shares_in }
 import ./quotes { Quotes }
 import ./share_limit { ShareLimit }
 import ./stand_in { can_stand_in, has_stand_in }
+import ./whole_lot { Slope, slope }
 
 // If no stand-in is listed, then every match at every lot keeps the limit exactly when `is_kept`.
 pub spec fn holds_for_forced(

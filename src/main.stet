@@ -7,11 +7,11 @@ import io
 import system
 import ./drawing { Drawing }
 import ./input
-import ./several_lots { LotCount }
 import ./outcome { Outcome }
 import ./position { ContractSize }
 import ./quotes { Quotes }
 import ./report
+import ./several_lots { LotCount }
 import ./share_limit { ShareLimit }
 import ./sheet { BadInput }
 import ./slips
@@ -83,15 +83,9 @@ fn load_quotes(file: cli.File, contract_size: ContractSize) -> Quotes {
   load(file, text => input.read_quotes(text, contract_size))
 }
 
-spec fn Answer.tells(
-  self,
-  outcome: Outcome,
-  lot_count: LotCount?,
-  drawing: Drawing,
-  quotes: Quotes,
-) -> Bool {
+spec fn Answer.tells(self, outcome: Outcome, drawing: Drawing, quotes: Quotes) -> Bool {
   @exit_code == (if outcome is :matched(_) { 0 } else { 1 })
-    and wording.says_outcome(@text, outcome, drawing, quotes, lot_count is not none)
+    and wording.says_outcome(@text, outcome, drawing, quotes)
 }
 
 fn build(
@@ -106,8 +100,8 @@ fn build(
     any input.read_drawing(_) returned drawing {
       any input.read_quotes(_, size) returned quotes {
         size == contract_size
-          and if solver.solve(drawing, quotes, limit, lot_count else 1) returns outcome {
-            result.tells(outcome, lot_count, drawing, quotes)
+          and if solver.solve(drawing, quotes, limit, lot_count) returns outcome {
+            result.tells(outcome, drawing, quotes)
           }
       }
     }
@@ -118,9 +112,9 @@ fn build(
 
   drawing = load(drawing_file, text => input.read_drawing(text))
   quotes = load_quotes(quotes_file, contract_size)
-  outcome = solver.solve(drawing, quotes, limit, lot_count else 1)
+  outcome = solver.solve(drawing, quotes, limit, lot_count)
   Answer {
-    text: report.describe_outcome(outcome, drawing, quotes, lot_count is not none),
+    text: report.describe_outcome(outcome, drawing, quotes),
     exit_code: if outcome is :matched(_) { 0 } else { exit_no_match },
   }
 }
@@ -206,8 +200,8 @@ fn main() -> u8 {
   (repeats, forgotten) = (slips.repeated_options(words), slips.forgotten_numbers(words))
   if not repeats.is_empty() { return report_slips(repeats + forgotten) }
 
-  // cli does refuse a forgotten number, unless --help comes before it, so only its words are
-  // replaced.
+  // A forgotten number can wait, since cli refuses that itself, in words that mislead. And this way
+  // `--help --lots` still gets the help.
   options = cli.read<Options>("payoff") catch e {
     return if forgotten.is_empty() { cli.report(e) } else { report_slips(forgotten) }
   }

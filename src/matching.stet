@@ -2,33 +2,24 @@
 import big { Integer }
 import ./division { divide_exactly, divides }
 import ./draft { Draft }
-import ./drawing { Drawing, is_ascending, match_loses_as_drawn }
+import ./drawing { Drawing, is_ascending }
 import ./line { Bend, Line, bends_pay }
-import ./loss { has_unlimited_loss, is_bottomless }
-import ./whole_lot { is_whole_lot, scale, smallest_lot }
-import ./several_lots { LotCount, is_multiplied, matches_multiplied, multiply }
 import ./money { FinalPrice, Price }
 import ./outcome { Match, Outcome }
 import ./position { Holding, Kind, pays }
 import ./quotes { Quotes }
+import ./whole_lot { is_whole_lot, scale, smallest_lot }
 
-pub fn find_match(drawing: Drawing, quotes: Quotes, lot_count: LotCount = 1) -> Outcome {
-  claim if result is :matched(found) { found.lot.value() == found.smallest_lot.value() * lot_count }
-
-  claim if result is :matched(found) { found.plain_cost is none and found.passed_over is none }
+// Finds the plain match, for the smallest whole lot.
+pub fn find_match(drawing: Drawing, quotes: Quotes) -> Outcome {
+  claim result is not :beyond_limit(_)
+  claim if result is :matched(found) { found.plain_cost is none and found.several_lots is none }
 
   // A match pays the lot times the drawing at every final price, and all of it can be traded.
   claim if result is :matched(found) {
-    found.lot.value() >= 1
-      and drawing.is_matched_by(found.position, found.lot.value())
+    found.smallest_lot.value() >= 1
+      and drawing.is_matched_by(found.position, found.smallest_lot.value())
       and quotes.lists_all(found.position)
-  }
-
-  // Whatever a match costs, its loss is unlimited exactly when the drawing's is.
-  claim if result is :matched(found) {
-    has_unlimited_loss(found.position) == drawing.has_unlimited_loss() and every cost: Integer {
-      is_bottomless(found.position, cost) == drawing.has_unlimited_loss()
-    }
   }
 
   // No smaller lot can be matched, by any position at all that the quotes list.
@@ -56,8 +47,6 @@ pub fn find_match(drawing: Drawing, quotes: Quotes, lot_count: LotCount = 1) -> 
       == (result is :unlisted(prices) and prices.has(price))
   }
 
-  claim result is not :beyond_limit(_)
-
   // They're named from the lowest up, and once each.
   claim if result is :unlisted(prices) { not prices.is_empty() and is_ascending(prices) }
 
@@ -69,20 +58,7 @@ pub fn find_match(drawing: Drawing, quotes: Quotes, lot_count: LotCount = 1) -> 
 
   smallest = smallest_lot(drawing, quotes.contract_size)
   (line, bends) = scale(drawing, smallest, proof_only(quotes.contract_size))
-  one_lot = choose_holdings(line, bends, quotes)
-  (lot, position) = (smallest.mul_int(lot_count), multiply(one_lot, lot_count))
-  proof matches_multiplied(drawing, position, one_lot, smallest.value(), lot_count)
-  proof match_loses_as_drawn(drawing, position, lot)
-  :matched(Match { smallest_lot: smallest, lot, position })
-}
-
-// The plain match for several lots is always the one without --lots, multiplied.
-pub proof fn always_multiplies(drawing: Drawing, quotes: Quotes, lot_count: LotCount) {
-  claim if find_match(drawing, quotes, 1) is :matched(one)
-      and find_match(drawing, quotes, lot_count) is :matched(many) {
-    many.smallest_lot.value() == one.smallest_lot.value()
-      and is_multiplied(many.position, one.position, lot_count)
-  }
+  :matched(Match { smallest_lot: smallest, position: choose_holdings(line, bends, quotes) })
 }
 
 pub fn unlisted_bends(drawing: Drawing, quotes: Quotes) -> List<Price> {

@@ -7,11 +7,10 @@ fn listing(call_strikes: [Int], put_strikes: [Int], size: Int = 100) -> Quotes {
   quoted(1, 2, rows, size)
 }
 
-fn full_listing() -> Quotes { listing([40, 50, 60], [40, 50, 60]) }
+pub fn full_listing() -> Quotes { listing([40, 50, 60], [40, 50, 60]) }
 
-fn matched(smallest: Int, position: List<Holding>, traded: Int? = none) -> Outcome {
-  lot = Integer.from_int(traded else smallest)
-  :matched(Match { smallest_lot: Integer.from_int(smallest), lot, position })
+fn matched(lot: Int, position: List<Holding>) -> Outcome {
+  :matched(Match { smallest_lot: Integer.from_int(lot), position })
 }
 
 test "well-known payoffs are built in their usual forms" {
@@ -33,13 +32,6 @@ test "where only one kind is listed, shares and cash make up the difference" {
 test "a free choice makes up for a forced one at a higher strike" {
   expect find_match(drawn([(0, 0), (40, 0), (50, 1000), (60, 1000)]), listing([40], [40, 50]))
     == matched(1, [puts(1, 40), puts(-1, 50), cash(1000)])
-}
-
-test "several lots multiply the trades, even where a put could then replace the shares" {
-  vee = drawn([(48, 1), (50, 0), (52, 1)])
-  expect find_match(vee, full_listing()) == matched(100, [calls(1, 50), shares(-50), cash(2500)])
-  expect find_match(vee, full_listing(), 2)
-    == matched(100, [calls(2, 50), shares(-100), cash(5000)], traded: 200)
 }
 
 test "every unlisted bend is named, even a cent from a strike" {
@@ -76,6 +68,6 @@ test "a match passes through every point, and carries on past the ends" (sketch:
     while end < drawing.points.size - 1 and drawing.points[end].price < price { end += 1 }
     (a, b) = (drawing.points[end - 1], drawing.points[end])
     expect model_payoff(found.position, price) * (b.price - a.price)
-      == small(found.lot) * (a.payoff * (b.price - price) + b.payoff * (price - a.price))
+      == small(found.smallest_lot) * (a.payoff * (b.price - price) + b.payoff * (price - a.price))
   }
 }

@@ -5,44 +5,42 @@ import ./break_even { BreakEven, break_evens }
 import ./curve { Piece, is_payoff_of, trace_payoff }
 import ./drawing { Drawing }
 import ./loss { has_unlimited_loss, is_bottomless, last_piece_decides, worst_loss }
-import ./several_lots { MultipliedTrades }
 import ./money { Price, dollars, exactly, in_dollars, with_commas }
 import ./outcome { Match, Outcome }
 import ./position { Holding, count_cash, rise_above }
 import ./quotes { Quotes }
+import ./several_lots { MultipliedTrades, SeveralLots }
 import ./share_limit { ShareLimit }
 import ./twins { CashGap, Named, find_cash_gaps, group_twins, is_gap_of }
 import ./wording
 
-pub fn describe_outcome(
-  outcome: Outcome,
-  drawing: Drawing,
-  quotes: Quotes,
-  shows_lot_traded: Bool,
-) -> Text {
+pub fn describe_outcome(outcome: Outcome, drawing: Drawing, quotes: Quotes) -> Text {
   proved require if outcome is :matched(found) { quotes.lists_all(found.position) }
 
-  claim wording.says_outcome(result, outcome, drawing, quotes, shows_lot_traded)
+  claim wording.says_outcome(result, outcome, drawing, quotes)
 
   match outcome {
-    :matched(found) => describe_match(found, quotes, shows_lot_traded)
+    :matched(found) => describe_match(found, quotes)
     :unlisted(prices) => describe_no_match(unlisted_lines(prices), drawing)
     :beyond_limit(limit) => describe_no_match(beyond_limit_line(limit), drawing)
   }
 }
 
-fn describe_match(found: Match, quotes: Quotes, shows_lot_traded: Bool) -> Text {
+fn describe_match(found: Match, quotes: Quotes) -> Text {
   proved require quotes.lists_all(found.position)
 
-  claim wording.says_match(result, found, quotes, shows_lot_traded)
+  claim wording.says_match(result, found, quotes)
 
   var text = "Smallest whole lot: {with_commas(found.smallest_lot)}\n"
-  if shows_lot_traded { text += "Lot traded: {with_commas(found.lot)}\n" }
+  if found.several_lots is some(several) {
+    text += "Lot traded: {with_commas(found.smallest_lot.mul_int(several.count))}\n"
+  }
+
   text += "Shares per contract: {quotes.contract_size.with_commas()}\n\n"
   text += trade_table(found.position, quotes) + "\n"
   text += payoff_table(trace_payoff(found.position)) + "\n"
   text += cost_and_risk(found.position, quotes)
-  text + plain_cost_line(found.plain_cost) + passed_over_line(found.passed_over)
+  text + plain_cost_line(found.plain_cost) + passed_over_line(found.several_lots)
 }
 
 fn plain_cost_line(plain_cost: Integer?) -> Text {
@@ -53,11 +51,12 @@ fn plain_cost_line(plain_cost: Integer?) -> Text {
 }
 
 // It's never just one contract, since they're those of several lots.
-fn passed_over_line(passed_over: MultipliedTrades?) -> Text {
-  claim result == wording.passed_over_words(passed_over)
+fn passed_over_line(several_lots: SeveralLots?) -> Text {
+  claim result == wording.passed_over_words(several_lots)
 
-  MultipliedTrades { lot_count, contracts, cost } = passed_over else return ""
-  "These trades aren't {lot_count.with_commas()} times the smallest lot's, which would take "
+  SeveralLots { count, passed_over } = several_lots else return ""
+  MultipliedTrades { contracts, cost } = passed_over else return ""
+  "These trades aren't {count.with_commas()} times the smallest lot's, which would take "
     + "{with_commas(contracts)} contracts and cost {dollars(cost)}.\n"
 }
 

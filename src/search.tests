@@ -3,7 +3,7 @@
 import ./drawing { Drawing }
 import ./model { Market, scaled_payoffs, slope_changes }
 import ./position { Asset, Holding, Kind }
-import ./samples { Count, cash, drawn, options, model_payoff, shares }
+import ./samples { Count, cash, drawn, model_payoff, options, shares }
 import ./share_limit { ShareLimit }
 
 // What the quotes list at a strike.

@@ -8,11 +8,11 @@ import ./break_even { BreakEven, is_among, is_rising }
 import ./curve { Piece, is_payoff_of }
 import ./drawing { Drawing }
 import ./loss { has_unlimited_loss, is_bottomless, is_first_at, loss }
-import ./several_lots { MultipliedTrades }
 import ./money { FinalPrice, Price, exactly, in_dollars }
 import ./outcome { Match, Outcome }
 import ./position { Holding, net_cash, pays, rise_above }
 import ./quotes { Quotes }
+import ./several_lots { MultipliedTrades, SeveralLots }
 import ./share_limit { ShareLimit }
 import ./twins { CashGap, Named, is_gap_of }
 
@@ -154,23 +154,17 @@ pub spec fn slope_words(slope: Int, is_unlimited: Bool) -> [u8] {
 }
 
 // All that build prints.
-pub spec fn says_outcome(
-  text: [u8],
-  outcome: Outcome,
-  drawing: Drawing,
-  quotes: Quotes,
-  shows_lot_traded: Bool,
-) -> Bool {
+pub spec fn says_outcome(text: [u8], outcome: Outcome, drawing: Drawing, quotes: Quotes) -> Bool {
   opaque
   match outcome {
-    :matched(found) => says_match(text, found, quotes, shows_lot_traded)
+    :matched(found) => says_match(text, found, quotes)
     :unlisted(prices) => says_no_match(text, unlisted_words(prices), drawing)
     :beyond_limit(limit) => says_no_match(text, beyond_limit_words(limit), drawing)
   }
 }
 
 // Every figure is for the one position whose trades are listed.
-pub spec fn says_match(text: [u8], found: Match, quotes: Quotes, shows_lot_traded: Bool) -> Bool {
+pub spec fn says_match(text: [u8], found: Match, quotes: Quotes) -> Bool {
   opaque
   any trades: Text {
     any payoff: Text {
@@ -179,14 +173,14 @@ pub spec fn says_match(text: [u8], found: Match, quotes: Quotes, shows_lot_trade
           and says_payoff(payoff, found.position)
           and says_risk(risk, found.position, quotes)
           and text
-            == lot_lines(found, quotes.contract_size, shows_lot_traded)
+            == lot_lines(found, quotes.contract_size)
               + trades
               + "\n"
               + payoff
               + "\n"
               + risk
               + plain_cost_words(found.plain_cost)
-              + passed_over_words(found.passed_over)
+              + passed_over_words(found.several_lots)
       }
     }
   }
@@ -198,11 +192,12 @@ pub spec fn plain_cost_words(plain_cost: Integer?) -> [u8] {
   "The plain match costs " + in_dollars(cost.value()) + " for this lot.\n"
 }
 
-pub spec fn passed_over_words(passed_over: MultipliedTrades?) -> [u8] {
+pub spec fn passed_over_words(several_lots: SeveralLots?) -> [u8] {
   opaque
-  MultipliedTrades { lot_count, contracts, cost } = passed_over else return ""
+  SeveralLots { count, passed_over } = several_lots else return ""
+  MultipliedTrades { contracts, cost } = passed_over else return ""
   "These trades aren't "
-    + decimal_with_commas(lot_count)
+    + decimal_with_commas(count)
     + " times the smallest lot's, which would take "
     + decimal_with_commas(contracts.value())
     + " contracts and cost "
@@ -210,11 +205,11 @@ pub spec fn passed_over_words(passed_over: MultipliedTrades?) -> [u8] {
     + ".\n"
 }
 
-pub spec fn lot_lines(found: Match, contract_size: Int, shows_lot_traded: Bool) -> [u8] {
+pub spec fn lot_lines(found: Match, contract_size: Int) -> [u8] {
   "Smallest whole lot: "
     + decimal_with_commas(found.smallest_lot.value())
-    + (if shows_lot_traded {
-      "\nLot traded: " + decimal_with_commas(found.lot.value())
+    + (if found.several_lots is not none {
+      "\nLot traded: " + decimal_with_commas(found.lot_traded())
     } else {
       ""
     })

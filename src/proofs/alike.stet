@@ -1,8 +1,8 @@
 // What two matches for the same lot have in common, whatever they hold.
 import /src/drawing { Drawing, every_price_is_drawn }
-import /src/whole_lot { has_one_size }
 import /src/money { FinalPrice, Price, exactly }
 import /src/position { Holding, pay_the_same, pays, rise_above }
+import /src/whole_lot { has_one_size }
 
 pub spec fn shares_in(holding: Holding) -> Int {
   if holding.asset is :share { holding.quantity.value() } else { 0 }

@@ -1,7 +1,7 @@
 // Why no other position does better than the chosen one.
 part of cheapest
 
-proof fn needs_a_whole_lot(
+pub proof fn needs_a_whole_lot(
   drawing: Drawing,
   other: [Holding],
   lot: Int,
@@ -20,29 +20,11 @@ proof fn needs_a_whole_lot(
   }
 }
 
-proof fn multiplied_is_match(
-  many: [Holding],
-  one: [Holding],
-  drawing: Drawing,
-  lot: Int,
-  lot_count: LotCount,
-  limit: ShareLimit,
-  quotes: Quotes,
-) {
-  require is_match(one, drawing, lot, limit, quotes), is_multiplied(many, one, lot_count)
-
-  claim is_match(many, drawing, lot * lot_count, limit, quotes)
-
-  matches_multiplied(drawing, many, one, lot, lot_count)
-}
-
 proof fn nothing_keeps_limit(drawing: Drawing, limit: ShareLimit, quotes: Quotes) {
   require holds_for_forced(false, drawing, limit, quotes),
     every strike: Price { not can_stand_in(quotes, strike) }
 
-  claim every lot: Integer {
-    every other: List<Holding> { not is_match(other, drawing, lot.value(), limit, quotes) }
-  }
+  claim never_matches(drawing, limit, quotes)
 
   prove every lot: Integer {
     every other: List<Holding> { not is_match(other, drawing, lot.value(), limit, quotes) }

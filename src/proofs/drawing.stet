@@ -45,8 +45,8 @@ proof fn stays_within(a: Point, b: Point, price: FinalPrice, bound: LossBound) {
   claim not is_past_bound(a, b, price, bound)
 }
 
-pub proof fn match_loses_as_drawn(drawing: Drawing, position: [Holding], lot: Integer) {
-  require lot.value() >= 1, drawing.is_matched_by(position, lot.value())
+pub proof fn match_loses_as_drawn(drawing: Drawing, position: [Holding], lot: Int) {
+  require lot >= 1, drawing.is_matched_by(position, lot)
 
   claim every cost: Integer {
     is_bottomless(position, cost) == drawing.has_unlimited_loss()
@@ -57,8 +57,11 @@ pub proof fn match_loses_as_drawn(drawing: Drawing, position: [Holding], lot: In
   prove every cost: Integer {
     is_bottomless(position, cost) == drawing.has_unlimited_loss()
   } by {
-    loses_as_drawn_at(drawing, position, lot.value(), cost)
+    loses_as_drawn_at(drawing, position, lot, cost)
   }
+
+  // `has_unlimited_loss` needs some cost to go by, and any will do.
+  loses_as_drawn_at(drawing, position, lot, Integer.from_int(0))
 }
 
 proof fn loses_as_drawn_at(drawing: Drawing, position: [Holding], lot: Int, cost: Integer) {
