@@ -128,8 +128,9 @@ proof fn differ_by_blocks(valuation: Valuation, a: [Holding], b: [Holding]) {
   claim net_shares(b) == net_shares(a) + blocks * size
   claim valuation.total(a) == valuation.total(b) + blocks * valuation.block
 
+  // The two have the same first slope, so their blocks make up for the difference in their shares.
   first_slope(a, size)
-  first_slope(b, size)
+  first_slope(b, size)  // This is the other half of that comparison.
   weigh_alike(a, b, size, 1 << 63, strike => valuation.of_call(strike))
   value_by_parts(valuation, a)
   value_by_parts(valuation, b)

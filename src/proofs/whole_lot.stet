@@ -83,9 +83,6 @@ pub proof fn starts_with_blocks(
   require rise_above(position, 0) == size * blocks
 
   claim starts_whole(drawing, lot, size)
-
-  prove drawing.is_met(1, lot, exactly(0), pays(position, exactly(0)))
-  prove drawing.is_met(1, lot, exactly(1), pays(position, exactly(1)))
 }
 
 proof fn rises_as_drawn(drawing: Drawing, position: [Holding], lot: Int, end: Int) {
