@@ -26,12 +26,9 @@ None.
     README.md says are refused.
 
 ## Other rules
-- What a position "pays" leaves out its cost, so two can pay the same and cost different amounts.
-  The break-even prices and the worst loss do include the cost.
 - The lot is a whole number, so a drawing that's twice some position has a lot of 1, and not a half.
 - Where both a call and a put are listed, the plain match is chosen to need few shares.
 - Selling a call with a strike of $0 isn't selling shares short.
-- A contract with a bid of 0 can be sold, for nothing.
 - A break-even price that's halfway between two cents is rounded up.
 - An option that's given twice is refused even beside `--help`, and so is `--help` itself, or `-h`.
 - A file has just its own columns, in any order. Capitals in headers and kinds don't matter.
@@ -44,4 +41,3 @@ None.
 - Capitals in names are Unicode's, in any alphabet. So ß counts as ss and ﬁ as fi, and "Maße" clashes
   with "Masse". Turkish capitals count too, so "KIR" clashes with "kir" and with "kır", though those
   are two names.
-- A name may have a quotation mark, and is printed as typed.
